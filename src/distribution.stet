@@ -1,0 +1,46 @@
+// The distribution of a surprise, once it's been divided by its standard deviation.
+import math { pi, tau }
+import ./special
+
+// How often a risk limit may be passed. More than a half isn't a tail, and is nearly always a
+// confidence level such as 0.99 that was given in place of 0.01.
+pub type TailProbability = F64 where 0.0 < it <= 0.5
+
+// Both have mean 0 and variance 1. Student's t holds its degrees of freedom, which are more than 2,
+// and the fewer they are, the heavier its tails.
+pub type Distribution = normal | student_t(F64)
+
+// The logarithm of the density at 0.
+pub fn Distribution.ln_peak(self) -> F64 {
+  match self {
+    :normal => -0.5 * tau.ln()
+    :student_t(nu) =>
+      ((nu + 1.0) / 2.0).ln_gamma() - (nu / 2.0).ln_gamma() - 0.5 * (pi * (nu - 2.0)).ln()
+  }
+}
+
+// The expected size of a draw, E|z|.
+pub fn Distribution.mean_size(self) -> F64 {
+  twice_peak = 2.0 * @ln_peak().exp()
+  match self {
+    :normal => twice_peak
+    :student_t(nu) => twice_peak * (nu - 2.0) / (nu - 1.0)
+  }
+}
+
+// The number that a draw exceeds with this probability.
+pub fn Distribution.critical_value(self, probability: TailProbability) -> F64 {
+  if probability == 0.5 { return 0.0 }
+  special.bisect(0.0, F64.max_value(), z => @chance_above(z) > probability)
+}
+
+// The probability that a draw exceeds z, which isn't negative.
+fn Distribution.chance_above(self, z: F64) -> F64 {
+  match self {
+    :normal => 0.5 * (z / F64(2).sqrt()).erfc()
+    :student_t(nu) => {
+      ratio = z * z / (nu - 2.0)
+      0.5 * special.incomplete_beta(nu / 2.0, 0.5, 1.0 / (1.0 + ratio), ratio / (1.0 + ratio))
+    }
+  }
+}

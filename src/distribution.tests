@@ -1,0 +1,32 @@
+test "normal critical values match the tables" {
+  (probability, expected) =
+    each((0.5, 0.0), (0.05, 1.644853626951), (0.01, 2.326347874041), (1e-10, 6.361340902404))
+
+  expect Distribution.normal.critical_value(probability).is_near(expected, 1e-11)
+}
+
+test "Student's critical values match the tables, scaled to a variance of 1" {
+  (nu, probability, tabled) = each(
+    (3.0, 0.05, 2.353363),
+    (5.0, 0.01, 3.364930),
+    (10.0, 0.025, 2.228139),
+    (120.0, 0.01, 2.357825),
+  )
+
+  expected = tabled * ((nu - 2.0) / nu).sqrt()
+  expect Distribution.student_t(nu).critical_value(probability).is_near(expected, 1e-6)
+}
+
+test "Student's critical values match the closed form for four degrees, far into the tail" {
+  probability = each(0.4, 0.01, 1e-6, 1e-40, 1e-300)
+  root = (4.0 * probability * (1.0 - probability)).sqrt()
+  expected = (2.0 * ((root.acos() / 3.0).cos() / root - 1.0)).sqrt()
+  expect (Distribution.student_t(4.0).critical_value(probability) / expected).is_near(1.0, 1e-11)
+}
+
+test "the peak and the mean size match their closed forms" {
+  expect Distribution.normal.mean_size().is_near((2.0 / pi).sqrt(), 1e-15)
+  expect Distribution.student_t(3.0).ln_peak().exp().is_near(2.0 / pi, 1e-14)
+  expect Distribution.student_t(3.0).mean_size().is_near(2.0 / pi, 1e-14)
+  expect Distribution.student_t(4.0).mean_size().is_near(F64(0.5).sqrt(), 1e-14)
+}
