@@ -1,0 +1,88 @@
+// The recurrences that make a step's variance from recent surprises and the variance before it.
+import ./distribution { Distribution }
+
+// Every variance that's stored or returned has this type, which rules out NaN and infinity too.
+pub type Variance = F64 where 0.0 < it <= F64.max_value()
+
+// Here h is a step's variance, e is its surprise (the change less the mean), and z is e / sqrt(h).
+// Each formula gives the next step's variance, h', and has an alpha and a gamma for each lag.
+pub type Recurrence =
+  | constant  // h' = omega, which is the baseline that has no spells at all
+  | garch     // h' = omega + beta h + alpha e²
+  | gjr       // h' = omega + beta h + alpha e², plus gamma e² if e < 0
+  | egarch    // ln h' = omega + beta ln h + alpha (|z| - E|z|) + gamma z
+
+// How the variance responds to one earlier surprise. Gamma is what makes that lopsided.
+pub data Response { alpha: F64, gamma: F64 = 0.0 }
+
+pub data Parameters {
+  recurrence: Recurrence,
+  mean: F64 = 0.0,
+  omega: F64,
+  responses: List<Response> = [],  // The first is to the latest surprise.
+  beta: F64 = 0.0,
+  distribution: Distribution = :normal,
+}
+
+// An observation, with the variance that was expected of it beforehand.
+pub data Step { surprise: F64, variance: Variance }
+
+pub fn Step.standardized(self) -> F64 { @surprise / @variance.sqrt() }
+
+// What the recurrence is linear in, which is either the variance or its logarithm.
+pub fn Recurrence.level_of(self, variance: Variance) -> F64 {
+  if self is :egarch { variance.ln() } else { variance }
+}
+
+// Returns none if the variance is too large or too small for an F64.
+pub fn Recurrence.variance_at(self, level: F64) -> Variance? {
+  Variance.of(if self is :egarch { level.exp() } else { level })
+}
+
+// What a step adds to the level for each unit of alpha, and for each unit of gamma.
+pub fn Recurrence.impacts(self, step: Step, mean_size: F64) -> (F64, F64) {
+  if self is :egarch {
+    z = step.standardized()
+    return (z.abs() - mean_size, z)
+  }
+
+  fall = min(step.surprise, 0.0)
+  (step.surprise * step.surprise, fall * fall)
+}
+
+// The position of the step that came `lag` steps before the last of `count`. The first step stands
+// in for any that would come before the series began.
+pub fn lagged(count: Size, lag: Size) -> Size { max(count - 1 - lag, 0) }
+
+// The variance of the step after `history`. `mean_size` is the distribution's, and is passed in
+// because it's too slow to work out at each step.
+pub fn Parameters.variance_after(self, history: [Step], mean_size: F64) -> Variance? {
+  require history.size > 0
+
+  var level = @omega + @beta * @recurrence.level_of(history[history.size - 1].variance)
+  for lag, response in @responses {
+    (size, tilt) = @recurrence.impacts(history[lagged(history.size, lag)], mean_size)
+    level += response.alpha * size + response.gamma * tilt
+  }
+
+  @recurrence.variance_at(level)
+}
+
+// A recurrence's course through a series, and the variance that it expects next.
+pub data Course { steps: List<Step>, next_variance: Variance }
+
+// Runs the recurrence through the changes, or returns none if a variance leaves an F64's range.
+pub fn Parameters.run(self, changes: [F64], first_variance: Variance) -> Course? {
+  claim if result is some(course) { course.steps.size == changes.size }
+
+  mean_size = @distribution.mean_size()
+  var steps = List<Step>(), variance = first_variance
+  if @recurrence is :constant { variance = try Variance.of(@omega) }
+  steps.reserve(changes.size)
+  for change in changes {
+    steps.push(Step { surprise: change - @mean, variance })
+    variance = try @variance_after(steps, mean_size)
+  }
+
+  Course { steps, next_variance: variance }
+}
