@@ -1,0 +1,131 @@
+// What's chosen before a fit, and how its parameters are laid out for the search.
+import ./distribution { Distribution }
+import ./likelihood { Slopes }
+import ./minimize { Bounds }
+import ./recurrence { Parameters, Recurrence, Response }
+
+pub type Tails = normal | student_t
+pub type Count = Size where it >= 1
+
+pub data Model {
+  recurrence: Recurrence,
+  tails: Tails = :normal,
+  lags: Count = 1,  // How many recent surprises it weighs. A constant variance ignores this.
+}
+
+pub Model is Shown {
+  fn text(self) -> Text {
+    order = if @recurrence is :constant { "" } else { "({@lags},1)" }
+    "{@recurrence.name}{order} {@tails.name}"
+  }
+}
+
+// The mean and omega, then beta and each lag's weights, and then the degrees of freedom.
+pub fn Model.parameter_count(self) -> Int {
+  dynamics = match @recurrence {
+    :constant => 0
+    :garch => 1 + @lags
+    :gjr | :egarch => 1 + 2 * @lags
+  }
+
+  2 + dynamics + Int(@tails is :student_t)
+}
+
+// At 2 degrees the variance is infinite, and beyond 500 the tails can't be told from normal ones.
+const fewest_degrees = 2.05
+const most_degrees = 500.0
+
+// The search's coordinates are in the same order as the parameters, but are chosen so that simple
+// bounds keep the variance positive:
+//
+// - Omega is searched by its logarithm, except in EGARCH, where it may have either sign.
+// - GJR is searched by the weights of a rise and of a fall, which are alpha and alpha + gamma.
+// - The degrees of freedom are searched by their reciprocal.
+//
+// Nothing here makes shocks fade. Whether they do is for the data to say.
+pub fn Model.bounds(self) -> List<Bounds> {
+  var bounds: List<Bounds> = [Bounds {}, Bounds {}]
+  if @recurrence is not :constant {
+    bounds.push(Bounds { low: 0.0, high: 1.0 })
+    for _ in 0..@lags {
+      bounds.push(Bounds { low: 0.0 })
+      if @recurrence is :gjr { bounds.push(Bounds { low: 0.0 }) }
+      if @recurrence is :egarch { bounds.push(Bounds {}) }
+    }
+  }
+
+  if @tails is :student_t {
+    bounds.push(Bounds { low: 1.0 / most_degrees, high: 1.0 / fewest_degrees })
+  }
+
+  bounds
+}
+
+pub fn Model.parameters_at(self, position: [F64]) -> Parameters {
+  require position.size == @parameter_count()
+
+  responses: List<Response> = match @recurrence {
+    :constant => []
+    :garch => List.filled_by(@lags, lag => Response { alpha: position[3 + lag] })
+    :gjr | :egarch => List.filled_by(@lags, lag => {
+      alpha = position[3 + 2 * lag]
+      other = position[4 + 2 * lag]
+      Response { alpha, gamma: if @recurrence is :gjr { other - alpha } else { other } }
+    })
+  }
+
+  Parameters {
+    recurrence: @recurrence,
+    mean: position[0],
+    omega: if @recurrence is :egarch { position[1] } else { position[1].exp() },
+    responses,
+    beta: if @recurrence is :constant { 0.0 } else { position[2] },
+    distribution: match @tails {
+      :normal => Distribution.normal
+      :student_t => Distribution.student_t(1.0 / position[position.size - 1])
+    },
+  }
+}
+
+// Turns slopes by the parameters into slopes by the coordinates.
+pub fn gradient(parameters: Parameters, slopes: Slopes) -> List<F64> {
+  recurrence = parameters.recurrence
+  var gradient: List<F64> = [slopes.mean]
+  gradient.push(if recurrence is :egarch { slopes.omega } else { slopes.omega * parameters.omega })
+  if recurrence is not :constant { gradient.push(slopes.beta) }
+  for slope in slopes.responses {
+    gradient.push(if recurrence is :gjr { slope.alpha - slope.gamma } else { slope.alpha })
+    if recurrence is :gjr | :egarch { gradient.push(slope.gamma) }
+  }
+
+  if parameters.distribution is :student_t(nu) {
+    gradient.push(-nu * nu * slopes.degrees_of_freedom)
+  }
+
+  gradient
+}
+
+// A position with an even-handed response of `alpha` in all, whose long-run variance is `variance`.
+pub fn Model.guess(self, alpha: F64, beta: F64, variance: F64) -> List<F64> {
+  omega = match @recurrence {
+    :constant => variance.ln()
+    :garch | :gjr => (variance * (1.0 - alpha - beta)).ln()
+    :egarch => variance.ln() * (1.0 - alpha - beta)
+  }
+
+  var position: List<F64> = [0.0, omega]
+  share = alpha / F64(@lags)
+  match @recurrence {
+    :constant => {}
+    :garch => position += [beta] + List.filled(@lags, share)
+    :gjr => position += [beta] + List.filled(2 * @lags, share)
+    :egarch => {
+      // EGARCH's beta alone is its persistence, and its alpha weighs |z| and not z².
+      position.push(alpha + beta)
+      for _ in 0..@lags { position.extend([2.0 * share, 0.0]) }
+    }
+  }
+
+  if @tails is :student_t { position.push(1.0 / 8.0) }
+  position
+}
