@@ -11,7 +11,7 @@ pub type TailProbability = F64 where 0.0 < it <= 0.5
 pub type Distribution = normal | student_t(F64)
 
 // The logarithm of the density at 0.
-pub fn Distribution.ln_peak(self) -> F64 {
+internal fn Distribution.ln_peak(self) -> F64 {
   match self {
     :normal => -0.5 * tau.ln()
     :student_t(nu) =>
@@ -20,7 +20,7 @@ pub fn Distribution.ln_peak(self) -> F64 {
 }
 
 // The expected size of a draw, E|z|.
-pub fn Distribution.mean_size(self) -> F64 {
+internal fn Distribution.mean_size(self) -> F64 {
   twice_peak = 2.0 * @ln_peak().exp()
   match self {
     :normal => twice_peak

@@ -43,7 +43,7 @@ const most_degrees = 500.0
 // - The degrees of freedom are searched by their reciprocal.
 //
 // Nothing here makes shocks fade. Whether they do is for the data to say.
-pub fn Model.bounds(self) -> List<Bounds> {
+internal fn Model.bounds(self) -> List<Bounds> {
   var bounds: List<Bounds> = [Bounds {}, Bounds {}]
   if @recurrence is not :constant {
     bounds.push(Bounds { low: 0.0, high: 1.0 })
@@ -61,7 +61,7 @@ pub fn Model.bounds(self) -> List<Bounds> {
   bounds
 }
 
-pub fn Model.parameters_at(self, position: [F64]) -> Parameters {
+internal fn Model.parameters_at(self, position: [F64]) -> Parameters {
   require position.size == @parameter_count()
 
   responses: List<Response> = match @recurrence {
@@ -106,7 +106,7 @@ pub fn gradient(parameters: Parameters, slopes: Slopes) -> List<F64> {
 }
 
 // A position with an even-handed response of `alpha` in all, whose long-run variance is `variance`.
-pub fn Model.guess(self, alpha: F64, beta: F64, variance: F64) -> List<F64> {
+internal fn Model.guess(self, alpha: F64, beta: F64, variance: F64) -> List<F64> {
   omega = match @recurrence {
     :constant => variance.ln()
     :garch | :gjr => (variance * (1.0 - alpha - beta)).ln()

@@ -30,17 +30,17 @@ pub data Step { surprise: F64, variance: Variance }
 pub fn Step.standardized(self) -> F64 { @surprise / @variance.sqrt() }
 
 // What the recurrence is linear in, which is either the variance or its logarithm.
-pub fn Recurrence.level_of(self, variance: Variance) -> F64 {
+internal fn Recurrence.level_of(self, variance: Variance) -> F64 {
   if self is :egarch { variance.ln() } else { variance }
 }
 
 // Returns none if the variance is too large or too small for an F64.
-pub fn Recurrence.variance_at(self, level: F64) -> Variance? {
+internal fn Recurrence.variance_at(self, level: F64) -> Variance? {
   Variance.of(if self is :egarch { level.exp() } else { level })
 }
 
 // What a step adds to the level for each unit of alpha, and for each unit of gamma.
-pub fn Recurrence.impacts(self, step: Step, mean_size: F64) -> (F64, F64) {
+internal fn Recurrence.impacts(self, step: Step, mean_size: F64) -> (F64, F64) {
   if self is :egarch {
     z = step.standardized()
     return (z.abs() - mean_size, z)
@@ -56,7 +56,7 @@ pub fn lagged(count: Size, lag: Size) -> Size { max(count - 1 - lag, 0) }
 
 // The variance of the step after `history`. `mean_size` is the distribution's, and is passed in
 // because it's too slow to work out at each step.
-pub fn Parameters.variance_after(self, history: [Step], mean_size: F64) -> Variance? {
+internal fn Parameters.variance_after(self, history: [Step], mean_size: F64) -> Variance? {
   require history.size > 0
 
   var level = @omega + @beta * @recurrence.level_of(history[history.size - 1].variance)
@@ -72,7 +72,7 @@ pub fn Parameters.variance_after(self, history: [Step], mean_size: F64) -> Varia
 pub data Course { steps: List<Step>, next_variance: Variance }
 
 // Runs the recurrence through the changes, or returns none if a variance leaves an F64's range.
-pub fn Parameters.run(self, changes: [F64], first_variance: Variance) -> Course? {
+internal fn Parameters.run(self, changes: [F64], first_variance: Variance) -> Course? {
   claim if result is some(course) { course.steps.size == changes.size }
 
   mean_size = @distribution.mean_size()

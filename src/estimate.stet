@@ -1,0 +1,100 @@
+// Finds a model's most likely parameters.
+import math
+import ./likelihood
+import ./minimize { Point, minimize }
+import ./model { Model, gradient }
+import ./problem { Problem, check_finite }
+import ./recurrence { Parameters, Variance }
+
+// Changes in standard units, in which a typical one is about 1 in size. The search then behaves the
+// same whether they came as fractions, percentages or dollars.
+pub type Sample { center: F64, unit: Variance, values: List<F64>, opening: Variance }
+
+// A normal distribution's median distance from its mean, in standard deviations.
+const median_distance = 0.6745
+
+pub fn Sample.new(changes: [F64]) -> Sample fails Problem {
+  check_finite(changes)
+
+  // Medians keep one wild change from setting the scale for all the rest.
+  center = median(changes) else fail :no_variation
+  distances = changes.map(change => (change - center).abs()).filter(distance => distance > 0.0)
+  scale = (median(distances) else fail :no_variation) / median_distance
+  unit = Variance.of(scale * scale) else fail :out_of_range
+  values = changes.map(change => (change - center) / scale)
+  Sample { center, unit, values, opening: opening_variance(values) else fail :out_of_range }
+}
+
+fn median(values: [F64]) -> F64? {
+  sorted = values.sorted()
+  high = try sorted.get(sorted.size / 2)
+  low = sorted[(sorted.size - 1) / 2]
+  low + (high / 2.0 - low / 2.0)
+}
+
+// A series may begin in a calm spell or a storm, so its first variance is an average of its first
+// squares, in which each counts for less than the one before.
+fn opening_variance(values: [F64]) -> Variance? {
+  var variance = 1.0
+  for value in reverse values.first_items(200) { variance = 0.94 * variance + 0.06 * value * value }
+  Variance.of(variance)
+}
+
+// The variance that a recurrence starts from, in the changes' own units.
+pub fn Sample.first_variance(self) -> Variance? { Variance.of(@opening * @unit) }
+
+// The likelihood often has more than one peak, so the search starts from each of these pairs of
+// alpha and beta.
+const guesses = [(0.08, 0.88), (0.01, 0.988), (0.15, 0.15), (0.5, 0.45)]
+
+// If many changes are equal, the likelihood can rise without limit as the variance shrinks onto
+// them. A variance this far below a typical one is taken for that.
+const collapsed_variance = 1e-10
+
+// Returns parameters in the changes' own units.
+pub fn Sample.most_likely(self, model: Model) -> Parameters fails Problem {
+  var peaks = List<Point>(), problem = Problem.no_convergence
+  for (alpha, beta) in guesses.first_items(
+    if model.recurrence is :constant { 1 } else { guesses.size }
+  ) {
+    peaks.push(@climb(model, alpha, beta) catch reason {
+      problem = reason
+      continue
+    })
+  }
+
+  best = peaks.min_by(peak => peak.value) else fail problem
+  @in_own_units(model.parameters_at(best.position))
+}
+
+fn Sample.climb(self, model: Model, alpha: F64, beta: F64) -> Point fails Problem {
+  mean_square = math.dot(@values, @values) / F64(@values.size)
+  starts =
+    [1.0, mean_square].filter_map(variance => @evaluate(model, model.guess(alpha, beta, variance)))
+  start = starts.min_by(point => point.value) else fail :out_of_range
+  peak = minimize(start, model.bounds(), position => @evaluate(model, position))
+    else fail :no_convergence
+  course = model.parameters_at(peak.position).run(@values, @opening) else fail :out_of_range
+  if course.steps.any(step => step.variance < collapsed_variance) { fail :collapsed }
+  peak
+}
+
+// The function to minimize, which is minus the log-likelihood for each change.
+fn Sample.evaluate(self, model: Model, position: [F64]) -> Point? {
+  parameters = model.parameters_at(position)
+  course = try parameters.run(@values, @opening)
+  weight = -1.0 / F64(@values.size)
+  value = weight * likelihood.log_likelihood(parameters.distribution, course.steps)
+  slopes = gradient(parameters, likelihood.slopes(parameters, course.steps))
+  if not (value.is_finite() and slopes.all(slope => slope.is_finite())) { return none }
+  Point { position, value, gradient: slopes.map(slope => weight * slope) }
+}
+
+fn Sample.in_own_units(self, standard: Parameters) -> Parameters {
+  omega = match standard.recurrence {
+    :constant | :garch | :gjr => standard.omega * @unit
+    :egarch => standard.omega + (1.0 - standard.beta) * @unit.ln()
+  }
+
+  Parameters { ..standard, mean: @center + standard.mean * @unit.sqrt(), omega }
+}

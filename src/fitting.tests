@@ -1,0 +1,77 @@
+import ./made_up
+import ./model { Tails }
+import ./recurrence { Recurrence, Response }
+
+fn model_of(truth: Parameters) -> Model {
+  tails: Tails = if truth.distribution is :normal { :normal } else { :student_t }
+  Model { recurrence: truth.recurrence, tails, lags: max(truth.responses.size, 1) }
+}
+
+test "a fit finds the parameters that made the series" {
+  two_lags = Parameters {
+    ..made_up.garch,
+    responses: [Response { alpha: 0.05 }, Response { alpha: 0.2 }],
+    beta: 0.7,
+  }
+
+  truth = each(made_up.garch, made_up.gjr, made_up.egarch, two_lags)
+  found = fit(made_up.series(truth, 5000, 1), model_of(truth)).parameters
+  expect found.mean.is_near(truth.mean, 0.04) and found.omega.is_near(truth.omega, 0.025)
+  expect found.beta.is_near(truth.beta, 0.04)
+  for lag, response in truth.responses {
+    expect found.responses[lag].alpha.is_near(response.alpha, 0.04)
+    expect found.responses[lag].gamma.is_near(response.gamma, 0.04)
+  }
+
+  if truth.distribution is :student_t(nu) {
+    expect found.distribution is :student_t(degrees) and degrees.is_near(nu, 1.0)
+  }
+}
+
+test "a constant variance with normal tails is the sample's mean and variance" {
+  found = fit([1.0, 2.0, 3.0, 10.0], Model { recurrence: :constant })
+  expect found.parameters.mean.is_near(4.0, 1e-4)
+  expect found.variances.all(variance => variance.is_near(12.5, 1e-3))
+  expect found.log_likelihood.is_near(-10.72721142, 1e-7)
+}
+
+test "each variance follows from the parameters and the steps before it" {
+  changes = made_up.series(made_up.gjr, 200, 2)
+  found = fit(changes, Model { recurrence: each(Recurrence.all), tails: :student_t, lags: 2 })
+  history = List.filled_by(200, i => (changes[i] - found.parameters.mean, F64(found.variances[i])))
+  for i in 1..200 {
+    expect found.variances[i].is_near(made_up.plain_variance(found.parameters, history[..i]), 1e-12)
+  }
+}
+
+test "the units of the changes don't matter" {
+  changes = made_up.series(made_up.gjr, 300, 3)
+  model = Model { recurrence: each(Recurrence.all), tails: :student_t }
+  factor = each(1e-100, -0.01, 1e100)
+  plain = fit(changes, model)
+  scaled = fit(changes.map(change => (change + 1000.0) * factor), model)
+  expect (scaled.log_likelihood + 300.0 * factor.abs().ln()).is_near(plain.log_likelihood, 1e-5)
+  expect (scaled.variances[299] / factor / factor / plain.variances[299]).is_near(1.0, 1e-3)
+}
+
+test "a series that can't be fitted is refused, with the reason" {
+  model = Model { recurrence: :garch }
+  expect fit([], model) fails :too_few_changes(5)
+  expect fit([1.0, 2.0, 3.0, 4.0], model) fails :too_few_changes(5)
+  expect fit([1.0, 2.0, F64.nan(), 4.0, 5.0], model) fails :not_finite(2)
+  expect fit([1.0, 2.0, 3.0, 4.0, F64.infinity()], model) fails :not_finite(4)
+  expect fit(List.filled(50, 0.1), model) fails :no_variation
+  for factor in [1e-200, 1e200] {
+    expect fit([1.0, 2.0, 4.0, 3.0, 0.0].map(change => change * factor), model) fails :out_of_range
+  }
+}
+
+test "heavy tails don't shrink the variance onto a change that keeps repeating" {
+  var changes = made_up.series(made_up.garch, 200, 4)
+  for i in 0..200 {
+    if i % 5 != 0 { changes[i] = 0.0 }
+  }
+
+  expect fit(changes, Model { recurrence: :constant, tails: :student_t }) fails :collapsed
+  expect fit(changes, Model { recurrence: :constant }).variances[0] > 0.05
+}

@@ -1,0 +1,26 @@
+// Why the package couldn't give an answer.
+
+pub type Problem =
+  | not_finite(Int)       // The change at this position is NaN or infinite.
+  | too_few_changes(Int)  // At least this many are needed.
+  | no_variation
+  | collapsed
+  | no_convergence
+  | out_of_range
+
+pub Problem is Shown {
+  fn text(self) -> Text {
+    match self {
+      :not_finite(at) => "the change at position {at} isn't a finite number"
+      :too_few_changes(needed) => "at least {needed} changes are needed"
+      :no_variation => "all of the changes are the same"
+      :collapsed => "the fitted variance collapsed toward 0, as it can when many changes are equal"
+      :no_convergence => "the search for the most likely parameters didn't settle"
+      :out_of_range => "a variance is too large or too small for a 64-bit float"
+    }
+  }
+}
+
+pub fn check_finite(changes: [F64]) fails Problem {
+  if changes.find_where(change => not change.is_finite()) is some(at) { fail :not_finite(at) }
+}
