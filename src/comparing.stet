@@ -1,0 +1,61 @@
+// Fits several models to one series, and ranks them by penalized likelihood.
+import ./fitting { Fit, fit }
+import ./model { Count, Model, Tails }
+import ./problem { Problem }
+import ./recurrence { Recurrence }
+
+// Akaike's criterion, or Schwarz's Bayesian one, which is harder on extra parameters.
+pub type Criterion = aic | bic
+
+// Minus twice the log-likelihood, plus a penalty for each parameter. Lower is better.
+pub fn Criterion.score(self, fitted: Fit) -> F64 {
+  penalty = match self {
+    :aic => 2.0
+    :bic => F64(fitted.variances.size).ln()
+  }
+
+  penalty * F64(fitted.model.parameter_count()) - 2.0 * fitted.log_likelihood
+}
+
+pub type Models = List<Model> where it.size > 0
+
+// Every recurrence with each kind of tails, and with each number of lags up to `max_lags`.
+pub fn all_models(max_lags: Count) -> Models {
+  var models = List<Model>()
+  for recurrence in Recurrence.all {
+    for lags in 1..=if recurrence is :constant { 1 } else { max_lags } {
+      for tails in Tails.all { models.push(Model { recurrence, tails, lags }) }
+    }
+  }
+
+  models
+}
+
+pub data Candidates { models: Models = all_models(1), criterion: Criterion = :bic }
+
+pub data Ranked { fit: Fit, score: F64 }
+pub data Unfitted { model: Model, problem: Problem }
+
+pub type Comparison {
+  pub readonly ranking: List<Ranked>,  // The best is first. Ties keep the order they were given in.
+  pub readonly unfitted: List<Unfitted>,
+} where ranking.size > 0
+
+pub fn Comparison.best(self) -> read Fit { @ranking[0].fit }
+
+// If no model can be fitted, this fails with the first one's problem.
+pub fn compare(changes: [F64], candidates: Candidates) -> Comparison fails Problem {
+  var ranking = List<Ranked>(), unfitted = List<Unfitted>()
+  for model in candidates.models {
+    fitted = fit(changes, model) catch problem {
+      unfitted.push(Unfitted { model, problem })
+      continue
+    }
+
+    ranking.push(Ranked { score: candidates.criterion.score(fitted), fit: fitted })
+  }
+
+  if ranking.is_empty() { fail unfitted[0].problem }
+  ranking.sort_by(ranked => ranked.score)
+  Comparison { ranking, unfitted }
+}

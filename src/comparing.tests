@@ -1,0 +1,46 @@
+import ./made_up
+
+test "the model that made the series comes first" {
+  (truth, name) = each(
+    (made_up.steady, "constant normal"),
+    (made_up.garch, "garch(1,1) normal"),
+    (made_up.gjr, "gjr(1,1) student_t"),
+    (made_up.egarch, "egarch(1,1) normal"),
+  )
+
+  comparison = compare(made_up.series(truth, 3000, 5), Candidates {})
+  expect "{comparison.best().model}" == name
+  expect comparison.ranking.size == 8 and comparison.unfitted.is_empty()
+  expect comparison.ranking.map(ranked => ranked.score).is_sorted()
+}
+
+test "the scores are the textbook's" {
+  models: Models = [Model { recurrence: :constant }]
+  (criterion, expected) = each((Criterion.aic, 25.454423), (Criterion.bic, 24.227012))
+  comparison = compare([1.0, 2.0, 3.0, 10.0], Candidates { models, criterion })
+  expect comparison.ranking[0].score.is_near(expected, 1e-6)
+}
+
+test "a model is at least as likely as one that it includes" {
+  changes = made_up.series(each(made_up.steady, made_up.garch, made_up.egarch), 400, each(6, 7))
+  plain = fit(changes, Model { recurrence: :garch })
+  wider = fit(changes, each(Model { recurrence: :gjr }, Model { recurrence: :garch, lags: 2 }))
+  expect wider.log_likelihood >= plain.log_likelihood - 1e-6
+}
+
+test "a model that can't be fitted is listed with its problem" {
+  comparison = compare([1.0, 2.5, 3.0, 10.0], Candidates {})
+  expect comparison.ranking.all(ranked => ranked.fit.model.recurrence is :constant)
+  expect comparison.unfitted.size == 6
+  expect comparison.unfitted[0].model == Model { recurrence: :garch }
+  expect comparison.unfitted[0].problem == :too_few_changes(5)
+}
+
+test "a comparison fails if no model can be fitted" {
+  expect compare([], Candidates {}) fails :too_few_changes(3)
+  expect compare(List.filled(20, 0.0), Candidates {}) fails :no_variation
+}
+
+test "more lags give more candidates, but no more constant ones" {
+  expect all_models(2).size == 14 and Set.of(all_models(2).map(model => "{model}")).size == 14
+}
