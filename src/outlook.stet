@@ -1,0 +1,110 @@
+// What a recurrence expects of the future: coming variances, how fast shocks fade, and the long
+// run.
+import ./recurrence { Course, Parameters, Response, Variance, lagged }
+import ./special
+
+// The share of a step's level that's expected to come back through this response. Half of all
+// surprises are falls, and EGARCH's impacts average 0.
+fn feedback(parameters: Parameters, response: Response) -> F64 {
+  if parameters.recurrence is :egarch { 0.0 } else { response.alpha + response.gamma / 2.0 }
+}
+
+// How much of a shock is passed on. Shocks fade only if this is less than 1.
+pub fn persistence(parameters: Parameters) -> F64 {
+  var total = parameters.beta
+  for response in parameters.responses { total += feedback(parameters, response) }
+  total
+}
+
+// The steps that it takes for what's left of a shock to halve, or none if shocks never fade.
+pub fn half_life(parameters: Parameters) -> F64? {
+  passed_on = persistence(parameters)
+  if not (passed_on < 1.0) { return none }
+  if passed_on <= 0.0 { return 0.0 }
+
+  // A shock dies away at the rate of the recurrence's largest root. With one lag that's the
+  // persistence, and with more it's slower, since part of the shock comes back late.
+  rate = special.bisect(passed_on, F64(1).nextafter(0.0), root => {
+    var total = parameters.beta / root
+    for lag, response in parameters.responses {
+      total += feedback(parameters, response) / root.powi(lag + 1)
+    }
+
+    total > 1.0
+  })
+
+  F64(0.5).ln() / rate.ln()
+}
+
+// The variance that forecasts settle at. It's none if shocks never fade, or if it's beyond an F64.
+pub fn long_run_variance(parameters: Parameters) -> Variance? {
+  passed_on = persistence(parameters)
+  if not (passed_on < 1.0) { return none }
+
+  // After the last lag, each spread is beta² times the one before.
+  spreads = log_spreads(parameters, parameters.responses.size)
+  var spread = 0.0
+  for lag, part in spreads {
+    spread += if lag + 1 < spreads.size { part } else { part / (1.0 - parameters.beta.powi(2)) }
+  }
+
+  parameters.recurrence.variance_at(parameters.omega / (1.0 - passed_on) + spread / 2.0)
+}
+
+// The expected variance at each of the next `horizon` steps, or none if one is beyond an F64.
+pub fn expected_variances(
+  parameters: Parameters,
+  course: Course,
+  horizon: Size,
+) -> List<Variance>? {
+  require course.steps.size > 0
+
+  Parameters { recurrence, omega, responses, beta, distribution, .. } = parameters
+  mean_size = distribution.mean_size()
+  spreads = log_spreads(parameters, horizon)
+  var levels: List<F64> = [recurrence.level_of(course.next_variance)], spread = 0.0
+  var variances: List<Variance> = [course.next_variance]
+  for ahead in 1..horizon {
+    var level = omega + beta * levels[ahead - 1]
+    for lag, response in responses {
+      if lag < ahead {
+        level += feedback(parameters, response) * levels[ahead - 1 - lag]
+      } else {
+        seen = course.steps[lagged(course.steps.size, lag - ahead)]
+        (size, tilt) = recurrence.impacts(seen, mean_size)
+        level += response.alpha * size + response.gamma * tilt
+      }
+    }
+
+    levels.push(level)
+    spread += spreads[ahead - 1]
+    variances.push(try recurrence.variance_at(level + spread / 2.0))
+  }
+
+  variances.truncate(horizon)
+  variances
+}
+
+// How much an unseen surprise adds to the variance of EGARCH's ln h, at each of the `count` steps
+// after it. The other recurrences are linear in h itself, so theirs are 0.
+//
+// The exponential of the expected ln h would understate the expected h, so half of this spread is
+// added first, as for a lognormal. Under Student's t the exact expectation would be no use, since
+// it's infinite.
+fn log_spreads(parameters: Parameters, count: Size) -> List<F64> {
+  if parameters.recurrence is not :egarch { return List.filled(count, 0.0) }
+  size_variance = 1.0 - parameters.distribution.mean_size().powi(2)
+  var spreads = List<F64>(), alpha = 0.0, gamma = 0.0
+  for lag in 0..count {
+    alpha *= parameters.beta
+    gamma *= parameters.beta
+    if parameters.responses.get(lag) is some(response) {
+      alpha += response.alpha
+      gamma += response.gamma
+    }
+
+    spreads.push(alpha * alpha * size_variance + gamma * gamma)
+  }
+
+  spreads
+}

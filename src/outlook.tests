@@ -1,0 +1,76 @@
+import random
+import ./made_up
+
+const changes = [0.5, -3.0, 2.0]
+
+fn with_second_lag(parameters: Parameters) -> Parameters {
+  responses = parameters.responses + [Response { alpha: 0.06, gamma: 0.04 }]
+  Parameters { ..parameters, responses, beta: parameters.beta - 0.1 }
+}
+
+fn each_fading_model() -> Parameters {
+  parameters = each(made_up.garch, made_up.gjr, made_up.egarch)
+  if each(false, true) { with_second_lag(parameters) } else { parameters }
+}
+
+fn forecasts(parameters: Parameters, horizon: Size) -> List<Variance>? {
+  expected_variances(parameters, try parameters.run(changes, 1.0), horizon)
+}
+
+test "the textbook's GARCH has the textbook's outlook" {
+  expect persistence(made_up.garch).is_near(0.95, 1e-15)
+  expect half_life(made_up.garch) is some(steps) and steps.is_near(13.513407334, 1e-8)
+  expect long_run_variance(made_up.garch) is some(variance) and variance.is_near(1.0, 1e-13)
+  expect persistence(made_up.gjr).is_near(0.95, 1e-15) and persistence(made_up.egarch) == 0.95
+}
+
+test "a constant variance forgets a shock at once" {
+  expect half_life(made_up.steady) == 0.0 and long_run_variance(made_up.steady) == 4.0
+  expect forecasts(made_up.steady, 3) is some([a, b, c]) and a == b == c == 4.0
+  expect forecasts(made_up.steady, 0) is some([])
+}
+
+test "forecasts match the average of simulated futures" {
+  parameters = each_fading_model()
+  course = parameters.run(changes, 1.0) else panic("out of range")
+  var rng = random.new(8), averages = [0.0; 8]
+  for _ in 0..20_000 {
+    var history = course.steps.map(step => (step.surprise, F64(step.variance)))
+    for edit average in averages {
+      variance = made_up.plain_variance(parameters, history)
+      average += variance / 20_000.0
+      history.push((variance.sqrt() * made_up.draw(edit rng, parameters.distribution), variance))
+    }
+  }
+
+  expected = forecasts(parameters, 8) else panic("out of range")
+  for ahead, average in averages { expect (expected[ahead] / average).is_near(1.0, 0.015) }
+}
+
+test "forecasts settle at the long-run variance, and close half the gap in a half-life" {
+  parameters = each_fading_model()
+  expected = forecasts(parameters, 1000) else panic("out of range")
+  long_run = long_run_variance(parameters) else panic("never fades")
+  expect (expected[999] / long_run).is_near(1.0, 1e-12)
+
+  steps = half_life(parameters) else panic("never fades")
+  left = (expected[101] - long_run) / (expected[100] - long_run)
+  expect left.pow(steps).is_near(0.5, 0.005)
+}
+
+test "shocks that never fade have no half-life and no long-run variance" {
+  parameters = each(
+    Parameters { ..made_up.garch, responses: [Response { alpha: 0.25 }], beta: 0.75 },
+    Parameters { ..made_up.garch, beta: 0.95 },
+    Parameters { ..made_up.gjr, responses: [Response { alpha: 0.0, gamma: 0.5 }], beta: 0.75 },
+    Parameters { ..made_up.garch, responses: [Response { alpha: 0.1 }, Response { alpha: 0.1 }] },
+    Parameters { ..made_up.egarch, beta: 1.0 },
+  )
+
+  expect half_life(parameters) is none and long_run_variance(parameters) is none
+  expect forecasts(parameters, 1000) is some(expected) and expected[999] > expected[998] + 0.01
+}
+
+test "a forecast that would overflow is refused" {
+  expect forecasts(Parameters { ..made_up.garch, beta: 1.0 }, 10_000) is none
+}
