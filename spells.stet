@@ -18,6 +18,7 @@ pub type Unfitted = comparing.Unfitted
 pub type Count = model.Count
 pub type Distribution = distribution.Distribution
 pub type Fit = fitting.Fit
+pub type Forecast = fitting.Forecast
 pub type Model = model.Model
 pub type Parameters = recurrence.Parameters
 pub type Problem = problem.Problem

@@ -1,9 +1,11 @@
 // A model that's been fitted to a series.
+import ./distribution { TailProbability }
 import ./estimate { Sample }
 import ./likelihood
 import ./model { Model }
+import ./outlook
 import ./problem { Problem }
-import ./recurrence { Parameters, Variance }
+import ./recurrence { Course, Parameters, Variance }
 
 pub type Fit {
   pub readonly model: Model,
@@ -12,6 +14,8 @@ pub type Fit {
 
   // The variance at each step, as the recurrence gave it before it saw that step's change.
   pub readonly variances: List<Variance>,
+
+  internal ending: Course,
 }
 
 pub fn fit(changes: [F64], model: Model) -> Fit fails Problem {
@@ -24,5 +28,34 @@ pub fn fit(changes: [F64], model: Model) -> Fit fails Problem {
   course = parameters.run(changes, first_variance) else fail :out_of_range
   log_likelihood = likelihood.log_likelihood(parameters.distribution, course.steps)
   if not log_likelihood.is_finite() { fail :out_of_range }
-  Fit { model, parameters, log_likelihood, variances: course.steps.map(step => step.variance) }
+  variances = course.steps.map(step => step.variance)
+  Fit { model, parameters, log_likelihood, variances, ending: course.last(model.lags) }
+}
+
+// How much of a shock is passed on to later variances. Shocks fade only if this is less than 1.
+pub fn Fit.persistence(self) -> F64 { outlook.persistence(@parameters) }
+
+// The steps that it takes for half of a shock to fade, or none if shocks never fade.
+pub fn Fit.half_life(self) -> F64? { outlook.half_life(@parameters) }
+
+// The variance that forecasts settle at. It's none if shocks never fade, or if it's beyond an F64.
+pub fn Fit.long_run_variance(self) -> Variance? { outlook.long_run_variance(@parameters) }
+
+// What's expected of the change at one future step. It falls below `lower` with the tail
+// probability, and rises above `upper` with the same.
+pub data Forecast { variance: Variance, lower: F64, upper: F64 }
+
+// `critical_value` is how many standard deviations the limits are from the mean.
+internal fn Forecast.new(mean: F64, variance: Variance, critical_value: F64) -> Forecast {
+  reach = critical_value * variance.sqrt()
+  Forecast { variance, lower: mean - reach, upper: mean + reach }
+}
+
+// A forecast for each of the next `horizon` steps. After the first, the limits are approximate,
+// since they treat the expected variance as if it were certain.
+pub fn Fit.forecast(self, tail_probability: TailProbability, horizon: Size = 1) -> List<Forecast>
+    fails Problem {
+  variances = outlook.expected_variances(@parameters, @ending, horizon) else fail :out_of_range
+  critical_value = @parameters.distribution.critical_value(tail_probability)
+  variances.map(variance => Forecast.new(@parameters.mean, variance, critical_value))
 }

@@ -75,3 +75,52 @@ test "heavy tails don't shrink the variance onto a change that keeps repeating" 
   expect fit(changes, Model { recurrence: :constant, tails: :student_t }) fails :collapsed
   expect fit(changes, Model { recurrence: :constant }).variances[0] > 0.05
 }
+
+test "the first forecast carries the recurrence on by a step, and sets a limit on each side" {
+  changes = made_up.series(made_up.gjr, 200, 9)
+  found = fit(changes, Model { recurrence: each(Recurrence.all), lags: each(1, 3) })
+  mean = found.parameters.mean
+  history = List.filled_by(200, i => (changes[i] - mean, F64(found.variances[i])))
+  variance = made_up.plain_variance(found.parameters, history)
+  forecasts = found.forecast(0.025, 5)
+  expect forecasts.size == 5 and forecasts[0].variance.is_near(variance, 1e-12)
+  for forecast in forecasts {
+    expect forecast.lower.is_near(mean - 1.959964 * forecast.variance.sqrt(), 1e-6)
+    expect forecast.upper.is_near(mean + 1.959964 * forecast.variance.sqrt(), 1e-6)
+  }
+}
+
+test "heavy tails put a rare limit further out than normal ones would" {
+  found = fit(made_up.series(made_up.gjr, 1000, 9), model_of(made_up.gjr))
+  next = found.forecast(0.001)[0]
+  expect (found.parameters.mean - next.lower) / next.variance.sqrt() > 3.6
+}
+
+test "a fit to a series whose shocks never fade says so" {
+  explosive = Parameters { ..made_up.garch, responses: [Response { alpha: 0.2 }] }
+  found =
+    fit(made_up.series(explosive, 500, 10), Model { recurrence: each(Recurrence.garch, :gjr) })
+  expect found.persistence() >= 1.0
+  expect found.half_life() is none and found.long_run_variance() is none
+  expect found.forecast(0.01, 100_000) fails :out_of_range
+}
+
+test "a fit to a series whose shocks fade says how fast, and to what" {
+  found = fit(made_up.series(made_up.garch, 5000, 1), Model { recurrence: :garch })
+  expect found.half_life() is some(steps) and steps.is_near(13.5, 4.0)
+  expect found.long_run_variance() is some(variance) and variance.is_near(1.0, 0.15)
+}
+
+type ShortSeries = List<F64> where it.size <= 40
+
+test "any series is either refused or given positive variances" (
+  changes: ShortSeries,
+  tails: Tails,
+) {
+  for recurrence in Recurrence.all {
+    found = fit(changes, Model { recurrence, tails }) catch _ { continue }
+    expect found.variances.size == changes.size and found.log_likelihood.is_finite()
+    expect found.variances.all(variance => variance > 0.0)
+    expect found.forecast(0.01).all(next => next.variance > 0.0 and next.lower <= next.upper)
+  }
+}

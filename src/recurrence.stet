@@ -71,6 +71,11 @@ internal fn Parameters.variance_after(self, history: [Step], mean_size: F64) -> 
 // A recurrence's course through a series, and the variance that it expects next.
 pub data Course { steps: List<Step>, next_variance: Variance }
 
+// Forgets all but the last `count` steps.
+pub fn Course.last(self, count: Size) -> Course {
+  Course { steps: @steps.last_items(count), next_variance: @next_variance }
+}
+
 // Runs the recurrence through the changes, or returns none if a variance leaves an F64's range.
 internal fn Parameters.run(self, changes: [F64], first_variance: Variance) -> Course? {
   claim if result is some(course) { course.steps.size == changes.size }
