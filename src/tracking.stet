@@ -1,0 +1,91 @@
+// Sets the limit for each step of a backtest in turn. Nothing here is ever given a change that
+// comes at or after the step whose limit it's setting.
+import ./comparing { Candidates, compare }
+import ./distribution { TailProbability }
+import ./fitting { Forecast }
+import ./model { Count, Model }
+import ./problem { Problem }
+import ./recurrence { Course, Parameters, Variance }
+
+// Whether the risk is a large fall or a large rise.
+pub type Side = lower | upper
+
+// These are counts of steps, and not shares of the series, so that adding changes to the end of a
+// series can't move an earlier limit.
+pub data Plan {
+  candidates: Candidates = Candidates {},
+  side: Side = :lower,
+  warm_up: Count = 250,  // How many changes come before the first limit.
+  refit_every: Count = 50,  // How often the model is chosen and fitted afresh.
+  window: Count? = 1000,  // How many of the latest changes a fit uses. With none, it uses them all.
+}
+
+pub data Limit {
+  step: Size,  // The position of the change that it's for.
+  value: F64,
+  variance: Variance,
+  model: Model,
+  failed_refit: Problem?,  // If the latest refit failed, this is why, and an earlier fit was used.
+}
+
+type Tracker {
+  model: Model,
+  parameters: Parameters,
+  critical_value: F64,
+  course: Course,
+  failed_refit: Problem? = none,
+}
+
+// Chooses and fits a model for the step that follows `past`.
+fn Tracker.new(past: [F64], tail_probability: TailProbability, plan: Plan) -> Tracker
+    fails Problem {
+  comparison = compare(past.last_items(plan.window else past.size), plan.candidates)
+  best = comparison.best()
+  critical_value = best.parameters.distribution.critical_value(tail_probability)
+  Tracker { model: best.model, parameters: best.parameters, critical_value, course: best.ending }
+}
+
+// Moves on to the step that follows `past`, of which this tracker has seen all but the last change.
+fn Tracker.after(self, past: [F64], tail_probability: TailProbability, plan: Plan) -> Tracker
+    fails Problem {
+  require past.size > plan.warm_up
+
+  // A wild change can send the variance out of range, and then it's time to refit too.
+  carried = @carried_through(past[past.size - 1])
+  is_refit_due = (past.size - plan.warm_up) % plan.refit_every == 0
+  if not is_refit_due and carried is some(next) { return next }
+
+  Tracker.new(past, tail_probability, plan) catch problem {
+    next = carried else fail problem
+    Tracker { ..next, failed_refit: problem }
+  }
+}
+
+fn Tracker.carried_through(self, change: F64) -> Tracker? {
+  Tracker { ..self, course: (try @parameters.carry_on(@course, change)).last(@model.lags) }
+}
+
+fn Tracker.limit(self, step: Size, side: Side) -> Limit {
+  forecast = Forecast.new(@parameters.mean, @course.next_variance, @critical_value)
+  value = match side {
+    :lower => forecast.lower
+    :upper => forecast.upper
+  }
+
+  Limit { step, value, variance: forecast.variance, model: @model, failed_refit: @failed_refit }
+}
+
+// The limit for each change after the warm-up.
+pub fn limits(changes: [F64], tail_probability: TailProbability, plan: Plan) -> List<Limit>
+    fails Problem {
+  require changes.size > plan.warm_up
+
+  var tracker = Tracker.new(changes[..plan.warm_up], tail_probability, plan)
+  var found: List<Limit> = [tracker.limit(plan.warm_up, plan.side)]
+  for step in plan.warm_up + 1..changes.size {
+    tracker = tracker.after(changes[..step], tail_probability, plan)
+    found.push(tracker.limit(step, plan.side))
+  }
+
+  found
+}
