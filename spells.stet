@@ -2,30 +2,44 @@
 
 pub module
 
+import ./src/backtesting
 import ./src/comparing
 import ./src/distribution
 import ./src/fitting
+import ./src/judging
 import ./src/model
 import ./src/problem
 import ./src/recurrence
+import ./src/tracking
 
+// What you give.
 pub type Candidates = comparing.Candidates
-pub type Comparison = comparing.Comparison
-pub type Criterion = comparing.Criterion
-pub type Models = comparing.Models
-pub type Ranked = comparing.Ranked
-pub type Unfitted = comparing.Unfitted
 pub type Count = model.Count
+pub type Criterion = comparing.Criterion
+pub type Model = model.Model
+pub type Models = comparing.Models
+pub type Plan = tracking.Plan
+pub type Recurrence = recurrence.Recurrence
+pub type Side = tracking.Side
+pub type Significance = judging.Significance
+pub type TailProbability = distribution.TailProbability
+pub type Tails = model.Tails
+
+// What you get back.
+pub type Backtest = backtesting.Backtest
+pub type Breach = backtesting.Breach
+pub type Checks = judging.Checks
+pub type Comparison = comparing.Comparison
 pub type Distribution = distribution.Distribution
 pub type Fit = fitting.Fit
 pub type Forecast = fitting.Forecast
-pub type Model = model.Model
+pub type Limit = tracking.Limit
 pub type Parameters = recurrence.Parameters
 pub type Problem = problem.Problem
-pub type Recurrence = recurrence.Recurrence
+pub type Ranked = comparing.Ranked
+pub type RatioTest = judging.RatioTest
 pub type Response = recurrence.Response
-pub type TailProbability = distribution.TailProbability
-pub type Tails = model.Tails
+pub type Unfitted = comparing.Unfitted
 pub type Variance = recurrence.Variance
 
 // Fits one model to the changes, which go from oldest to newest, by maximum likelihood.
@@ -38,3 +52,10 @@ pub fn compare(changes: [F64], candidates: Candidates = Candidates {}) -> Compar
 
 // Every recurrence with each kind of tails, and with each number of lags up to `max_lags`.
 pub fn all_models(max_lags: Count = 1) -> Models { comparing.all_models(max_lags) }
+
+// Sets a limit for each change after a warm-up, from the earlier changes alone, and checks how
+// often and how closely together the limits were breached.
+pub fn backtest(changes: [F64], tail_probability: TailProbability, plan: Plan = Plan {}) -> Backtest
+    fails Problem {
+  backtesting.backtest(changes, tail_probability, plan)
+}

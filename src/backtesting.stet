@@ -1,0 +1,49 @@
+// Checks risk limits against the changes that followed them.
+import ./distribution { TailProbability }
+import ./judging { Checks, judge }
+import ./problem { Problem, check_finite }
+import ./tracking { Limit, Plan, Side }
+
+pub data Breach { step: Size, change: F64, limit: F64 }
+
+pub type Backtest {
+  pub readonly limits: List<Limit>,     // One for each change after the warm-up.
+  pub readonly breaches: List<Breach>,  // In order.
+  pub readonly breach_count: Size,
+  pub readonly expected_breach_count: F64,
+  pub readonly checks: Checks,
+}
+  claim @breach_count == @breaches.size
+
+pub fn backtest(changes: [F64], tail_probability: TailProbability, plan: Plan) -> Backtest
+    fails Problem {
+  check_finite(changes)
+  if changes.size <= plan.warm_up { fail :too_few_changes(plan.warm_up + 1) }
+
+  limits = tracking.limits(changes, tail_probability, plan)
+  var breaches = List<Breach>(), breached = List<Bool>()
+  for limit in limits {
+    change = changes[limit.step]
+    is_breach = is_past(change, limit.value, plan.side)
+    breached.push(is_breach)
+    if is_breach {
+      breaches.push(Breach { step: limit.step, change, limit: limit.value })
+    }
+  }
+
+  Backtest {
+    breach_count: breaches.size,
+    expected_breach_count: tail_probability * F64(limits.size),
+    checks: judge(breached, tail_probability),
+    limits,
+    breaches,
+  }
+}
+
+// A change that lands exactly on its limit hasn't breached it.
+fn is_past(change: F64, limit: F64, side: Side) -> Bool {
+  match side {
+    :lower => change < limit
+    :upper => change > limit
+  }
+}

@@ -1,0 +1,44 @@
+import ./comparing { Candidates }
+import ./made_up
+import ./model { Model }
+
+fn only(model: Model) -> Plan {
+  Plan { candidates: Candidates { models: [model] }, refit_every: 250 }
+}
+
+test "the right model's limits pass, on either side" {
+  changes = made_up.series(made_up.gjr, 3000, 17)
+  plan = Plan { ..only(Model { recurrence: :gjr, tails: :student_t }), side: each(Side.all) }
+  tested = backtest(changes, 0.05, plan)
+  expect tested.limits.size == 2750 and tested.expected_breach_count.is_near(137.5, 1e-9)
+  expect not tested.checks.is_too_frequent() and not tested.checks.is_bunched()
+  expect tested.checks.conditional_coverage.p_value > 0.05
+}
+
+test "a constant variance's breaches are bunched in the storms" {
+  changes = made_up.series(made_up.gjr, 3000, 17)
+  expect backtest(changes, 0.05, only(Model { recurrence: :constant })).checks.is_bunched(0.01)
+}
+
+test "normal tails are breached too often when the real ones are heavy" {
+  changes = made_up.series(made_up.gjr, 3000, 17)
+  expect backtest(changes, 0.001, only(Model { recurrence: :gjr })).checks.is_too_frequent(0.01)
+}
+
+test "a step is listed only if its change went past its limit" {
+  var changes = made_up.series(made_up.steady, 250, 18) + [1.0]
+  (side, outward) = each((Side.lower, -F64.infinity()), (Side.upper, F64.infinity()))
+  plan = Plan { ..only(Model { recurrence: :constant }), side }
+  limit = backtest(changes, 0.01, plan).limits[0].value
+  change = limit.nextafter(outward)
+  changes.extend([limit, change, -100.0 * limit])
+  tested = backtest(changes, 0.01, plan)
+  expect tested.breaches == [Breach { step: 252, change, limit }] and tested.breach_count == 1
+}
+
+test "a backtest needs a finite change to test, and a warm-up that can be fitted" {
+  changes = made_up.series(made_up.garch, 250, 19)
+  expect backtest(changes, 0.01, Plan {}) fails :too_few_changes(251)
+  expect backtest(changes + [F64.nan()], 0.01, Plan {}) fails :not_finite(250)
+  expect backtest(List.filled(250, 0.0) + changes, 0.01, Plan {}) fails :no_variation
+}
