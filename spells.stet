@@ -59,3 +59,34 @@ pub fn backtest(changes: [F64], tail_probability: TailProbability, plan: Plan = 
     fails Problem {
   backtesting.backtest(changes, tail_probability, plan)
 }
+
+// Everything but `comparison` and `backtest` is from the best model for the whole series.
+pub data Report {
+  comparison: Comparison,
+  variances: List<Variance>,  // One for each change.
+  forecasts: List<Forecast>,  // One for each step of the horizon.
+  half_life: F64?,            // In steps. This and the next are none if shocks never fade.
+  long_run_variance: Variance?,
+  backtest: Backtest,
+}
+
+// Does it all in one call: compares the plan's candidates, forecasts by the best, and backtests.
+pub fn analyze(
+  changes: [F64],
+  tail_probability: TailProbability,
+  horizon: Size = 10,
+  plan: Plan = Plan {},
+) -> Report fails Problem {
+  // This goes first because it needs the most changes, so its refusal names a number that will do.
+  tested = backtest(changes, tail_probability, plan)
+  comparison = compare(changes, plan.candidates)
+  best = comparison.best()
+  Report {
+    variances: best.variances,
+    forecasts: best.forecast(tail_probability, horizon),
+    half_life: best.half_life(),
+    long_run_variance: best.long_run_variance(),
+    comparison,
+    backtest: tested,
+  }
+}

@@ -1,0 +1,32 @@
+import system { FakeDisk, FakeEnv, FakeLog, FakeStdout }
+
+// Returns the exit code, and all that was printed and logged.
+fn run(arguments: List<Text>, file: Str = "") -> (u8, Text) {
+  var stdout = FakeStdout.new(), disk = FakeDisk.new()
+  disk.files["changes.txt"] = copy file.bytes
+  code = with Console = edit stdout,
+      Log = FakeLog.new(),
+      Env = FakeEnv { arguments },
+      Fs, Disk, FileInfo, FileControl = edit disk {
+    main()
+  }
+
+  (code, stdout.out.utf8_lossy())
+}
+
+test "the made-up series is found to be lopsided, with heavy tails" {
+  set_time_limit(120s)
+  (code, printed) = run([])
+  expect code == 0 and printed.lines()[1].starts_with("gjr(1,1) student_t")
+  expect printed.contains("Breached 12 of 1250 limits, expecting 12.5.")
+}
+
+test "a file of changes is read" {
+  file = made_up_changes()[..260].map(change => " {change}\r\n").join("") + "\n"
+  (code, printed) = run(["changes.txt", "0.05"], file)
+  expect code == 0 and printed.contains(" of 10 limits, expecting 0.5.")
+}
+
+test "a confidence level in place of a tail probability is refused" {
+  expect run(["changes.txt", "0.99"]) == (2, "")
+}

@@ -1,0 +1,29 @@
+import ./src/made_up
+
+test "a report has the best model's answers, and a backtest" {
+  changes = made_up.series(made_up.garch, 600, 20)
+  report = analyze(changes, 0.05, horizon: 3)
+  best = fit(changes, report.comparison.best().model)
+  expect best.model.recurrence is not :constant
+  expect report.variances == best.variances and report.forecasts == best.forecast(0.05, 3)
+  expect report.half_life is not none and report.half_life == best.half_life()
+  expect report.long_run_variance == best.long_run_variance()
+  expect report.backtest.limits.size == 350
+  expect report.backtest.breaches == backtest(changes, 0.05).breaches
+}
+
+test "a report has no long-run variance if shocks never fade" {
+  explosive = Parameters { ..made_up.garch, responses: [Response { alpha: 0.2 }] }
+  plan = Plan { candidates: Candidates { models: [Model { recurrence: :garch }] } }
+  report = analyze(made_up.series(explosive, 500, 10), 0.01, plan: plan)
+  expect report.half_life is none and report.long_run_variance is none
+}
+
+test "a refusal can be shown to a person" {
+  message = "{analyze([1.0, 2.0], 0.01).variances.size}" catch problem { "{problem}" }
+  expect message == "at least 251 changes are needed"
+}
+
+test "a tail probability is more than 0, and at most a half" {
+  expect TailProbability.of(each(0.0, -0.1, 0.99, F64.nan())) is none
+}
