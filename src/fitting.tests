@@ -124,3 +124,17 @@ test "any series is either refused or given positive variances" (
     expect found.forecast(0.01).all(next => next.variance > 0.0 and next.lower <= next.upper)
   }
 }
+
+// These came from a separate program in Python, with its own likelihood and a Nelder-Mead search.
+test "the likelihood at its peak matches an independent fit" {
+  (recurrence, normal, heavy) = each(
+    (Recurrence.constant, -532.124993, -486.518440),
+    (Recurrence.garch, -464.143813, -450.999501),
+    (Recurrence.gjr, -458.255704, -449.651054),
+    (Recurrence.egarch, -462.145107, -451.197429),
+  )
+
+  changes = made_up.series(made_up.gjr, 300, 21)
+  expect fit(changes, Model { recurrence }).log_likelihood.is_near(normal, 2e-6)
+  expect fit(changes, Model { recurrence, tails: :student_t }).log_likelihood.is_near(heavy, 2e-6)
+}
