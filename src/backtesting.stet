@@ -2,7 +2,7 @@
 import ./distribution { TailProbability }
 import ./judging { Checks, judge }
 import ./problem { Problem, check_finite }
-import ./tracking { Limit, Plan, Side }
+import ./tracking { Limit, Plan, Side, is_limit_after }
 
 pub data Breach { step: Size, change: F64, limit: F64 }
 
@@ -17,12 +17,26 @@ pub type Backtest {
 
 pub fn backtest(changes: [F64], tail_probability: TailProbability, plan: Plan) -> Backtest
     fails Problem {
+  // Each change after the warm-up has a limit, which comes from the changes before it.
+  claim if succeeds {
+    result.limits.size == changes.size - plan.warm_up and every i, limit in result.limits {
+      limit.step == plan.warm_up + i
+        and is_limit_after(changes[..limit.step], limit, tail_probability, plan)
+    }
+  }
+
+  claim if succeeds {
+    identical(result.breaches, breaches_of(changes, result.limits, plan.side))
+  }
+
   check_finite(changes)
   if changes.size <= plan.warm_up { fail :too_few_changes(plan.warm_up + 1) }
 
   limits = tracking.limits(changes, tail_probability, plan)
   var breaches = List<Breach>(), breached = List<Bool>()
-  for limit in limits {
+  for i, limit in limits {
+    invariant identical(breaches, breaches_of(changes, limits[..i], plan.side))
+
     change = changes[limit.step]
     is_breach = is_past(change, limit.value, plan.side)
     breached.push(is_breach)
@@ -45,5 +59,18 @@ fn is_past(change: F64, limit: F64, side: Side) -> Bool {
   match side {
     :lower => change < limit
     :upper => change > limit
+  }
+}
+
+// The limits that their changes went past, in order.
+pub spec fn breaches_of(changes: [F64], limits: [Limit], side: Side) -> [Breach] {
+  limit = limits.last() else return []
+  earlier = breaches_of(changes, limits[..limits.size - 1], side)
+  change = changes.get(limit.step) else return earlier
+  is_breach = (side is :lower and change < limit.value) or (side is :upper and change > limit.value)
+  if is_breach {
+    earlier + [Breach { step: limit.step, change, limit: limit.value }]
+  } else {
+    earlier
   }
 }

@@ -94,6 +94,6 @@ internal fn Parameters.run(self, changes: [F64], first_variance: Variance) -> Co
 
 // Takes a course through one more change.
 internal fn Parameters.carry_on(self, course: Course, change: F64) -> Course? {
-  steps = course.steps + [Step { surprise: change - @mean, variance: course.next_variance }]
+  steps = (copy course.steps) + [Step { surprise: change - @mean, variance: course.next_variance }]
   Course { next_variance: try @variance_after(steps, @distribution.mean_size()), steps }
 }

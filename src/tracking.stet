@@ -62,7 +62,7 @@ fn Tracker.after(self, past: [F64], tail_probability: TailProbability, plan: Pla
 }
 
 fn Tracker.carried_through(self, change: F64) -> Tracker? {
-  Tracker { ..self, course: (try @parameters.carry_on(@course, change)).last(@model.lags) }
+  Tracker { ..copy self, course: (try @parameters.carry_on(@course, change)).last(@model.lags) }
 }
 
 fn Tracker.limit(self, step: Size, side: Side) -> Limit {
@@ -80,12 +80,47 @@ pub fn limits(changes: [F64], tail_probability: TailProbability, plan: Plan) -> 
     fails Problem {
   require changes.size > plan.warm_up
 
+  claim if succeeds { result.size == changes.size - plan.warm_up }
+  claim if succeeds {
+    every i, limit in result { limit.step == plan.warm_up + i }
+  }
+
+  claim if succeeds {
+    every i, limit in result {
+      is_limit_after(changes[..plan.warm_up + i], limit, tail_probability, plan)
+    }
+  }
+
   var tracker = Tracker.new(changes[..plan.warm_up], tail_probability, plan)
   var found: List<Limit> = [tracker.limit(plan.warm_up, plan.side)]
   for step in plan.warm_up + 1..changes.size {
+    invariant found.size == step - plan.warm_up
+    invariant tracker_after(changes[..step - 1], tail_probability, plan) returns known
+      and identical(known, tracker)
+    invariant every i, limit in found {
+      is_limit_after(changes[..plan.warm_up + i], limit, tail_probability, plan)
+    }
+
     tracker = tracker.after(changes[..step], tail_probability, plan)
     found.push(tracker.limit(step, plan.side))
   }
 
   found
+}
+
+// These two say what a limit is in terms of `past` alone, so no later change can have a part in it.
+spec fn tracker_after(past: [F64], tail_probability: TailProbability, plan: Plan) -> Tracker
+    fails Problem {
+  if past.size <= plan.warm_up { return Tracker.new(past, tail_probability, plan) }
+  tracker_after(past[..past.size - 1], tail_probability, plan).after(past, tail_probability, plan)
+}
+
+pub spec fn is_limit_after(
+  past: [F64],
+  limit: Limit,
+  tail_probability: TailProbability,
+  plan: Plan,
+) -> Bool {
+  tracker_after(past, tail_probability, plan) returns tracker
+    and identical(limit, tracker.limit(past.size, plan.side))
 }
