@@ -8,6 +8,7 @@ import ./src/distribution
 import ./src/fitting
 import ./src/judging
 import ./src/model
+import ./src/outlook
 import ./src/problem
 import ./src/recurrence
 import ./src/tracking
@@ -77,6 +78,10 @@ pub fn analyze(
   horizon: Size = 10,
   plan: Plan = Plan {},
 ) -> Report fails Problem {
+  claim if succeeds and not outlook.shocks_fade(result.comparison.best().parameters) {
+    result.long_run_variance is none and result.half_life is none
+  }
+
   // This goes first because it needs the most changes, so its refusal names a number that will do.
   tested = backtest(changes, tail_probability, plan)
   comparison = compare(changes, plan.candidates)

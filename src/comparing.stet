@@ -45,6 +45,20 @@ pub fn Comparison.best(self) -> read Fit { @ranking[0].fit }
 
 // If no model can be fitted, this fails with the first one's problem.
 pub fn compare(changes: [F64], candidates: Candidates) -> Comparison fails Problem {
+  claim if succeeds {
+    result.ranking.size + result.unfitted.size == candidates.models.size
+  }
+
+  claim if succeeds {
+    every ranked in result.ranking {
+      identical(ranked.score, candidates.criterion.score(ranked.fit))
+    }
+  }
+
+  claim if succeeds {
+    every ranked in result.ranking { not (ranked.score < result.ranking[0].score) }
+  }
+
   var ranking = List<Ranked>(), unfitted = List<Unfitted>()
   for model in candidates.models {
     fitted = fit(changes, model) catch problem {

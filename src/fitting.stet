@@ -3,7 +3,7 @@ import ./distribution { TailProbability }
 import ./estimate { Sample }
 import ./likelihood
 import ./model { Model }
-import ./outlook
+import ./outlook { shocks_fade }
 import ./problem { Problem }
 import ./recurrence { Course, Parameters, Variance }
 
@@ -19,7 +19,11 @@ pub type Fit {
 }
 
 pub fn fit(changes: [F64], model: Model) -> Fit fails Problem {
-  claim if succeeds { result.variances.size == changes.size }
+  claim if succeeds {
+    result.model == model and result.variances.size == changes.size
+  }
+
+  claim if any change in changes { not change.is_finite() } { fails }
 
   if changes.size <= model.parameter_count() { fail :too_few_changes(model.parameter_count() + 1) }
   sample = Sample.new(changes)
@@ -36,10 +40,18 @@ pub fn fit(changes: [F64], model: Model) -> Fit fails Problem {
 pub fn Fit.persistence(self) -> F64 { outlook.persistence(@parameters) }
 
 // The steps that it takes for half of a shock to fade, or none if shocks never fade.
-pub fn Fit.half_life(self) -> F64? { outlook.half_life(@parameters) }
+pub fn Fit.half_life(self) -> F64? {
+  claim (result is not none) == shocks_fade(@parameters)
+
+  outlook.half_life(@parameters)
+}
 
 // The variance that forecasts settle at. It's none if shocks never fade, or if it's beyond an F64.
-pub fn Fit.long_run_variance(self) -> Variance? { outlook.long_run_variance(@parameters) }
+pub fn Fit.long_run_variance(self) -> Variance? {
+  claim if not shocks_fade(@parameters) { result is none }
+
+  outlook.long_run_variance(@parameters)
+}
 
 // What's expected of the change at one future step. It falls below `lower` with the tail
 // probability, and rises above `upper` with the same.
@@ -55,6 +67,8 @@ internal fn Forecast.new(mean: F64, variance: Variance, critical_value: F64) -> 
 // since they treat the expected variance as if it were certain.
 pub fn Fit.forecast(self, tail_probability: TailProbability, horizon: Size = 1) -> List<Forecast>
     fails Problem {
+  claim if succeeds { result.size == horizon }
+
   variances = outlook.expected_variances(@parameters, @ending, horizon) else fail :out_of_range
   critical_value = @parameters.distribution.critical_value(tail_probability)
   variances.map(variance => Forecast.new(@parameters.mean, variance, critical_value))

@@ -11,13 +11,33 @@ fn feedback(parameters: Parameters, response: Response) -> F64 {
 
 // How much of a shock is passed on. Shocks fade only if this is less than 1.
 pub fn persistence(parameters: Parameters) -> F64 {
+  claim identical(result, textbook_persistence(parameters, parameters.responses))
+
   var total = parameters.beta
-  for response in parameters.responses { total += feedback(parameters, response) }
+  for lag, response in parameters.responses {
+    invariant identical(total, textbook_persistence(parameters, parameters.responses[..lag]))
+
+    total += feedback(parameters, response)
+  }
+
   total
+}
+
+// Beta for EGARCH, and otherwise beta plus each lag's alpha and half of its gamma.
+spec fn textbook_persistence(parameters: Parameters, responses: [Response]) -> F64 {
+  last = responses.last() else return parameters.beta
+  earlier = textbook_persistence(parameters, responses[..responses.size - 1])
+  earlier + if parameters.recurrence is :egarch { 0.0 } else { last.alpha + last.gamma / 2.0 }
+}
+
+pub spec fn shocks_fade(parameters: Parameters) -> Bool {
+  textbook_persistence(parameters, parameters.responses) < 1.0
 }
 
 // The steps that it takes for what's left of a shock to halve, or none if shocks never fade.
 pub fn half_life(parameters: Parameters) -> F64? {
+  claim (result is not none) == shocks_fade(parameters)
+
   passed_on = persistence(parameters)
   if not (passed_on < 1.0) { return none }
   if passed_on <= 0.0 { return 0.0 }
@@ -38,6 +58,8 @@ pub fn half_life(parameters: Parameters) -> F64? {
 
 // The variance that forecasts settle at. It's none if shocks never fade, or if it's beyond an F64.
 pub fn long_run_variance(parameters: Parameters) -> Variance? {
+  claim if not shocks_fade(parameters) { result is none }
+
   passed_on = persistence(parameters)
   if not (passed_on < 1.0) { return none }
 
@@ -58,6 +80,8 @@ pub fn expected_variances(
   horizon: Size,
 ) -> List<Variance>? {
   require course.steps.size > 0
+
+  claim if result is some(variances) { variances.size == horizon }
 
   Parameters { recurrence, omega, responses, beta, distribution, .. } = parameters
   mean_size = distribution.mean_size()

@@ -74,3 +74,25 @@ test "shocks that never fade have no half-life and no long-run variance" {
 test "a forecast that would overflow is refused" {
   expect forecasts(Parameters { ..made_up.garch, beta: 1.0 }, 10_000) is none
 }
+
+// Sixteenths add up exactly, so many of these sit right on the edge of fading.
+type Sixteenths = Int where 0 <= it <= 16
+type Lags = List<(Sixteenths, Sixteenths)> where 1 <= it.size <= 3
+
+test "a long-run variance is reported exactly when forecasts settle" (
+  beta: Sixteenths,
+  lags: Lags,
+) {
+  responses =
+    lags.map(((rise, fall)) => Response { alpha: F64(rise) / 16.0, gamma: F64(fall - rise) / 16.0 })
+  parameters = Parameters { recurrence: :gjr, omega: 1.0, responses, beta: F64(beta) / 16.0 }
+  far = forecasts(parameters, 3000) else {
+    expect long_run_variance(parameters) is none
+    return
+  }
+
+  match long_run_variance(parameters) {
+    some(variance) => expect far[2999].is_near(variance, 1e-6)
+    none => expect far[2999] > far[2998] + 0.1
+  }
+}
