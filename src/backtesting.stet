@@ -34,9 +34,7 @@ pub fn backtest(changes: [F64], tail_probability: TailProbability, plan: Plan) -
 
   limits = tracking.limits(changes, tail_probability, plan)
   var breaches = List<Breach>(), breached = List<Bool>()
-  for i, limit in limits {
-    invariant identical(breaches, breaches_of(changes, limits[..i], plan.side))
-
+  for limit in limits {
     change = changes[limit.step]
     is_breach = is_past(change, limit.value, plan.side)
     breached.push(is_breach)

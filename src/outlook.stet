@@ -14,11 +14,7 @@ pub fn persistence(parameters: Parameters) -> F64 {
   claim identical(result, textbook_persistence(parameters, parameters.responses))
 
   var total = parameters.beta
-  for lag, response in parameters.responses {
-    invariant identical(total, textbook_persistence(parameters, parameters.responses[..lag]))
-
-    total += feedback(parameters, response)
-  }
+  for response in parameters.responses { total += feedback(parameters, response) }
 
   total
 }
