@@ -93,6 +93,14 @@ test "a long-run variance is reported exactly when forecasts settle" (
 
   match long_run_variance(parameters) {
     some(variance) => expect far[2999].is_near(variance, 1e-6)
-    none => expect far[2999] > far[2998] + 0.1
+    // Up to three lags can make forecasts zigzag, with a period that divides 6.
+    none => expect far[2999] > far[2993] + 0.6
   }
+}
+
+test "a shock that only comes back through the second lag zigzags, and never fades" {
+  responses: List<Response> = [Response { alpha: 0.0 }, Response { alpha: 1.0 }]
+  parameters = Parameters { recurrence: :garch, omega: 1.0, responses }
+  expect forecasts(parameters, 4) is some(next) and next == [10.0, 5.0, 11.0, 6.0]
+  expect long_run_variance(parameters) is none
 }
