@@ -15,3 +15,26 @@
 4. No long-run variance is reported when the fitted shocks never fade.
 5. The model that's called best has the best penalized likelihood of those that were fitted.
 6. I'm told when my data can't be fitted, and am never given a made-up answer instead.
+
+## Other rules
+- Steps are positions in the list of changes, counted from 0.
+- A change that lands exactly on its limit isn't a breach.
+- A fit needs more changes than its model has parameters, and they can't all be equal. That goes for
+  a backtest's warm-up and window too.
+- A recurrence starts from an average of the first 200 squared distances from the median, in which
+  each counts 0.94 times as much as the one before. A lag that reaches before the series uses the
+  first surprise.
+- Beta is from 0 to 1, and alpha isn't negative, nor is alpha + gamma in GJR. The degrees of freedom
+  are from 2.05 to 500.
+- A fit whose variance sinks below 1e-10 of a typical squared change is refused as `:collapsed`. That
+  happens when many changes are equal, or the series stands still for a long stretch.
+- A comparison fails only if no candidate can be fitted. Tied models keep the order they were given in.
+- If a backtest's first fit fails, so does the backtest. If a later one fails, the earlier fit stays
+  in use, and its limits have the reason in `failed_refit`.
+- If a change sends the variance out of range in a backtest, the model is refitted at once, and the
+  backtest fails if that fails too.
+- A constant variance has a half-life of 0. With several lags, the half-life is that of the slowest
+  part of a shock. EGARCH's is that of the variance's logarithm.
+- A long-run variance that's beyond a 64-bit float is none, even if shocks fade.
+- The same changes always give the same answers. The bunching test uses 1,999 fixed draws, so its
+  p-value is at least 0.0005.

@@ -1,4 +1,91 @@
 # spells
+A Stet package for series that have calm and stormy spells. Give it the changes, such as daily returns, and a tail probability. It fits several GARCH models, ranks them by penalized likelihood, forecasts variances and risk limits (value at risk), and backtests those limits.
 
-A Stet package that fits GARCH models, forecasts risk limits and backtests them. SPEC.md says what
-it's for.
+Add it to your project with `stet add PATH_TO_THIS_FOLDER risk/spells`.
+
+```stet
+import risk/spells
+
+// `changes` goes from oldest to newest, and has more than 250 numbers.
+fn describe(changes: [F64]) {
+  report = spells.analyze(changes, 0.01)
+  Console.print("Best model: {report.comparison.best().model}")
+  Console.print("There's a 1% chance that the next change is below {report.forecasts[0].lower}")
+  match report.half_life {
+    some(steps) => Console.print("Half of a shock fades in {steps} steps")
+    none => Console.print("Shocks never fade")
+  }
+
+  checks = report.backtest.checks
+  Console.print("{report.backtest.breach_count} breaches")
+  Console.print("Too frequent: {checks.is_too_frequent()}, bunched: {checks.is_bunched()}")
+}
+```
+
+demo/main.stet is a whole program that prints a report:
+
+    stet build demo/main.stet -o tmp/demo
+    tmp/demo                     # a made-up series
+    tmp/demo changes.txt 0.01    # your own, with one change on each line
+
+## Calls
+| Call | What it returns |
+|-|-|
+| `analyze(changes, tail_probability, horizon = 10, plan)` | A `Report`: `comparison`, `variances`, `forecasts`, `half_life`, `long_run_variance` and `backtest` |
+| `fit(changes, model)` | A `Fit`: `parameters`, `log_likelihood`, `variances`, `forecast(tail_probability, horizon = 1)`, `persistence()`, `half_life()` and `long_run_variance()` |
+| `compare(changes, candidates)` | A `Comparison`: `best()`, the `ranking`, and the `unfitted` models with their problems |
+| `backtest(changes, tail_probability, plan)` | A `Backtest`: `limits`, `breaches`, `breach_count`, `expected_breach_count` and `checks` |
+
+`plan` and `candidates` can be left out. Each call fails with a printable `Problem` if the changes can't be fitted. A tail probability is more than 0 and at most 0.5. To make one from input, use `TailProbability.of(number)`.
+
+```stet
+import risk/spells { Candidates, Model, Plan }
+
+fn look_closer(changes: [F64]) {
+  fitted = spells.fit(changes, Model { recurrence: :gjr, tails: :student_t })
+  for next in fitted.forecast(0.05, 3) { Console.print("{next.lower} to {next.upper}") }
+
+  candidates = Candidates { models: spells.all_models(2), criterion: :aic }
+  plan = Plan { candidates, side: :upper, warm_up: 500, refit_every: 100, window: none }
+  for breach in spells.backtest(changes, 0.05, plan).breaches { Console.print("{breach}") }
+}
+```
+
+## Models
+Here h is a step's variance and h′ is the next step's. The surprise e is the change less a fitted mean, and z is e / √h.
+
+| Recurrence | Next variance |
+|-|-|
+| `:constant` | h′ = ω, a baseline with no spells |
+| `:garch` | h′ = ω + βh + αe² |
+| `:gjr` | h′ = ω + βh + αe², plus γe² after a fall |
+| `:egarch` | ln h′ = ω + β ln h + α(\|z\| − E\|z\|) + γz |
+
+Each has `:normal` or `:student_t` tails. With `lags: 2` or more, each of that many recent surprises has its own α and γ. The default candidates are all eight models with one lag, ranked by BIC.
+
+Shocks fade if the persistence is less than 1. That's β for EGARCH, and otherwise β plus each α + γ/2. The fit doesn't force it below 1.
+
+Two kinds of forecast are approximate. Limits beyond the next step treat the expected variance as certain. EGARCH's variances beyond the next step, and in the long run, treat h as lognormal.
+
+## Backtests
+By default, the first 250 changes are a warm-up, and each later one is tested against its lower limit. Every 50 steps the model is chosen and fitted again, on the last 1,000 changes. So a backtest judges the whole method, errors of estimation included, and short windows can fail it even when the right model is a candidate.
+
+`checks.is_too_frequent()` is an exact binomial test, and `checks.is_bunched()` is a permutation test of the gaps between breaches. Both take a significance level, which is 0.05 by default. `checks` also has their p-values, and Kupiec's, Christoffersen's and the conditional coverage tests.
+
+The default backtest takes about a second for each 1,000 changes, on one core. One fit of a million changes takes about 7 seconds.
+
+## What's proved
+These are about the calls that return.
+- In a backtest, each limit depends only on earlier changes. Two series that agree before a step get the same limit for it, from the same model (proved.stet).
+- Every change after the warm-up gets a limit. The listed breaches are exactly the changes that went past theirs, and the breach count is the number listed.
+- If the fitted persistence is 1 or more, no long-run variance and no half-life is reported. If it's less, a half-life is.
+- No fitted model has a lower score than the one that's ranked first, and the fitted and unfitted models add up to the number of candidates.
+- A fit has one variance for each change, and refuses a series with a NaN or an infinity.
+
+## What's checked on every call
+Every fitted and forecast variance is positive and finite. A call fails with `:out_of_range` rather than return one that isn't.
+
+## What's only tested
+The numbers themselves are only tested: the fits, scores, forecasts, half-lives, long-run variances, limits and p-values. The tests compare them with an independent fit, with series whose parameters are known, with simulated futures and with published tables.
+
+The search for the most likely parameters starts from four places, and can miss a higher peak. That was rare in trials, except for series with a wild outlier or an abrupt change of scale, and mostly with normal tails.
