@@ -44,10 +44,16 @@ pub type Unfitted = comparing.Unfitted
 pub type Variance = recurrence.Variance
 
 // Fits one model to the changes, which go from oldest to newest, by maximum likelihood.
-pub fn fit(changes: [F64], model: Model) -> Fit fails Problem { fitting.fit(changes, model) }
+pub fn fit(changes: [F64], model: Model) -> Fit fails Problem {
+  claim same as fitting.fit
+
+  fitting.fit(changes, model)
+}
 
 // Fits each candidate model, and ranks them. It fails only if none of them can be fitted.
 pub fn compare(changes: [F64], candidates: Candidates = Candidates {}) -> Comparison fails Problem {
+  claim same as comparing.compare
+
   comparing.compare(changes, candidates)
 }
 
@@ -58,6 +64,8 @@ pub fn all_models(max_lags: Count = 1) -> Models { comparing.all_models(max_lags
 // often and how closely together the limits were breached.
 pub fn backtest(changes: [F64], tail_probability: TailProbability, plan: Plan = Plan {}) -> Backtest
     fails Problem {
+  claim same as backtesting.backtest
+
   backtesting.backtest(changes, tail_probability, plan)
 }
 
@@ -78,6 +86,23 @@ pub fn analyze(
   horizon: Size = 10,
   plan: Plan = Plan {},
 ) -> Report fails Problem {
+  // In particular, the backtest isn't told which model is best for the whole series.
+  claim if succeeds {
+    identical(result.backtest, backtest(changes, tail_probability, plan))
+  }
+
+  claim if succeeds {
+    identical(result.comparison, compare(changes, plan.candidates))
+  }
+
+  claim if succeeds {
+    result.variances.size == changes.size and result.forecasts.size == horizon
+  }
+
+  claim if succeeds {
+    (result.half_life is not none) == (result.comparison.best().persistence() < 1.0)
+  }
+
   claim if succeeds and not outlook.shocks_fade(result.comparison.best().parameters) {
     result.long_run_variance is none and result.half_life is none
   }

@@ -59,6 +59,10 @@ pub fn compare(changes: [F64], candidates: Candidates) -> Comparison fails Probl
     every ranked in result.ranking { not (ranked.score < result.ranking[0].score) }
   }
 
+  claim if succeeds {
+    every ranked in result.ranking { ranked.fit.variances.size == changes.size }
+  }
+
   var ranking = List<Ranked>(), unfitted = List<Unfitted>()
   for model in candidates.models {
     fitted = fit(changes, model) catch problem {

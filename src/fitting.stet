@@ -37,7 +37,11 @@ pub fn fit(changes: [F64], model: Model) -> Fit fails Problem {
 }
 
 // How much of a shock is passed on to later variances. Shocks fade only if this is less than 1.
-pub fn Fit.persistence(self) -> F64 { outlook.persistence(@parameters) }
+pub fn Fit.persistence(self) -> F64 {
+  claim (result < 1.0) == shocks_fade(@parameters)
+
+  outlook.persistence(@parameters)
+}
 
 // The steps that it takes for half of a shock to fade, or none if shocks never fade.
 pub fn Fit.half_life(self) -> F64? {
