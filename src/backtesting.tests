@@ -1,6 +1,7 @@
 import ./comparing { Candidates }
 import ./made_up
 import ./model { Model }
+import ./storm
 
 fn only(model: Model) -> Plan {
   Plan { candidates: Candidates { models: [model] }, refit_every: 250 }
@@ -41,4 +42,22 @@ test "a backtest needs a finite change to test, and a warm-up that can be fitted
   expect backtest(changes, 0.01, Plan {}) fails :too_few_changes(251)
   expect backtest(changes + [F64.nan()], 0.01, Plan {}) fails :not_finite(250)
   expect backtest(List.filled(250, 0.0) + changes, 0.01, Plan {}) fails :no_variation
+}
+
+// The limit for a step of a backtest at 1%, with the default plan.
+fn limit_at(step: Size, changes: [F64]) -> Limit {
+  backtest(changes, 0.01, Plan {}).limits[step - 250]
+}
+
+test "limits neither vanish nor explode in a storm" {
+  tested = backtest(storm.changes, 0.01, Plan {})
+  expect tested.limits.size == 50 and tested.limits.all(limit => -4.7 <= limit.value <= -2.1)
+  expect tested.limits[289 - 250].value.is_near(-2.12, 0.02)
+  expect tested.limits[290 - 250].value.is_near(-2.55, 0.02)
+  expect tested.breaches.map(breach => breach.step) == [250, 265, 269, 274, 292]
+}
+
+test "a big rise doesn't make the next limit narrower" {
+  changes = storm.changes[..250] + [each(2.0, 5.0, 10.0), 0.5]
+  expect limit_at(251, changes).value.is_near(-3.14, 0.03)
 }

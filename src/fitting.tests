@@ -1,6 +1,7 @@
 import ./made_up
 import ./model { Tails }
 import ./recurrence { Recurrence, Response }
+import ./storm
 
 fn model_of(truth: Parameters) -> Model {
   tails: Tails = if truth.distribution is :normal { :normal } else { :student_t }
@@ -137,4 +138,15 @@ test "the likelihood at its peak matches an independent fit" {
   changes = made_up.series(made_up.gjr, 300, 21)
   expect fit(changes, Model { recurrence }).log_likelihood.is_near(normal, 2e-6)
   expect fit(changes, Model { recurrence, tails: :student_t }).log_likelihood.is_near(heavy, 2e-6)
+}
+
+test "EGARCH may be lopsided either way, as far as not responding to one side" {
+  sign = each(1.0, -1.0)
+  changes = storm.changes[..250].map(change => sign * change)
+  found = fit(changes, Model { recurrence: :egarch })
+  Response { alpha, gamma } = found.parameters.responses[0]
+  expect alpha.is_near(0.141, 5e-4) and gamma.is_near(-0.141 * sign, 5e-4)
+  expect found.parameters.beta.is_near(0.9645, 5e-5)
+  expect found.log_likelihood.is_near(-278.386, 5e-4)
+  expect fit(changes, Model { recurrence: :gjr }).log_likelihood.is_near(-280.558, 5e-4)
 }
