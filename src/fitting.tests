@@ -1,6 +1,7 @@
+import random
 import ./made_up
 import ./model { Tails }
-import ./recurrence { Recurrence, Response }
+import ./recurrence { Recurrence, Response, Step }
 import ./storm
 
 fn model_of(truth: Parameters) -> Model {
@@ -149,4 +150,51 @@ test "EGARCH may be lopsided either way, as far as not responding to one side" {
   expect found.parameters.beta.is_near(0.9645, 5e-5)
   expect found.log_likelihood.is_near(-278.386, 5e-4)
   expect fit(changes, Model { recurrence: :gjr }).log_likelihood.is_near(-280.558, 5e-4)
+}
+
+// Makes the surprise at each lag larger and larger, in each direction, and leaves all else equal.
+fn expect_larger_surprises_never_calm(parameters: Parameters) {
+  mean_size = parameters.distribution.mean_size()
+  for at in 0..3 {
+    for direction in [1.0, -1.0] {
+      var history = [0.4, -1.1, 0.7].map(surprise => Step { surprise, variance: 1.5 })
+      var variances = List<F64>()
+      for size in [0.0, 0.1, 1.0, 2.0, 5.0, 10.0, 50.0] {
+        history[at].surprise = direction * size
+        variances.push(parameters.variance_after(history, mean_size) else break)
+      }
+
+      expect variances.is_sorted()
+    }
+  }
+}
+
+type Lags = Int where 1 <= it <= 3
+
+test "in any fit, a larger surprise never gives a smaller variance" (seed: Int, lags: Lags) {
+  var rng = random.new(seed)
+  truth = rng.choice([made_up.steady, made_up.garch, made_up.gjr, made_up.egarch]) else return
+  sign = if rng.chance(0.5) { 1.0 } else { -1.0 }
+  changes = made_up.series(truth, 60, seed).map(change => sign * change)
+  found = fit(changes, Model {
+    recurrence: each(Recurrence.all),
+    tails: each(Tails.all),
+    lags,
+  }) catch _ {
+    return
+  }
+
+  expect_larger_surprises_never_calm(found.parameters)
+}
+
+test "wherever a search may end, a larger surprise never gives a smaller variance" (
+  seed: Int,
+  lags: Lags,
+) {
+  model = Model { recurrence: each(Recurrence.all), tails: each(Tails.all), lags }
+
+  // Many of these land exactly on a bound, as fits do.
+  var rng = random.new(seed)
+  position = model.bounds().map(bounds => rng.normal().clamp(bounds.low, bounds.high))
+  expect_larger_surprises_never_calm(model.parameters_at(position))
 }
