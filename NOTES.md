@@ -15,6 +15,8 @@
 4. No long-run variance is reported when the fitted shocks never fade.
 5. The model that's called best has the best penalized likelihood of those that were fitted.
 6. I'm told when my data can't be fitted, and am never given a made-up answer instead.
+7. In any fitted model, and at every lag, a larger surprise in the same direction never gives a
+   smaller next variance.
 
 ## Other rules
 - Steps are positions in the list of changes, counted from 0.

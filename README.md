@@ -63,6 +63,8 @@ Here h is a step's variance and h′ is the next step's. The surprise e is the c
 
 Each has `:normal` or `:student_t` tails. With `lags: 2` or more, each of that many recent surprises has its own α and γ. The default candidates are all eight models with one lag, ranked by BIC.
 
+In every fitted model, and at every lag, a larger surprise in the same direction never gives a smaller variance, all else being equal. For EGARCH that means α ≥ |γ|, and the fit is the most likely one among those that keep it. It may be lopsided either way, as far as not responding to one side at all. So EGARCH fits can differ from those of packages that don't keep this rule.
+
 Shocks fade if the persistence is less than 1. That's β for EGARCH, and otherwise β plus each α + γ/2. The fit doesn't force it below 1.
 
 Two kinds of forecast are approximate. Limits beyond the next step treat the expected variance as certain. EGARCH's variances beyond the next step, and in the long run, treat h as lognormal.
@@ -87,5 +89,7 @@ Every fitted and forecast variance is positive and finite. A call fails with `:o
 
 ## What's only tested
 The numbers themselves are only tested: the fits, scores, forecasts, half-lives, long-run variances, limits and p-values. The tests compare them with an independent fit, with series whose parameters are known, with simulated futures and with published tables.
+
+That a larger surprise never gives a smaller variance is only tested too, on drawn fits and on drawn parameters within the search's bounds.
 
 The search for the most likely parameters starts from four places, and can miss a higher peak. That was rare in trials, except for series with a wild outlier or an abrupt change of scale, and mostly with normal tails.

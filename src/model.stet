@@ -36,10 +36,11 @@ const fewest_degrees = 2.05
 const most_degrees = 500.0
 
 // The search's coordinates are in the same order as the parameters, but are chosen so that simple
-// bounds keep the variance positive:
+// bounds keep the variance positive, and keep a larger surprise from giving a smaller one:
 //
 // - Omega is searched by its logarithm, except in EGARCH, where it may have either sign.
 // - GJR is searched by the weights of a rise and of a fall, which are alpha and alpha + gamma.
+// - So is EGARCH, where they're alpha + gamma and alpha - gamma.
 // - The degrees of freedom are searched by their reciprocal.
 //
 // Nothing here makes shocks fade. Whether they do is for the data to say.
@@ -49,8 +50,7 @@ internal fn Model.bounds(self) -> List<Bounds> {
     bounds.push(Bounds { low: 0.0, high: 1.0 })
     for _ in 0..@lags {
       bounds.push(Bounds { low: 0.0 })
-      if @recurrence is :gjr { bounds.push(Bounds { low: 0.0 }) }
-      if @recurrence is :egarch { bounds.push(Bounds {}) }
+      if @recurrence is :gjr | :egarch { bounds.push(Bounds { low: 0.0 }) }
     }
   }
 
@@ -68,9 +68,10 @@ internal fn Model.parameters_at(self, position: [F64]) -> Parameters {
     :constant => []
     :garch => List.filled_by(@lags, lag => Response { alpha: position[3 + lag] })
     :gjr | :egarch => List.filled_by(@lags, lag => {
-      alpha = position[3 + 2 * lag]
-      other = position[4 + 2 * lag]
-      Response { alpha, gamma: if @recurrence is :gjr { other - alpha } else { other } }
+      rise = position[3 + 2 * lag]
+      fall = position[4 + 2 * lag]
+      if @recurrence is :gjr { return Response { alpha: rise, gamma: fall - rise } }
+      Response { alpha: (rise + fall) / 2.0, gamma: (rise - fall) / 2.0 }
     })
   }
 
@@ -93,9 +94,12 @@ pub fn gradient(parameters: Parameters, slopes: Slopes) -> List<F64> {
   var gradient: List<F64> = [slopes.mean]
   gradient.push(if recurrence is :egarch { slopes.omega } else { slopes.omega * parameters.omega })
   if recurrence is not :constant { gradient.push(slopes.beta) }
-  for slope in slopes.responses {
-    gradient.push(if recurrence is :gjr { slope.alpha - slope.gamma } else { slope.alpha })
-    if recurrence is :gjr | :egarch { gradient.push(slope.gamma) }
+  for Response { alpha, gamma } in slopes.responses {
+    match recurrence {
+      :constant | :garch => gradient.push(alpha)
+      :gjr => gradient.extend([alpha - gamma, gamma])
+      :egarch => gradient.extend([(alpha + gamma) / 2.0, (alpha - gamma) / 2.0])
+    }
   }
 
   if parameters.distribution is :student_t(nu) {
@@ -119,11 +123,8 @@ internal fn Model.guess(self, alpha: F64, beta: F64, variance: F64) -> List<F64>
     :constant => {}
     :garch => position += [beta] + List.filled(@lags, share)
     :gjr => position += [beta] + List.filled(2 * @lags, share)
-    :egarch => {
-      // EGARCH's beta alone is its persistence, and its alpha weighs |z| and not z².
-      position.push(alpha + beta)
-      for _ in 0..@lags { position.extend([2.0 * share, 0.0]) }
-    }
+    // EGARCH's beta alone is its persistence, and its alpha weighs |z| and not z².
+    :egarch => position += [alpha + beta] + List.filled(2 * @lags, 2.0 * share)
   }
 
   if @tails is :student_t { position.push(1.0 / 8.0) }

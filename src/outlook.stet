@@ -91,8 +91,7 @@ pub fn expected_variances(
         level += feedback(parameters, response) * levels[ahead - 1 - lag]
       } else {
         seen = course.steps[lagged(course.steps.size, lag - ahead)]
-        (size, tilt) = recurrence.impacts(seen, mean_size)
-        level += response.alpha * size + response.gamma * tilt
+        level += recurrence.effect(response, seen, mean_size)
       }
     }
 

@@ -50,6 +50,22 @@ internal fn Recurrence.impacts(self, step: Step, mean_size: F64) -> (F64, F64) {
   (step.surprise * step.surprise, fall * fall)
 }
 
+// What a step adds to the level through one response.
+internal fn Recurrence.effect(self, response: Response, step: Step, mean_size: F64) -> F64 {
+  (size, tilt) = @impacts(step, mean_size)
+  if self is not :egarch { return response.alpha * size + response.gamma * tilt }
+
+  // The side's weight is worked out first. If alpha and gamma were applied apart, then on a side
+  // where they cancel, rounding could give a larger surprise a smaller effect.
+  weight = if tilt < 0.0 {
+    response.alpha - response.gamma
+  } else {
+    response.alpha + response.gamma
+  }
+
+  weight * tilt.abs() - response.alpha * mean_size
+}
+
 // The position of the step that came `lag` steps before the last of `count`. The first step stands
 // in for any that would come before the series began.
 pub fn lagged(count: Size, lag: Size) -> Size { max(count - 1 - lag, 0) }
@@ -61,8 +77,7 @@ internal fn Parameters.variance_after(self, history: [Step], mean_size: F64) -> 
 
   var level = @omega + @beta * @recurrence.level_of(history[history.size - 1].variance)
   for lag, response in @responses {
-    (size, tilt) = @recurrence.impacts(history[lagged(history.size, lag)], mean_size)
-    level += response.alpha * size + response.gamma * tilt
+    level += @recurrence.effect(response, history[lagged(history.size, lag)], mean_size)
   }
 
   @recurrence.variance_at(level)
