@@ -61,3 +61,16 @@ test "a big rise doesn't make the next limit narrower" {
   changes = storm.changes[..250] + [each(2.0, 5.0, 10.0), 0.5]
   expect limit_at(251, changes).value.is_near(-3.14, 0.03)
 }
+
+test "limits stay within reason after a trading halt" {
+  changes = storm.changes[..230] + List.filled(20, 0.0) + storm.changes[250..]
+  expect backtest(changes, 0.01, Plan {}).limits.all(limit => limit.value >= -25.0)
+}
+
+test "a crash that takes the model over its ceiling brings a new model at once" {
+  changes = storm.changes[..250] + [-90.0, 0.5]
+  [before, after] = backtest(changes, 0.01, Plan {}).limits else panic("not two limits")
+  expect before.value.is_near(-3.40, 0.03) and before.model == Model { recurrence: :egarch }
+  expect after.value.is_near(-143.8, 1.4)
+  expect after.model == Model { recurrence: :gjr, tails: :student_t }
+}

@@ -1,4 +1,5 @@
 import ./made_up
+import ./storm
 
 test "the model that made the series comes first" {
   (truth, name) = each(
@@ -43,4 +44,15 @@ test "a comparison fails if no model can be fitted" {
 
 test "more lags give more candidates, but no more constant ones" {
   expect all_models(2).size == 14 and Set.of(all_models(2).map(model => "{model}")).size == 14
+}
+
+test "when a peg breaks, the models whose limits are beyond reason aren't ranked" {
+  changes = storm.changes[..250].map(change => change / 100.0) + [-15.0]
+  comparison = compare(changes, Candidates {})
+  expect comparison.best().model == Model { recurrence: :gjr, tails: :student_t }
+  expect comparison.best().forecast(0.01)[0].lower.is_near(-27.6, 0.27)
+  for model in [Model { recurrence: :garch }, Model { recurrence: :gjr }] {
+    expect comparison.unfitted.any(unfitted => unfitted.model == model)
+    expect fit(changes, model) fails _
+  }
 }
