@@ -1,6 +1,7 @@
 // Laws about the calls that a user makes. This file is only here for its proofs, and can't be
 // imported.
-import ./spells { Plan, TailProbability, backtest }
+import ./spells { Model, Plan, TailProbability, backtest, fit }
+import ./src/ceiling { is_under_ceiling }
 
 // If two series agree before a step, their backtests set the same limit for it, by the same model,
 // whatever comes at that step or later.
@@ -16,5 +17,20 @@ pub proof fn no_limit_looks_ahead(
   claim if backtest(a, tail_probability, plan) returns first
       and backtest(b, tail_probability, plan) returns second {
     identical(first.limits[step - plan.warm_up], second.limits[step - plan.warm_up])
+  }
+}
+
+// A forecast for the next step is under the ceiling of the changes that were fitted.
+pub proof fn no_next_forecast_is_over_the_ceiling(
+  changes: [F64],
+  model: Model,
+  tail_probability: TailProbability,
+  horizon: Size,
+) {
+  require horizon > 0
+
+  claim if fit(changes, model) returns fitted
+      and fitted.forecast(tail_probability, horizon) returns forecasts {
+    is_under_ceiling(forecasts[0].variance, fitted.parameters.mean, changes)
   }
 }

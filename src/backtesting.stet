@@ -2,7 +2,7 @@
 import ./distribution { TailProbability }
 import ./judging { Checks, judge }
 import ./problem { Problem, check_finite }
-import ./tracking { Limit, Plan, Side, is_limit_after }
+import ./tracking { Limit, Plan, Side, is_limit_after, is_limit_under_ceiling }
 
 pub data Breach { step: Size, change: F64, limit: F64 }
 
@@ -22,6 +22,12 @@ pub fn backtest(changes: [F64], tail_probability: TailProbability, plan: Plan) -
     result.limits.size == changes.size - plan.warm_up and every i, limit in result.limits {
       limit.step == plan.warm_up + i
         and is_limit_after(changes[..limit.step], limit, tail_probability, plan)
+    }
+  }
+
+  claim if succeeds {
+    every limit in result.limits {
+      is_limit_under_ceiling(changes[..limit.step], limit, tail_probability, plan)
     }
   }
 

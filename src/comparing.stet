@@ -63,6 +63,10 @@ pub fn compare(changes: [F64], candidates: Candidates) -> Comparison fails Probl
     every ranked in result.ranking { ranked.fit.variances.size == changes.size }
   }
 
+  claim if succeeds {
+    every ranked in result.ranking { ranked.fit.stays_under_ceiling(changes) }
+  }
+
   var ranking = List<Ranked>(), unfitted = List<Unfitted>()
   for model in candidates.models {
     fitted = fit(changes, model) catch problem {

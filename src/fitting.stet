@@ -1,4 +1,5 @@
 // A model that's been fitted to a series.
+import ./ceiling { is_under_ceiling }
 import ./distribution { TailProbability }
 import ./estimate { Sample }
 import ./likelihood
@@ -23,6 +24,7 @@ pub fn fit(changes: [F64], model: Model) -> Fit fails Problem {
     result.model == model and result.variances.size == changes.size
   }
 
+  claim if succeeds { result.stays_under_ceiling(changes) }
   claim if any change in changes { not change.is_finite() } { fails }
 
   if changes.size <= model.parameter_count() { fail :too_few_changes(model.parameter_count() + 1) }
@@ -34,6 +36,12 @@ pub fn fit(changes: [F64], model: Model) -> Fit fails Problem {
   if not log_likelihood.is_finite() { fail :out_of_range }
   variances = course.steps.map(step => step.variance)
   Fit { model, parameters, log_likelihood, variances, ending: course.last(model.lags) }
+}
+
+// Each fitted variance is under the ceiling, and so is the next step's.
+internal spec fn Fit.stays_under_ceiling(self, changes: [F64]) -> Bool {
+  is_under_ceiling(@ending.next_variance, @parameters.mean, changes)
+    and every variance in @variances { is_under_ceiling(variance, @parameters.mean, changes) }
 }
 
 // How much of a shock is passed on to later variances. Shocks fade only if this is less than 1.
@@ -72,6 +80,7 @@ internal fn Forecast.new(mean: F64, variance: Variance, critical_value: F64) -> 
 pub fn Fit.forecast(self, tail_probability: TailProbability, horizon: Size = 1) -> List<Forecast>
     fails Problem {
   claim if succeeds { result.size == horizon }
+  claim if succeeds and horizon > 0 { result[0].variance == @ending.next_variance }
 
   variances = outlook.expected_variances(@parameters, @ending, horizon) else fail :out_of_range
   critical_value = @parameters.distribution.critical_value(tail_probability)

@@ -78,6 +78,7 @@ pub fn expected_variances(
   require course.steps.size > 0
 
   claim if result is some(variances) { variances.size == horizon }
+  claim if result is some(variances) and horizon > 0 { variances[0] == course.next_variance }
 
   Parameters { recurrence, omega, responses, beta, distribution, .. } = parameters
   mean_size = distribution.mean_size()

@@ -1,5 +1,6 @@
 // Sets the limit for each step of a backtest in turn. Nothing here is ever given a change that
 // comes at or after the step whose limit it's setting.
+import ./ceiling { is_under_ceiling }
 import ./comparing { Candidates, compare }
 import ./distribution { TailProbability }
 import ./fitting { Forecast }
@@ -34,21 +35,35 @@ type Tracker {
   critical_value: F64,
   course: Course,
   failed_refit: Problem? = none,
+  first_seen: ProofOnly<Size>,  // The position of the first change that the model was fitted to.
 }
 
 // Chooses and fits a model for the step that follows `past`.
 fn Tracker.new(past: [F64], tail_probability: TailProbability, plan: Plan) -> Tracker
     fails Problem {
-  comparison = compare(past.last_items(plan.window else past.size), plan.candidates)
+  claim if succeeds { result.stays_under_ceiling(past) }
+
+  window = past.last_items(plan.window else past.size)
+  comparison = compare(window, plan.candidates)
   best = comparison.best()
   critical_value = best.parameters.distribution.critical_value(tail_probability)
-  Tracker { model: best.model, parameters: best.parameters, critical_value, course: best.ending }
+  Tracker {
+    model: best.model,
+    parameters: best.parameters,
+    critical_value,
+    course: best.ending,
+    first_seen: proof_only(past.size - window.size),
+  }
 }
 
 // Moves on to the step that follows `past`, of which this tracker has seen all but the last change.
 fn Tracker.after(self, past: [F64], tail_probability: TailProbability, plan: Plan) -> Tracker
     fails Problem {
   require past.size > plan.warm_up
+
+  claim if succeeds and @stays_under_ceiling(past[..past.size - 1]) {
+    result.stays_under_ceiling(past)
+  }
 
   // A wild change can send the variance out of range, and then it's time to refit too.
   carried = @carried_through(past[past.size - 1])
@@ -91,6 +106,12 @@ pub fn limits(changes: [F64], tail_probability: TailProbability, plan: Plan) -> 
     }
   }
 
+  claim if succeeds {
+    every i, limit in result {
+      is_limit_under_ceiling(changes[..plan.warm_up + i], limit, tail_probability, plan)
+    }
+  }
+
   var tracker = Tracker.new(changes[..plan.warm_up], tail_probability, plan)
   var found: List<Limit> = [tracker.limit(plan.warm_up, plan.side)]
   for step in plan.warm_up + 1..changes.size {
@@ -99,6 +120,11 @@ pub fn limits(changes: [F64], tail_probability: TailProbability, plan: Plan) -> 
       and identical(known, tracker)
     invariant every i, limit in found {
       is_limit_after(changes[..plan.warm_up + i], limit, tail_probability, plan)
+    }
+
+    invariant tracker.stays_under_ceiling(changes[..step - 1])
+    invariant every i, limit in found {
+      is_limit_under_ceiling(changes[..plan.warm_up + i], limit, tail_probability, plan)
     }
 
     tracker = tracker.after(changes[..step], tail_probability, plan)
@@ -123,4 +149,22 @@ pub spec fn is_limit_after(
 ) -> Bool {
   tracker_after(past, tail_probability, plan) returns tracker
     and identical(limit, tracker.limit(past.size, plan.side))
+}
+
+// A model has seen the changes that it was fitted to, and those that it's been carried through.
+spec fn Tracker.stays_under_ceiling(self, past: [F64]) -> Bool {
+  @first_seen <= past.size
+    and is_under_ceiling(@course.next_variance, @parameters.mean, past[@first_seen..])
+}
+
+// The limit that follows `past` is under the ceiling of the model that set it.
+pub spec fn is_limit_under_ceiling(
+  past: [F64],
+  limit: Limit,
+  tail_probability: TailProbability,
+  plan: Plan,
+) -> Bool {
+  tracker_after(past, tail_probability, plan) returns tracker
+    and tracker.first_seen <= past.size
+    and is_under_ceiling(limit.variance, tracker.parameters.mean, past[tracker.first_seen..])
 }
