@@ -9,7 +9,8 @@
 
 ## Rules that must always hold
 1. Every fitted and forecast variance is positive.
-2. In a backtest, each limit uses only earlier observations. That goes for the choice of model too.
+2. In a backtest, each limit uses only earlier observations. That goes for the choice of model, and
+   for the limit's ceiling, too.
 3. A backtest's breach count equals the number of listed breaches, and a step is listed exactly
    when its change went past its limit.
 4. No long-run variance is reported when the fitted shocks never fade.
@@ -17,6 +18,8 @@
 6. I'm told when my data can't be fitted, and am never given a made-up answer instead.
 7. In any fitted model, and at every lag, a larger surprise in the same direction never gives a
    smaller next variance.
+8. No fitted variance, next-step forecast or backtest limit has a standard deviation above three
+   times the greatest distance from the mean that its model has seen.
 
 ## Other rules
 - Steps are positions in the list of changes, counted from 0.
@@ -34,7 +37,10 @@
 - If a backtest's first fit fails, so does the backtest. If a later one fails, the earlier fit stays
   in use, and its limits have the reason in `failed_refit`.
 - If a change sends the variance out of range in a backtest, the model is refitted at once, and the
-  backtest fails if that fails too.
+  backtest fails if that fails too. A refit that's brought forward, by that or by the ceiling,
+  doesn't move the regular ones.
+- A refit starts the ceiling afresh from its own window. If it fails, the earlier fit keeps its own.
+- The ceiling judges a model's most likely fit. A less likely one isn't used to get under it.
 - A constant variance has a half-life of 0. With several lags, the half-life is that of the slowest
   part of a shock. EGARCH's is that of the variance's logarithm.
 - A long-run variance that's beyond a 64-bit float is none, even if shocks fade.

@@ -69,6 +69,14 @@ Shocks fade if the persistence is less than 1. That's β for EGARCH, and otherwi
 
 Two kinds of forecast are approximate. Limits beyond the next step treat the expected variance as certain. EGARCH's variances beyond the next step, and in the long run, treat h as lognormal.
 
+## The ceiling
+Take the greatest distance from a model's fitted mean of any change that it has seen: those that it was fitted to and, in a backtest, those that it has been carried through since. The square root of a fitted variance, of the next step's variance or of a backtest limit's variance is at most three times that distance.
+
+- A fit that goes over the ceiling fails with `:over_ceiling`. Its variances aren't trimmed to fit.
+- A comparison lists such a model as unfitted, and ranks the rest.
+- If a change takes a backtest's model over the ceiling, the model is chosen and fitted again at once. If that fails, so does the backtest.
+- Forecasts beyond the next step, and the long-run variance, have no ceiling.
+
 ## Backtests
 By default, the first 250 changes are a warm-up, and each later one is tested against its lower limit. Every 50 steps the model is chosen and fitted again, on the last 1,000 changes. So a backtest judges the whole method, errors of estimation included, and short windows can fail it even when the right model is a candidate.
 
@@ -86,6 +94,8 @@ These are about the calls that return.
 
 ## What's checked on every call
 Every fitted and forecast variance is positive and finite. A call fails with `:out_of_range` rather than return one that isn't.
+
+No fitted variance, next-step forecast or backtest limit is over the ceiling. It's proved that none gets past this check, and that a limit's ceiling comes only from earlier changes.
 
 ## What's only tested
 The numbers themselves are only tested: the fits, scores, forecasts, half-lives, long-run variances, limits and p-values. The tests compare them with an independent fit, with series whose parameters are known, with simulated futures and with published tables.

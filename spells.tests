@@ -22,6 +22,7 @@ test "a report has no long-run variance if shocks never fade" {
 test "a refusal can be shown to a person" {
   message = "{analyze([1.0, 2.0], 0.01).variances.size}" catch problem { "{problem}" }
   expect message == "at least 251 changes are needed"
+  expect "{Problem.over_ceiling}".contains("standard deviation is more than three times")
 }
 
 test "a tail probability is more than 0, and at most a half" {

@@ -52,7 +52,7 @@ test "when a peg breaks, the models whose limits are beyond reason aren't ranked
   expect comparison.best().model == Model { recurrence: :gjr, tails: :student_t }
   expect comparison.best().forecast(0.01)[0].lower.is_near(-27.6, 0.27)
   for model in [Model { recurrence: :garch }, Model { recurrence: :gjr }] {
-    expect comparison.unfitted.any(unfitted => unfitted.model == model)
-    expect fit(changes, model) fails _
+    expect comparison.unfitted.has(Unfitted { model, problem: :over_ceiling })
+    expect fit(changes, model) fails :over_ceiling
   }
 }

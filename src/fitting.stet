@@ -1,5 +1,5 @@
 // A model that's been fitted to a series.
-import ./ceiling { is_under_ceiling }
+import ./ceiling { Ceiling, is_under_ceiling }
 import ./distribution { TailProbability }
 import ./estimate { Sample }
 import ./likelihood
@@ -17,6 +17,7 @@ pub type Fit {
   pub readonly variances: List<Variance>,
 
   internal ending: Course,
+  internal ceiling: Ceiling,
 }
 
 pub fn fit(changes: [F64], model: Model) -> Fit fails Problem {
@@ -35,12 +36,19 @@ pub fn fit(changes: [F64], model: Model) -> Fit fails Problem {
   log_likelihood = likelihood.log_likelihood(parameters.distribution, course.steps)
   if not log_likelihood.is_finite() { fail :out_of_range }
   variances = course.steps.map(step => step.variance)
-  Fit { model, parameters, log_likelihood, variances, ending: course.last(model.lags) }
+  ceiling = Ceiling.new(parameters.mean, changes)
+  if not (ceiling.allows(course.next_variance)
+      and variances.all(variance => ceiling.allows(variance))) {
+    fail :over_ceiling
+  }
+
+  Fit { model, parameters, log_likelihood, variances, ending: course.last(model.lags), ceiling }
 }
 
 // Each fitted variance is under the ceiling, and so is the next step's.
 internal spec fn Fit.stays_under_ceiling(self, changes: [F64]) -> Bool {
-  is_under_ceiling(@ending.next_variance, @parameters.mean, changes)
+  @ceiling.comes_from(@parameters.mean, changes)
+    and is_under_ceiling(@ending.next_variance, @parameters.mean, changes)
     and every variance in @variances { is_under_ceiling(variance, @parameters.mean, changes) }
 }
 

@@ -7,6 +7,7 @@ pub type Problem =
   | collapsed
   | no_convergence
   | out_of_range
+  | over_ceiling
 
 pub Problem is Shown {
   fn text(self) -> Text {
@@ -17,6 +18,8 @@ pub Problem is Shown {
       :collapsed => "the fitted variance collapsed toward 0, as it can when many changes are equal"
       :no_convergence => "the search for the most likely parameters didn't settle"
       :out_of_range => "a variance is too large or too small for a 64-bit float"
+      :over_ceiling =>
+        "a fitted standard deviation is more than three times any change's distance from the mean"
     }
   }
 }

@@ -1,6 +1,6 @@
 // Sets the limit for each step of a backtest in turn. Nothing here is ever given a change that
 // comes at or after the step whose limit it's setting.
-import ./ceiling { is_under_ceiling }
+import ./ceiling { Ceiling, is_under_ceiling }
 import ./comparing { Candidates, compare }
 import ./distribution { TailProbability }
 import ./fitting { Forecast }
@@ -34,6 +34,7 @@ type Tracker {
   parameters: Parameters,
   critical_value: F64,
   course: Course,
+  ceiling: Ceiling,
   failed_refit: Problem? = none,
   first_seen: ProofOnly<Size>,  // The position of the first change that the model was fitted to.
 }
@@ -52,6 +53,7 @@ fn Tracker.new(past: [F64], tail_probability: TailProbability, plan: Plan) -> Tr
     parameters: best.parameters,
     critical_value,
     course: best.ending,
+    ceiling: best.ceiling,
     first_seen: proof_only(past.size - window.size),
   }
 }
@@ -65,7 +67,8 @@ fn Tracker.after(self, past: [F64], tail_probability: TailProbability, plan: Pla
     result.stays_under_ceiling(past)
   }
 
-  // A wild change can send the variance out of range, and then it's time to refit too.
+  // A wild change can send the variance out of range or over the ceiling, and then it's time to
+  // refit too.
   carried = @carried_through(past[past.size - 1])
   is_refit_due = (past.size - plan.warm_up) % plan.refit_every == 0
   if not is_refit_due and carried is some(next) { return next }
@@ -77,7 +80,10 @@ fn Tracker.after(self, past: [F64], tail_probability: TailProbability, plan: Pla
 }
 
 fn Tracker.carried_through(self, change: F64) -> Tracker? {
-  Tracker { ..copy self, course: (try @parameters.carry_on(@course, change)).last(@model.lags) }
+  course = try @parameters.carry_on(@course, change)
+  ceiling = @ceiling.after(change)
+  if not ceiling.allows(course.next_variance) { return none }
+  Tracker { ..copy self, course: course.last(@model.lags), ceiling }
 }
 
 fn Tracker.limit(self, step: Size, side: Side) -> Limit {
@@ -154,6 +160,7 @@ pub spec fn is_limit_after(
 // A model has seen the changes that it was fitted to, and those that it's been carried through.
 spec fn Tracker.stays_under_ceiling(self, past: [F64]) -> Bool {
   @first_seen <= past.size
+    and @ceiling.comes_from(@parameters.mean, past[@first_seen..])
     and is_under_ceiling(@course.next_variance, @parameters.mean, past[@first_seen..])
 }
 

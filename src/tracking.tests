@@ -1,6 +1,7 @@
 import ./fitting { fit }
 import ./made_up
 import ./recurrence { Recurrence }
+import ./storm
 
 fn plan_for(model: Model) -> Plan {
   Plan { candidates: Candidates { models: [model] }, warm_up: 60, refit_every: 7, window: 70 }
@@ -80,4 +81,11 @@ test "a change that overflows the variance brings the refit forward" {
     candidates: Candidates { models },
     warm_up: 500,
   }) fails :out_of_range
+}
+
+test "if a change takes the model over its ceiling and the refit fails, so does the backtest" {
+  changes = storm.changes[..250] + [-90.0, 0.5]
+  candidates = Candidates { models: [Model { recurrence: :egarch }] }
+  expect limits(changes[..251], 0.01, Plan { candidates }).size == 1
+  expect limits(changes, 0.01, Plan { candidates, refit_every: each(1, 50) }) fails :over_ceiling
 }
