@@ -95,7 +95,7 @@ These are about the calls that return.
 ## What's checked on every call
 Every fitted and forecast variance is positive and finite. A call fails with `:out_of_range` rather than return one that isn't.
 
-No fitted variance, next-step forecast or backtest limit is over the ceiling. It's proved that none gets past this check, and that a limit's ceiling comes only from earlier changes.
+No fitted variance, next-step forecast or backtest limit is over the ceiling. It's proved that none gets past this check, and that a limit's ceiling comes only from earlier changes. That nothing under the ceiling is refused, and that a refit comes just when it's needed, is only tested.
 
 ## What's only tested
 The numbers themselves are only tested: the fits, scores, forecasts, half-lives, long-run variances, limits and p-values. The tests compare them with an independent fit, with series whose parameters are known, with simulated futures and with published tables.

@@ -198,3 +198,34 @@ test "wherever a search may end, a larger surprise never gives a smaller varianc
   position = model.bounds().map(bounds => rng.normal().clamp(bounds.low, bounds.high))
   expect_larger_surprises_never_calm(model.parameters_at(position))
 }
+
+test "a fit is refused just when its most likely variances go over the ceiling" (seed: Int) {
+  var rng = random.new(seed), changes = made_up.series(made_up.gjr, 60, seed)
+  changes[each(30, 59)] *= F64(100).pow(rng.float())
+  model = Model { recurrence: each(Recurrence.garch, :gjr, :egarch), tails: :student_t }
+  sample = Sample.new(changes)
+  parameters = sample.most_likely(model) catch _ { return }
+
+  var history = List<(F64, F64)>()
+  var variances: List<F64> = [sample.first_variance() else panic("out of range")]
+  for at, change in changes {
+    history.push((change - parameters.mean, variances[at]))
+    variances.push(made_up.plain_variance(parameters, history))
+  }
+
+  if variances.any(variance => history.all(((surprise, _)) => variance > 9.0 * surprise.powi(2))) {
+    expect fit(changes, model) fails :over_ceiling
+  } else {
+    found = fit(changes, model)
+    expect found.parameters == parameters
+    for at, variance in found.variances { expect (variance / variances[at]).is_near(1.0, 1e-9) }
+  }
+}
+
+test "forecasts beyond the next step have no ceiling" {
+  explosive = Parameters { ..made_up.garch, responses: [Response { alpha: 0.2 }] }
+  changes = made_up.series(explosive, 500, 10)
+  found = fit(changes, Model { recurrence: :garch })
+  far = found.forecast(0.01, 1000)[999].variance.sqrt()
+  expect changes.all(change => far > 3.0 * (change - found.parameters.mean).abs())
+}

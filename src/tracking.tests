@@ -1,4 +1,6 @@
-import ./fitting { fit }
+import random
+import ./comparing { Models }
+import ./fitting { Fit }
 import ./made_up
 import ./recurrence { Recurrence }
 import ./storm
@@ -7,28 +9,94 @@ fn plan_for(model: Model) -> Plan {
   Plan { candidates: Candidates { models: [model] }, warm_up: 60, refit_every: 7, window: 70 }
 }
 
+// The limit for `step` by a model that was chosen at `refit`, worked out from the start of its
+// window. It's none if the variance is out of range or over the ceiling.
+fn plain_limit(changes: [F64], fitted: Fit, refit: Size, step: Size, side: Side) -> Limit? {
+  Parameters { mean, distribution, .. } = fitted.parameters
+  var history = List<(F64, F64)>(), variance = F64(fitted.variances[0]), distance = 0.0
+  for change in changes[refit - fitted.variances.size..step] {
+    history.push((change - mean, variance))
+    variance = made_up.plain_variance(fitted.parameters, history)
+    distance = max(distance, (change - mean).abs())
+  }
+
+  if variance > 9.0 * distance * distance { return none }
+  reach = distribution.critical_value(0.05) * variance.sqrt()
+  value = if side is :lower { mean - reach } else { mean + reach }
+  Limit {
+    step,
+    value,
+    variance: try Variance.of(variance),
+    model: fitted.model,
+    failed_refit: none,
+  }
+}
+
+// A backtest at 5% that starts again at each step.
+fn plain_limits(changes: [F64], plan: Plan) -> List<Limit> fails Problem {
+  var fitted = plain_choice(changes[..plan.warm_up], plan), refit: Size = plan.warm_up
+  var found = List<Limit>(), failed_refit: Problem? = none
+  for step in plan.warm_up..changes.size {
+    is_usable = plain_limit(changes, fitted, refit, step, plan.side) is not none
+    if (step - plan.warm_up) % plan.refit_every == 0 or not is_usable {
+      {
+        fitted = plain_choice(changes[..step], plan)
+        refit = step
+        failed_refit = none
+      } catch problem {
+        if not is_usable { fail problem }
+        failed_refit = problem
+      }
+    }
+
+    limit = plain_limit(changes, fitted, refit, step, plan.side) else panic("a bad fit was chosen")
+    found.push(Limit { ..limit, failed_refit })
+  }
+
+  found
+}
+
+fn plain_choice(past: [F64], plan: Plan) -> Fit fails Problem {
+  start = if plan.window is some(size) { max(past.size - size, 0) } else { 0 }
+  compare(past[start..], plan.candidates).best()
+}
+
+fn expect_same_limits(found: [Limit], expected: [Limit]) {
+  expect found.size == expected.size
+  for i, limit in found {
+    Limit { value, variance, .. } = expected[i]
+    expect Limit { ..limit, value, variance } == expected[i]
+    expect limit.value.is_near(value, 1e-11 * variance.sqrt())
+    expect limit.variance.is_near(variance, 1e-11 * variance)
+  }
+}
+
 test "the limits match a plain backtest that starts again at each step" {
   changes = made_up.series(made_up.gjr, 90, 12)
   model = Model { recurrence: each(Recurrence.all), tails: :student_t, lags: each(1, 2) }
   side = each(Side.all)
   window: Count? = if each(false, true) { 70 } else { none }
-  found = limits(changes, 0.05, Plan { ..plan_for(model), side, window })
+  plan = Plan { ..plan_for(model), side, window }
+  found = limits(changes, 0.05, plan)
   expect found.map(limit => limit.step) == List.filled_by(30, i => 60 + i)
-  for limit in found {
-    refit = 60 + (limit.step - 60) / 7 * 7
-    start = if window is none { 0 } else { max(refit - 70, 0) }
-    fitted = fit(changes[start..refit], model)
-    Parameters { mean, distribution, .. } = fitted.parameters
-    var history = List<(F64, F64)>(), variance = F64(fitted.variances[0])
-    for change in changes[start..limit.step] {
-      history.push((change - mean, variance))
-      variance = made_up.plain_variance(fitted.parameters, history)
-    }
+  expect found.all(limit => limit.failed_refit is none)
+  expect_same_limits(found, plain_limits(changes, plan))
+}
 
-    reach = distribution.critical_value(0.05) * variance.sqrt()
-    expect limit.value.is_near(if side is :lower { mean - reach } else { mean + reach }, 1e-9)
-    expect limit.variance.is_near(variance, 1e-9) and limit.failed_refit is none
+test "after wild changes, a backtest refits or fails just when a plain one does" (seed: Int) {
+  var rng = random.new(seed), changes = made_up.series(made_up.egarch, 80, seed)
+  for _ in 0..3 { changes[rng.below(80)] *= F64(100).pow(rng.float()) }
+
+  // With a constant variance to fall back on, a refit seldom fails.
+  models: Models = [Model { recurrence: :egarch }, Model { recurrence: :constant }]
+  candidates = Candidates { models: models[..each(1, 2)] }
+  plan = Plan { candidates, warm_up: 60, refit_every: 7, window: 50 }
+  expected = plain_limits(changes, plan) catch problem {
+    expect limits(changes, 0.05, plan) fails problem
+    return
   }
+
+  expect_same_limits(limits(changes, 0.05, plan), expected)
 }
 
 test "a limit is the same whatever comes at or after its step, and the next one isn't" {
@@ -88,4 +156,14 @@ test "if a change takes the model over its ceiling and the refit fails, so does 
   candidates = Candidates { models: [Model { recurrence: :egarch }] }
   expect limits(changes[..251], 0.01, Plan { candidates }).size == 1
   expect limits(changes, 0.01, Plan { candidates, refit_every: each(1, 50) }) fails :over_ceiling
+}
+
+test "a crash that the model was carried through goes on holding its ceiling up" {
+  changes = storm.changes[..250] + [-60.0, 0.5, 0.5, 0.5]
+  plan = Plan { candidates: Candidates { models: [Model { recurrence: :garch }] } }
+  found = limits(changes, 0.05, plan)
+  expect_same_limits(found, plain_limits(changes, plan))
+
+  // No change before the crash is as much as 3 from the mean.
+  expect found[1..].all(limit => limit.variance.sqrt() > 9.0)
 }
