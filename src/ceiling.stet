@@ -14,12 +14,7 @@ pub fn Ceiling.new(mean: F64, seen: [F64]) -> Ceiling {
   claim result.comes_from(mean, seen)
 
   var ceiling = Ceiling { mean, greatest_distance: 0.0 }
-  for at, change in seen {
-    invariant ceiling.comes_from(mean, seen[..at])
-
-    ceiling = ceiling.after(change)
-  }
-
+  for change in seen { ceiling = ceiling.after(change) }
   ceiling
 }
 

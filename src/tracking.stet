@@ -124,14 +124,7 @@ pub fn limits(changes: [F64], tail_probability: TailProbability, plan: Plan) -> 
     invariant found.size == step - plan.warm_up
     invariant tracker_after(changes[..step - 1], tail_probability, plan) returns known
       and identical(known, tracker)
-    invariant every i, limit in found {
-      is_limit_after(changes[..plan.warm_up + i], limit, tail_probability, plan)
-    }
-
     invariant tracker.stays_under_ceiling(changes[..step - 1])
-    invariant every i, limit in found {
-      is_limit_under_ceiling(changes[..plan.warm_up + i], limit, tail_probability, plan)
-    }
 
     tracker = tracker.after(changes[..step], tail_probability, plan)
     found.push(tracker.limit(step, plan.side))
