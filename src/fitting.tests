@@ -229,3 +229,9 @@ test "forecasts beyond the next step have no ceiling" {
   far = found.forecast(0.01, 1000)[999].variance.sqrt()
   expect changes.all(change => far > 3.0 * (change - found.parameters.mean).abs())
 }
+
+test "a fit to a series with a halt isn't left where the search began" {
+  changes = storm.changes[..30] + List.filled(30, 0.0) + storm.changes[60..250]
+  found = fit(changes, Model { recurrence: :egarch, tails: :student_t })
+  expect found.log_likelihood > -155.0
+}
