@@ -235,3 +235,28 @@ test "a fit to a series with a halt isn't left where the search began" {
   found = fit(changes, Model { recurrence: :egarch, tails: :student_t })
   expect found.log_likelihood > -155.0
 }
+
+fn expect_no_gain(found: Fit, changes: [F64], nudge: fn(edit Parameters, F64)) {
+  for amount in [1e-4, -1e-4] {
+    var nudged = copy found.parameters
+    nudge(edit nudged, amount)
+    course = nudged.run(changes, found.variances[0]) else continue
+    gain = likelihood.log_likelihood(nudged.distribution, course.steps) - found.log_likelihood
+    expect gain < 1e-3
+  }
+}
+
+test "wherever a halt comes, no small move makes a fit more likely" {
+  start = 30 * each(0..8)
+  size = each(10, 30)
+  changes = storm.changes[..start] + List.filled(size, 0.0) + storm.changes[start + size..250]
+  model = Model { recurrence: each(Recurrence.garch, :gjr, :egarch), tails: each(Tails.all) }
+  found = fit(changes, model) catch _ { return }
+  expect_no_gain(found, changes, (edit p, amount) => p.mean += amount)
+  expect_no_gain(found, changes, (edit p, amount) => p.omega *= 1.0 + amount)
+  expect_no_gain(found, changes, (edit p, amount) => p.beta = (p.beta + amount).clamp(0.0, 1.0))
+  expect_no_gain(found, changes, (edit p, amount) => {
+    p.responses[0].alpha *= 1.0 + amount
+    p.responses[0].gamma *= 1.0 + amount
+  })
+}
