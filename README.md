@@ -102,4 +102,4 @@ The numbers themselves are only tested: the fits, scores, forecasts, half-lives,
 
 That a larger surprise never gives a smaller variance is only tested too, on drawn fits and on drawn parameters within the search's bounds.
 
-The search for the most likely parameters starts from four places, and can miss a higher peak. That was rare in trials, except for series with a wild outlier or an abrupt change of scale, and mostly with normal tails.
+The search for the most likely parameters starts from four places, and can miss a higher peak. That was rare in trials, except for series with a wild outlier, a halt or an abrupt change of scale, and mostly with normal tails.

@@ -1,7 +1,7 @@
 // Finds a model's most likely parameters.
 import math
 import ./likelihood
-import ./minimize { Point, minimize }
+import ./minimize { Bounds, Point, minimize }
 import ./model { Model, gradient }
 import ./problem { Problem, check_finite }
 import ./recurrence { Parameters, Variance }
@@ -72,11 +72,22 @@ fn Sample.climb(self, model: Model, alpha: F64, beta: F64) -> Point fails Proble
   starts =
     [1.0, mean_square].filter_map(variance => @evaluate(model, model.guess(alpha, beta, variance)))
   start = starts.min_by(point => point.value) else fail :out_of_range
-  peak = minimize(start, model.bounds(), position => @evaluate(model, position))
-    else fail :no_convergence
+  peak = @peak_above(start, model) else fail :no_convergence
   course = model.parameters_at(peak.position).run(@values, @opening) else fail :out_of_range
   if course.steps.any(step => step.variance < collapsed_variance) { fail :collapsed }
   peak
+}
+
+fn Sample.peak_above(self, start: Point, model: Model) -> Point? {
+  var bounds = model.bounds()
+  peak = try minimize(start, bounds, position => @evaluate(model, position))
+  if model.recurrence is not :egarch { return peak }
+
+  // EGARCH's likelihood has a corner wherever the mean equals a change. A halt can make one so
+  // sharp that no step which moves the mean is a gain, so the search goes on with the mean held
+  // still.
+  bounds[0] = Bounds { low: peak.position[0], high: peak.position[0] }
+  minimize(peak, bounds, position => @evaluate(model, position))
 }
 
 // The function to minimize, which is minus the log-likelihood for each change.
