@@ -1,11 +1,7 @@
 # Notes
 
 ## Open questions
-- **How many surprises are "recent"?** A model weighs the last one by default, and any number on
-  request (`lags`). It always weighs just one earlier variance.
-- **Which tail is the risk?** A forecast gives a limit on each side. A backtest checks the lower
-  one, unless it's asked for the upper.
-- **When has a shock faded?** It never does entirely, so the time reported is its half-life.
+None.
 
 ## Rules that must always hold
 1. Every fitted and forecast variance is positive.
@@ -22,6 +18,11 @@
    times the greatest distance from the mean that its model has seen.
 
 ## Other rules
+- A model weighs the last surprise by default, and any number on request (`lags`). It always weighs
+  just one earlier variance.
+- A forecast gives a limit on each side. A backtest checks the lower one, unless it's asked for the
+  upper.
+- A shock never fades entirely, so the time reported is its half-life.
 - Steps are positions in the list of changes, counted from 0.
 - A change that lands exactly on its limit isn't a breach.
 - A fit needs more changes than its model has parameters, and they can't all be equal. That goes for
