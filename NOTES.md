@@ -37,9 +37,8 @@ None.
 - A comparison fails only if no candidate can be fitted. Tied models keep the order they were given in.
 - If a backtest's first fit fails, so does the backtest. If a later one fails, the earlier fit stays
   in use, and its limits have the reason in `failed_refit`.
-- If a change sends the variance out of range in a backtest, the model is refitted at once, and the
-  backtest fails if that fails too. A refit that's brought forward, by that or by the ceiling,
-  doesn't move the regular ones.
+- If a change sends the variance out of range or over the ceiling in a backtest, the model is
+  refitted at once, and the backtest fails if that fails too. That doesn't move the regular refits.
 - A refit starts the ceiling afresh from its own window. If it fails, the earlier fit keeps its own.
 - The ceiling judges a model's most likely fit. A less likely one isn't used to get under it.
 - A constant variance has a half-life of 0. With several lags, the half-life is that of the slowest

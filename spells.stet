@@ -99,6 +99,12 @@ pub fn analyze(
     result.variances.size == changes.size and result.forecasts.size == horizon
   }
 
+  // These are the best fit's own, so its ceiling holds for them too.
+  claim if succeeds {
+    identical(result.variances, result.comparison.best().variances)
+      and identical(result.forecasts, result.comparison.best().forecast(tail_probability, horizon))
+  }
+
   claim if succeeds {
     (result.half_life is not none) == (result.comparison.best().persistence() < 1.0)
   }
