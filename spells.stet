@@ -106,11 +106,23 @@ pub fn analyze(
   }
 
   claim if succeeds {
+    identical(result.half_life, result.comparison.best().half_life())
+      and identical(result.long_run_variance, result.comparison.best().long_run_variance())
+  }
+
+  claim if succeeds {
     (result.half_life is not none) == (result.comparison.best().persistence() < 1.0)
   }
 
   claim if succeeds and not outlook.shocks_fade(result.comparison.best().parameters) {
     result.long_run_variance is none and result.half_life is none
+  }
+
+  // It fails only if one of its parts does.
+  claim if backtest(changes, tail_probability, plan) succeeds
+      and compare(changes, plan.candidates) returns compared
+      and compared.best().forecast(tail_probability, horizon) succeeds {
+    succeeds
   }
 
   // This goes first because it needs the most changes, so its refusal names a number that will do.

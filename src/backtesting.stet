@@ -35,12 +35,27 @@ pub fn backtest(changes: [F64], tail_probability: TailProbability, plan: Plan) -
     identical(result.breaches, breaches_of(changes, result.limits, plan.side))
   }
 
+  // The checks are judged from the listed breaches, among the steps that had a limit.
+  claim if succeeds {
+    identical(result.checks, judge(listed(result.limits, result.breaches), tail_probability))
+  }
+
+  claim if succeeds {
+    identical(result.expected_breach_count, tail_probability * F64(changes.size - plan.warm_up))
+  }
+
   check_finite(changes)
   if changes.size <= plan.warm_up { fail :too_few_changes(plan.warm_up + 1) }
 
   limits = tracking.limits(changes, tail_probability, plan)
   var breaches = List<Breach>(), breached = List<Bool>()
-  for limit in limits {
+  for at, limit in limits {
+    invariant breached.size == at
+    invariant every breach in breaches { breach.step < plan.warm_up + at }
+    invariant every i in 0..at {
+      breached[i] == breaches.any(breach => breach.step == plan.warm_up + i)
+    }
+
     change = changes[limit.step]
     is_breach = is_past(change, limit.value, plan.side)
     breached.push(is_breach)
@@ -49,6 +64,7 @@ pub fn backtest(changes: [F64], tail_probability: TailProbability, plan: Plan) -
     }
   }
 
+  prove breached == listed(limits, breaches)
   Backtest {
     breach_count: breaches.size,
     expected_breach_count: tail_probability * F64(limits.size),
@@ -77,4 +93,9 @@ pub spec fn breaches_of(changes: [F64], limits: [Limit], side: Side) -> [Breach]
   } else {
     earlier
   }
+}
+
+// For each limit, whether its step is among the breaches.
+spec fn listed(limits: [Limit], breaches: [Breach]) -> [Bool] {
+  limits.map(limit => breaches.any(breach => breach.step == limit.step))
 }

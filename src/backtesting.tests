@@ -37,6 +37,13 @@ test "a step is listed only if its change went past its limit" {
   expect tested.breaches == [Breach { step: 252, change, limit }] and tested.breach_count == 1
 }
 
+test "the checks are judged from the listed breaches" {
+  plan = Plan { ..only(Model { recurrence: :constant }), side: each(Side.all) }
+  tested = backtest(storm.changes, 0.05, plan)
+  breached = List.filled_by(50, i => tested.breaches.any(breach => breach.step == 250 + i))
+  expect tested.breach_count > 1 and tested.checks == judge(breached, 0.05)
+}
+
 test "a backtest needs a finite change to test, and a warm-up that can be fitted" {
   changes = made_up.series(made_up.garch, 250, 19)
   expect backtest(changes, 0.01, Plan {}) fails :too_few_changes(251)
