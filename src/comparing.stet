@@ -9,6 +9,13 @@ pub type Criterion = aic | bic
 
 // Minus twice the log-likelihood, plus a penalty for each parameter. Lower is better.
 pub fn Criterion.score(self, fitted: Fit) -> F64 {
+  spec count = F64(fitted.model.parameter_count())
+
+  claim if self is :aic { identical(result, 2.0 * count - 2.0 * fitted.log_likelihood) }
+  claim if self is :bic {
+    identical(result, count * F64(fitted.variances.size).ln() - 2.0 * fitted.log_likelihood)
+  }
+
   penalty = match self {
     :aic => 2.0
     :bic => F64(fitted.variances.size).ln()
@@ -49,6 +56,24 @@ pub fn compare(changes: [F64], candidates: Candidates) -> Comparison fails Probl
     result.ranking.size + result.unfitted.size == candidates.models.size
   }
 
+  // Each candidate is either ranked with its own fit, or listed with its own problem.
+  spec fitted_ones = scored_fits(changes, candidates.models, candidates.criterion)
+  spec refused_ones = refusals(changes, candidates.models)
+
+  claim if succeeds { is_permutation(result.ranking, fitted_ones) }
+  claim if succeeds { result.unfitted == refused_ones }
+  claim fails == fitted_ones.is_empty()
+  claim if fails problem { problem == refused_ones[0].problem }
+
+  // The whole ranking is in order, and ties keep the order that they were given in.
+  claim if succeeds {
+    every j in 0..result.ranking.size {
+      every i in 0..j { not is_better(result.ranking[j], result.ranking[i]) }
+    }
+  }
+
+  claim if succeeds { keeps_ties(result.ranking, fitted_ones, is_better) }
+
   claim if succeeds {
     every ranked in result.ranking {
       identical(ranked.score, candidates.criterion.score(ranked.fit))
@@ -78,6 +103,28 @@ pub fn compare(changes: [F64], candidates: Candidates) -> Comparison fails Probl
   }
 
   if ranking.is_empty() { fail unfitted[0].problem }
+  prove identical(ranking, fitted_ones)
   ranking.sort_by(ranked => ranked.score)
   Comparison { ranking, unfitted }
+}
+
+// The fit and score of each model that can be fitted, in the order that they were given in.
+spec fn scored_fits(changes: [F64], models: [Model], criterion: Criterion) -> [Ranked] {
+  model = models.last() else return []
+  earlier = scored_fits(changes, models[..models.size - 1], criterion)
+  fitted = fit(changes, model) catch _ { return earlier }
+  earlier + [Ranked { fit: fitted, score: criterion.score(fitted) }]
+}
+
+// Each model that can't be fitted, with the reason.
+spec fn refusals(changes: [F64], models: [Model]) -> [Unfitted] {
+  model = models.last() else return []
+  earlier = refusals(changes, models[..models.size - 1])
+  _ = fit(changes, model) catch problem { return earlier + [Unfitted { model, problem }] }
+  earlier
+}
+
+// A lower score is better. A NaN would be worse than any number.
+spec fn is_better(a: Ranked, b: Ranked) -> Bool {
+  a.score < b.score or (b.score.is_nan() and not a.score.is_nan())
 }

@@ -37,6 +37,24 @@ test "a model that can't be fitted is listed with its problem" {
   expect comparison.unfitted[0].problem == :too_few_changes(5)
 }
 
+test "each candidate is listed once, just as it was given" {
+  models = all_models(3)
+  comparison = compare(storm.changes[..7], Candidates { models })
+  listed = comparison.ranking.map(ranked => ranked.fit.model)
+    + comparison.unfitted.map(unfitted => unfitted.model)
+  expect listed.size == models.size and models.all(model => listed.has(model))
+  expect comparison.unfitted.last()
+    == Unfitted { model: models[models.size - 1], problem: :too_few_changes(11) }
+  expect comparison.ranking.all(ranked => ranked.score.is_finite())
+}
+
+test "tied models keep the order they were given in" {
+  // A constant variance ignores its lags, so these are all the same fit.
+  models: Models = [3, 1, 2].map(lags => Model { recurrence: :constant, lags })
+  comparison = compare(storm.changes, Candidates { models, criterion: each(Criterion.all) })
+  expect comparison.ranking.map(ranked => ranked.fit.model) == models
+}
+
 test "a comparison fails if no model can be fitted" {
   expect compare([], Candidates {}) fails :too_few_changes(3)
   expect compare(List.filled(20, 0.0), Candidates {}) fails :no_variation
