@@ -2,7 +2,7 @@
 import math
 import ./likelihood
 import ./minimize { Bounds, Point, minimize }
-import ./model { Model, gradient }
+import ./model { Model, gradient, is_fair_guess }
 import ./problem { Problem, check_finite }
 import ./recurrence { Parameters, Variance }
 
@@ -53,6 +53,8 @@ const collapsed_variance = 1e-10
 
 // Returns parameters in the changes' own units.
 pub fn Sample.most_likely(self, model: Model) -> Parameters fails Problem {
+  claim if succeeds { model.allows(result) }
+
   var peaks = List<Point>(), problem = Problem.no_convergence
   for (alpha, beta) in guesses.first_items(
     if model.recurrence is :constant { 1 } else { guesses.size }
@@ -68,6 +70,10 @@ pub fn Sample.most_likely(self, model: Model) -> Parameters fails Problem {
 }
 
 fn Sample.climb(self, model: Model, alpha: F64, beta: F64) -> Point fails Problem {
+  proved require is_fair_guess(alpha, beta)
+
+  claim if succeeds { model.may_reach(result.position) }
+
   mean_square = math.dot(@values, @values) / F64(@values.size)
   starts =
     [1.0, mean_square].filter_map(variance => @evaluate(model, model.guess(alpha, beta, variance)))
@@ -79,6 +85,10 @@ fn Sample.climb(self, model: Model, alpha: F64, beta: F64) -> Point fails Proble
 }
 
 fn Sample.peak_above(self, start: Point, model: Model) -> Point? {
+  proved require model.may_reach(start.position)
+
+  claim if result is some(peak) { model.may_reach(peak.position) }
+
   var bounds = model.bounds()
   peak = try minimize(start, bounds, position => @evaluate(model, position))
   if model.recurrence is not :egarch { return peak }
@@ -92,6 +102,11 @@ fn Sample.peak_above(self, start: Point, model: Model) -> Point? {
 
 // The function to minimize, which is minus the log-likelihood for each change.
 fn Sample.evaluate(self, model: Model, position: [F64]) -> Point? {
+  claim if result is some(point) {
+    identical(point.position, position) and every x in position { x.is_finite() }
+  }
+
+  if not position.all(x => x.is_finite()) { return none }
   parameters = model.parameters_at(position)
   course = try parameters.run(@values, @opening)
   weight = -1.0 / F64(@values.size)

@@ -25,6 +25,7 @@ pub fn fit(changes: [F64], model: Model) -> Fit fails Problem {
     result.model == model and result.variances.size == changes.size
   }
 
+  claim if succeeds { model.allows(result.parameters) }
   claim if succeeds { result.stays_under_ceiling(changes) }
   claim if any change in changes { not change.is_finite() } { fails }
 

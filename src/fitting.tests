@@ -155,9 +155,10 @@ test "EGARCH may be lopsided either way, as far as not responding to one side" {
 // Makes the surprise at each lag larger and larger, in each direction, and leaves all else equal.
 fn expect_larger_surprises_never_calm(parameters: Parameters) {
   mean_size = parameters.distribution.mean_size()
-  for at in 0..3 {
+  for at in 0..6 {
     for direction in [1.0, -1.0] {
-      var history = [0.4, -1.1, 0.7].map(surprise => Step { surprise, variance: 1.5 })
+      var history =
+        [-0.3, 1.6, 0.2, 0.4, -1.1, 0.7].map(surprise => Step { surprise, variance: 1.5 })
       var variances = List<F64>()
       for size in [0.0, 0.1, 1.0, 2.0, 5.0, 10.0, 50.0] {
         history[at].surprise = direction * size
@@ -169,7 +170,7 @@ fn expect_larger_surprises_never_calm(parameters: Parameters) {
   }
 }
 
-type Lags = Int where 1 <= it <= 3
+type Lags = Int where 1 <= it <= 6
 
 test "in any fit, a larger surprise never gives a smaller variance" (seed: Int, lags: Lags) {
   var rng = random.new(seed)
@@ -185,6 +186,17 @@ test "in any fit, a larger surprise never gives a smaller variance" (seed: Int, 
   }
 
   expect_larger_surprises_never_calm(found.parameters)
+}
+
+test "a weight that the data would make negative stops at 0, at any lag" {
+  model = Model { recurrence: each(Recurrence.gjr, :egarch), lags: 6 }
+  found = fit(made_up.series(made_up.gjr, 300, 22), model).parameters
+  weights = found.responses.flat_map(response => {
+    Response { alpha, gamma } = response
+    if model.recurrence is :gjr { [alpha, alpha + gamma] } else { [alpha + gamma, alpha - gamma] }
+  })
+
+  expect weights.min() == 0.0 and weights[6..].has(0.0)
 }
 
 test "wherever a search may end, a larger surprise never gives a smaller variance" (

@@ -7,6 +7,12 @@ pub data Bounds { low: F64 = -F64.infinity(), high: F64 = F64.infinity() }
 // A position, with the function's value and gradient there.
 pub data Point { position: List<F64>, value: F64, gradient: List<F64> }
 
+// Each coordinate is a finite number between its bounds.
+pub spec fn is_within(position: [F64], bounds: [Bounds]) -> Bool {
+  position.size == bounds.size
+    and every i, x in position { x.is_finite() and bounds[i].low <= x <= bounds[i].high }
+}
+
 // These suit a function whose coordinates and value are all about 1 in size.
 const negligible_gain = 1e-12
 const settled_gain = 1e-9
@@ -21,6 +27,10 @@ const max_tries_on_a_line = 40
 pub fn minimize(start: Point, bounds: [Bounds], evaluate: fn([F64]) -> Point?) -> Point? {
   require start.position.size == bounds.size
 
+  claim if is_within(start.position, bounds) and result is some(found) {
+    is_within(found.position, bounds)
+  }
+
   // A descent can stall on a poor estimate of the curvature, so a point only counts as the minimum
   // once a fresh one can't improve on it.
   var best = copy start
@@ -34,6 +44,8 @@ pub fn minimize(start: Point, bounds: [Bounds], evaluate: fn([F64]) -> Point?) -
 }
 
 fn descend(start: Point, bounds: [Bounds], evaluate: fn([F64]) -> Point?) -> Point {
+  claim if is_within(start.position, bounds) { is_within(result.position, bounds) }
+
   var point = copy start, curvature = Curvature.identity(bounds.size)
   for _ in 0..max_steps_in_a_descent {
     direction = downhill(point, bounds, curvature) else break
@@ -79,6 +91,10 @@ fn search_line(
   bounds: [Bounds],
   evaluate: fn([F64]) -> Point?,
 ) -> Point? {
+  claim if is_within(from.position, bounds) and result is some(found) {
+    is_within(found.position, bounds)
+  }
+
   slope = math.dot(direction, from.gradient)
   rooms = List.filled_by(bounds.size, i => bounds[i].room(from.position[i], direction[i]))
   longest = rooms.min() else F64.infinity()

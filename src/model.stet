@@ -31,6 +31,27 @@ pub fn Model.parameter_count(self) -> Int {
   2 + dynamics + Int(@tails is :student_t)
 }
 
+// The parameters are of this model, and are within the bounds that every fit keeps.
+pub spec fn Model.allows(self, parameters: Parameters) -> Bool {
+  Parameters { recurrence, responses, beta, distribution, .. } = parameters
+  has_its_tails = match distribution {
+    :normal => @tails is :normal
+    :student_t(nu) => @tails is :student_t and 2.05 <= nu <= 500.0
+  }
+
+  has_its_lags = if recurrence is :constant {
+    responses.size == 0 and beta == 0.0
+  } else {
+    responses.size == @lags
+  }
+
+  recurrence == @recurrence
+    and has_its_tails
+    and has_its_lags
+    and 0.0 <= beta <= 1.0
+    and every response in responses { recurrence.allows(response) }
+}
+
 // At 2 degrees the variance is infinite, and beyond 500 the tails can't be told from normal ones.
 const fewest_degrees = 2.05
 const most_degrees = 500.0
@@ -45,10 +66,16 @@ const most_degrees = 500.0
 //
 // Nothing here makes shocks fade. Whether they do is for the data to say.
 internal fn Model.bounds(self) -> List<Bounds> {
+  claim result.size == @parameter_count()
+  claim every i, bounds in result { identical(bounds, @bounds_of(i)) }
+
   var bounds: List<Bounds> = [Bounds {}, Bounds {}]
   if @recurrence is not :constant {
     bounds.push(Bounds { low: 0.0, high: 1.0 })
-    for _ in 0..@lags {
+    for lag in 0..@lags {
+      invariant bounds.size == 3 + if @recurrence is :garch { lag } else { 2 * lag }
+      invariant every i, earlier in bounds { identical(earlier, @bounds_of(i)) }
+
       bounds.push(Bounds { low: 0.0 })
       if @recurrence is :gjr | :egarch { bounds.push(Bounds { low: 0.0 }) }
     }
@@ -61,8 +88,26 @@ internal fn Model.bounds(self) -> List<Bounds> {
   bounds
 }
 
+spec fn Model.bounds_of(self, coordinate: Int) -> Bounds {
+  if coordinate < 2 { return Bounds {} }
+  if @tails is :student_t and coordinate == @parameter_count() - 1 {
+    return Bounds { low: 1.0 / 500.0, high: 1.0 / 2.05 }
+  }
+
+  if coordinate == 2 { Bounds { low: 0.0, high: 1.0 } } else { Bounds { low: 0.0 } }
+}
+
+// The position is one that a search may end at.
+internal spec fn Model.may_reach(self, position: [F64]) -> Bool {
+  position.size == @parameter_count() and every i, x in position {
+    x.is_finite() and @bounds_of(i).low <= x <= @bounds_of(i).high
+  }
+}
+
 internal fn Model.parameters_at(self, position: [F64]) -> Parameters {
   require position.size == @parameter_count()
+
+  claim if @may_reach(position) { @allows(result) }
 
   responses: List<Response> = match @recurrence {
     :constant => []
@@ -111,6 +156,8 @@ pub fn gradient(parameters: Parameters, slopes: Slopes) -> List<F64> {
 
 // A position with an even-handed response of `alpha` in all, whose long-run variance is `variance`.
 internal fn Model.guess(self, alpha: F64, beta: F64, variance: F64) -> List<F64> {
+  claim if is_fair_guess(alpha, beta) and result.all(x => x.is_finite()) { @may_reach(result) }
+
   omega = match @recurrence {
     :constant => variance.ln()
     :garch | :gjr => (variance * (1.0 - alpha - beta)).ln()
@@ -129,4 +176,8 @@ internal fn Model.guess(self, alpha: F64, beta: F64, variance: F64) -> List<F64>
 
   if @tails is :student_t { position.push(1.0 / 8.0) }
   position
+}
+
+pub spec fn is_fair_guess(alpha: F64, beta: F64) -> Bool {
+  0.0 <= alpha <= 1.0 and 0.0 <= beta <= 1.0 and alpha + beta <= 1.0
 }

@@ -15,6 +15,17 @@ pub type Recurrence =
 // How the variance responds to one earlier surprise. Gamma is what makes that lopsided.
 pub data Response { alpha: F64, gamma: F64 = 0.0 }
 
+// Neither a rise nor a fall has a negative weight, and GARCH weighs them alike.
+pub spec fn Recurrence.allows(self, response: Response) -> Bool {
+  Response { alpha, gamma } = response
+  match self {
+    :constant => false
+    :garch => alpha >= 0.0 and gamma == 0.0
+    :gjr => alpha >= 0.0 and alpha + gamma >= 0.0
+    :egarch => alpha >= gamma.abs()
+  }
+}
+
 pub data Parameters {
   recurrence: Recurrence,
   mean: F64 = 0.0,
