@@ -188,6 +188,21 @@ test "in any fit, a larger surprise never gives a smaller variance" (seed: Int, 
   expect_larger_surprises_never_calm(found.parameters)
 }
 
+test "even a surprise that's larger by the last bit never gives a smaller variance" {
+  // This series is stirred up by rises, and so its gamma is negative in GJR.
+  changes = made_up.series(made_up.gjr, 300, 21).map(change => -change)
+  parameters = fit(changes, Model { recurrence: each(Recurrence.all) }).parameters
+  mean_size = parameters.distribution.mean_size()
+  var surprise = each(-9.0, -1.3, 1.3, 9.0), variances = List<F64>()
+  for _ in 0..1000 {
+    history = [Step { surprise, variance: 1.5 }]
+    variances.push(parameters.variance_after(history, mean_size) else panic("out of range"))
+    surprise = surprise.nextafter(2.0 * surprise)
+  }
+
+  expect variances.is_sorted()
+}
+
 test "a weight that the data would make negative stops at 0, at any lag" {
   model = Model { recurrence: each(Recurrence.gjr, :egarch), lags: 6 }
   found = fit(made_up.series(made_up.gjr, 300, 22), model).parameters

@@ -62,19 +62,19 @@ internal fn Recurrence.impacts(self, step: Step, mean_size: F64) -> (F64, F64) {
 }
 
 // What a step adds to the level through one response.
+//
+// The side's weight is worked out first. If alpha and gamma were applied apart, then on a side
+// where they pull against each other, rounding could give a larger surprise a smaller effect.
 internal fn Recurrence.effect(self, response: Response, step: Step, mean_size: F64) -> F64 {
-  (size, tilt) = @impacts(step, mean_size)
-  if self is not :egarch { return response.alpha * size + response.gamma * tilt }
-
-  // The side's weight is worked out first. If alpha and gamma were applied apart, then on a side
-  // where they cancel, rounding could give a larger surprise a smaller effect.
-  weight = if tilt < 0.0 {
-    response.alpha - response.gamma
-  } else {
-    response.alpha + response.gamma
+  Response { alpha, gamma } = response
+  is_fall = step.surprise < 0.0
+  if self is not :egarch {
+    weight = if is_fall { alpha + gamma } else { alpha }
+    return weight * (step.surprise * step.surprise)
   }
 
-  weight * tilt.abs() - response.alpha * mean_size
+  weight = if is_fall { alpha - gamma } else { alpha + gamma }
+  weight * step.standardized().abs() - alpha * mean_size
 }
 
 // The position of the step that came `lag` steps before the last of `count`. The first step stands
