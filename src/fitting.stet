@@ -7,6 +7,7 @@ import ./model { Model }
 import ./outlook { shocks_fade }
 import ./problem { Problem }
 import ./recurrence { Course, Parameters, Variance }
+import ./textbook
 
 pub type Fit {
   pub readonly model: Model,
@@ -26,6 +27,7 @@ pub fn fit(changes: [F64], model: Model) -> Fit fails Problem {
   }
 
   claim if succeeds { model.allows(result.parameters) }
+  claim if succeeds { result.follows_its_recurrence(changes) }
   claim if succeeds { result.stays_under_ceiling(changes) }
   claim if any change in changes { not change.is_finite() } { fails }
 
@@ -44,6 +46,16 @@ pub fn fit(changes: [F64], model: Model) -> Fit fails Problem {
   }
 
   Fit { model, parameters, log_likelihood, variances, ending: course.last(model.lags), ceiling }
+}
+
+// Each variance is the recurrence's for the changes before its step, and so is the next step's.
+internal spec fn Fit.follows_its_recurrence(self, changes: [F64]) -> Bool {
+  first = @variances.first() else return false
+  @variances.size == changes.size
+    and textbook.variance_after(@parameters, first, changes) == @ending.next_variance
+    and every i, variance in @variances {
+      textbook.variance_after(@parameters, first, changes[..i]) == variance
+    }
 }
 
 // Each fitted variance is under the ceiling, and so is the next step's.

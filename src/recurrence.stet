@@ -1,5 +1,6 @@
 // The recurrences that make a step's variance from recent surprises and the variance before it.
 import ./distribution { Distribution }
+import ./textbook
 
 // Every variance that's stored or returned has this type, which rules out NaN and infinity too.
 pub type Variance = F64 where 0.0 < it <= F64.max_value()
@@ -85,9 +86,14 @@ pub fn lagged(count: Size, lag: Size) -> Size { max(count - 1 - lag, 0) }
 // because it's too slow to work out at each step.
 internal fn Parameters.variance_after(self, history: [Step], mean_size: F64) -> Variance? {
   require history.size > 0
+  proved require identical(mean_size, @distribution.mean_size())
+
+  claim identical(result, textbook.next_variance(self, history))
 
   var level = @omega + @beta * @recurrence.level_of(history[history.size - 1].variance)
   for lag, response in @responses {
+    invariant identical(level, textbook.next_level(self, history, lag))
+
     level += @recurrence.effect(response, history[lagged(history.size, lag)], mean_size)
   }
 
@@ -105,12 +111,29 @@ pub fn Course.last(self, count: Size) -> Course {
 // Runs the recurrence through the changes, or returns none if a variance leaves an F64's range.
 internal fn Parameters.run(self, changes: [F64], first_variance: Variance) -> Course? {
   claim if result is some(course) { course.steps.size == changes.size }
+  claim if result is some(course) and changes.size > 0 {
+    first = course.steps[0].variance
+    first == (if @recurrence is :constant { @omega } else { first_variance })
+      and identical(textbook.steps_through(self, first, changes), some(course.steps))
+      and textbook.variance_after(self, first, changes) == course.next_variance
+      and every i, step in course.steps {
+        textbook.variance_after(self, first, changes[..i]) == step.variance
+      }
+  }
 
   mean_size = @distribution.mean_size()
   var steps = List<Step>(), variance = first_variance
   if @recurrence is :constant { variance = try Variance.of(@omega) }
   steps.reserve(changes.size)
-  for change in changes {
+  spec first = variance
+  for at, change in changes {
+    invariant steps.size == at
+    invariant identical(textbook.steps_through(self, first, changes[..at]), some(steps))
+    invariant textbook.variance_after(self, first, changes[..at]) == variance
+    invariant every i, step in steps {
+      textbook.variance_after(self, first, changes[..i]) == step.variance
+    }
+
     steps.push(Step { surprise: change - @mean, variance })
     variance = try @variance_after(steps, mean_size)
   }

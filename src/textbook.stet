@@ -1,0 +1,55 @@
+// The formulas of README.md, for claims to compare the code with. Nothing here is built, and
+// nothing here calls the code that it judges. A distribution's constants are the only part that's
+// shared.
+import ./recurrence { Parameters, Response, Step, Variance }
+
+// The variance of the step that follows `seen`, by a recurrence that started from `first`. It isn't
+// given that step's change. It's none if a variance has left an F64's range.
+pub spec fn variance_after(parameters: Parameters, first: Variance, seen: [F64]) -> Variance? {
+  steps = try steps_through(parameters, first, seen)
+  if steps.size == 0 { first } else { next_variance(parameters, steps) }
+}
+
+// Each change's surprise, with the variance that came before it.
+pub spec fn steps_through(parameters: Parameters, first: Variance, seen: [F64]) -> [Step]? {
+  claim if result is some(steps) { steps.size == seen.size }
+
+  change = seen.last() else return some([])
+  earlier = try steps_through(parameters, first, seen[..seen.size - 1])
+  variance = if earlier.size == 0 { first } else { try next_variance(parameters, earlier) }
+  earlier + [Step { surprise: change - parameters.mean, variance }]
+}
+
+pub spec fn next_variance(parameters: Parameters, history: [Step]) -> Variance? {
+  require history.size > 0
+
+  level = next_level(parameters, history, parameters.responses.size)
+  Variance.of(if parameters.recurrence is :egarch { level.exp() } else { level })
+}
+
+// h', or in EGARCH ln h', counting only the latest `lags` surprises.
+pub spec fn next_level(parameters: Parameters, history: [Step], lags: Int) -> F64 {
+  require history.size > 0, lags <= parameters.responses.size
+
+  if lags <= 0 {
+    h: F64 = history[history.size - 1].variance
+    return parameters.omega
+      + parameters.beta * if parameters.recurrence is :egarch { h.ln() } else { h }
+  }
+
+  step = history[max(history.size - lags, 0)]
+  next_level(parameters, history, lags - 1) + term(parameters, parameters.responses[lags - 1], step)
+}
+
+// One lag's term. Alpha and gamma are gathered into one weight for each side, to fix the rounding.
+pub spec fn term(parameters: Parameters, response: Response, step: Step) -> F64 {
+  Response { alpha, gamma } = response
+  e = step.surprise
+  if parameters.recurrence is not :egarch {
+    return if e < 0.0 { (alpha + gamma) * (e * e) } else { alpha * (e * e) }
+  }
+
+  z = e / step.variance.sqrt()
+  expected = alpha * parameters.distribution.mean_size()
+  if e < 0.0 { (alpha - gamma) * z.abs() - expected } else { (alpha + gamma) * z.abs() - expected }
+}
