@@ -28,6 +28,7 @@ pub fn fit(changes: [F64], model: Model) -> Fit fails Problem {
 
   claim if succeeds { model.allows(result.parameters) }
   claim if succeeds { result.follows_its_recurrence(changes) }
+  claim if succeeds { result.has_its_likelihood(changes) }
   claim if succeeds { result.stays_under_ceiling(changes) }
   claim if any change in changes { not change.is_finite() } { fails }
 
@@ -56,6 +57,14 @@ internal spec fn Fit.follows_its_recurrence(self, changes: [F64]) -> Bool {
     and every i, variance in @variances {
       textbook.variance_after(@parameters, first, changes[..i]) == variance
     }
+}
+
+// The log-likelihood is that of these changes, at the fitted parameters and variances.
+spec fn Fit.has_its_likelihood(self, changes: [F64]) -> Bool {
+  first = @variances.first() else return false
+  steps = textbook.steps_through(@parameters, first, changes) else return false
+  @log_likelihood.is_finite()
+    and @log_likelihood == textbook.log_likelihood(@parameters.distribution, steps, steps.size)
 }
 
 // Each fitted variance is under the ceiling, and so is the next step's.

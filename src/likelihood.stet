@@ -1,10 +1,15 @@
 // The log-likelihood of a series, and how it changes with each parameter.
 import ./distribution { Distribution }
 import ./recurrence { Parameters, Response, Step, lagged }
+import ./textbook
 
 pub fn log_likelihood(distribution: Distribution, steps: [Step]) -> F64 {
+  claim identical(result, textbook.log_likelihood(distribution, steps, steps.size))
+
   var total = F64(steps.size) * distribution.ln_peak()
-  for step in steps {
+  for at, step in steps {
+    invariant identical(total, textbook.log_likelihood(distribution, steps, at))
+
     z_squared = step.surprise * step.surprise / step.variance
     cost = match distribution {
       :normal => z_squared

@@ -1,6 +1,7 @@
 // The formulas of README.md, for claims to compare the code with. Nothing here is built, and
 // nothing here calls the code that it judges. A distribution's constants are the only part that's
 // shared.
+import ./distribution { Distribution }
 import ./recurrence { Parameters, Response, Step, Variance }
 
 // The variance of the step that follows `seen`, by a recurrence that started from `first`. It isn't
@@ -52,4 +53,18 @@ pub spec fn term(parameters: Parameters, response: Response, step: Step) -> F64 
   z = e / step.variance.sqrt()
   expected = alpha * parameters.distribution.mean_size()
   if e < 0.0 { (alpha - gamma) * z.abs() - expected } else { (alpha + gamma) * z.abs() - expected }
+}
+
+// The sum of the logarithms of each surprise's density at its own variance. The constant that every
+// step has comes first, and then the first `count` steps' own parts.
+pub spec fn log_likelihood(distribution: Distribution, steps: [Step], count: Int) -> F64 {
+  require count <= steps.size <= Int.max_value()
+
+  if count <= 0 { return F64(steps.size) * distribution.ln_peak() }
+  e = steps[count - 1].surprise
+  h: F64 = steps[count - 1].variance
+  log_likelihood(distribution, steps, count - 1) - match distribution {
+    :normal => 0.5 * (h.ln() + e * e / h)
+    :student_t(nu) => 0.5 * (h.ln() + (nu + 1.0) * (e * e / h / (nu - 2.0)).log1p())
+  }
 }
