@@ -2,6 +2,9 @@
 // imported.
 import ./spells { Model, Plan, TailProbability, backtest, fit }
 import ./src/ceiling { is_under_ceiling }
+import ./src/recurrence { Step }
+import ./src/surprises { has_larger_surprises }
+import ./src/textbook
 
 // If two series agree before a step, their backtests set the same limit for it, by the same model,
 // whatever comes at that step or later.
@@ -32,5 +35,34 @@ pub proof fn no_next_forecast_is_over_the_ceiling(
   claim if fit(changes, model) returns fitted
       and fitted.forecast(tail_probability, horizon) returns forecasts {
     is_under_ceiling(forecasts[0].variance, fitted.parameters.mean, changes)
+  }
+}
+
+// In any fit, larger surprises in the same direction never give a smaller next variance, at
+// whichever lags they come. In EGARCH this is of the variance's logarithm, as the prover can't
+// follow `exp`.
+pub proof fn no_larger_surprise_calms_a_fit(
+  changes: [F64],
+  model: Model,
+  calmer: [Step],
+  wilder: [Step],
+) {
+  require calmer.size > 0, has_larger_surprises(wilder, calmer)
+
+  claim if fit(changes, model) returns fitted {
+    lags = fitted.parameters.responses.size
+    not (textbook.next_level(fitted.parameters, wilder, lags)
+      < textbook.next_level(fitted.parameters, calmer, lags))
+  }
+
+  claim if model.recurrence is not :egarch
+      and fit(changes, model) returns fitted
+      and textbook.next_variance(fitted.parameters, calmer) is some(after_calmer)
+      and textbook.next_variance(fitted.parameters, wilder) is some(after_wilder) {
+    after_wilder >= after_calmer
+  }
+
+  if fit(changes, model) returns fitted {
+    surprises.level_never_falls(fitted.parameters, calmer, wilder, fitted.parameters.responses.size)
   }
 }
