@@ -66,3 +66,31 @@ pub proof fn no_larger_surprise_calms_a_fit(
     surprises.level_never_falls(fitted.parameters, calmer, wilder, fitted.parameters.responses.size)
   }
 }
+
+// Each forecast is what the recurrence expects after the whole series.
+pub proof fn forecasts_follow_the_recurrence(
+  changes: [F64],
+  model: Model,
+  tail_probability: TailProbability,
+  horizon: Size,
+  ahead: Size,
+) {
+  require ahead < horizon
+
+  claim if fit(changes, model) returns fitted
+      and fitted.forecast(tail_probability, horizon) returns forecasts {
+    textbook.steps_through(fitted.parameters, fitted.variances[0], changes) is some(history)
+      and textbook.next_variance(fitted.parameters, history) is some(next)
+      and textbook.expected_variance(fitted.parameters, history, next, ahead)
+        == forecasts[ahead].variance
+  }
+
+  if fit(changes, model) returns fitted
+      and textbook.steps_through(fitted.parameters, fitted.variances[0], changes) is some(history)
+      and textbook.next_variance(fitted.parameters, history) is some(next) {
+    recent = history[max(history.size - model.lags, 0)..]
+    textbook.recent_steps_expect_the_same(
+      fitted.parameters, recent, history, next, ahead, fitted.parameters.responses.size,
+    )
+  }
+}

@@ -52,7 +52,9 @@ pub fn fit(changes: [F64], model: Model) -> Fit fails Problem {
 // Each variance is the recurrence's for the changes before its step, and so is the next step's.
 internal spec fn Fit.follows_its_recurrence(self, changes: [F64]) -> Bool {
   first = @variances.first() else return false
+  steps = textbook.steps_through(@parameters, first, changes) else return false
   @variances.size == changes.size
+    and identical(@ending.steps, steps[max(steps.size - @model.lags, 0)..])
     and textbook.variance_after(@parameters, first, changes) == @ending.next_variance
     and every i, variance in @variances {
       textbook.variance_after(@parameters, first, changes[..i]) == variance
@@ -105,12 +107,33 @@ internal fn Forecast.new(mean: F64, variance: Variance, critical_value: F64) -> 
   Forecast { variance, lower: mean - reach, upper: mean + reach }
 }
 
+// The limits are the tail's critical number of standard deviations below and above the mean.
+pub spec fn Forecast.has_its_limits(
+  self,
+  parameters: Parameters,
+  tail_probability: TailProbability,
+) -> Bool {
+  deviations = parameters.distribution.critical_value(tail_probability)
+  identical(@lower, parameters.mean - deviations * @variance.sqrt())
+    and identical(@upper, parameters.mean + deviations * @variance.sqrt())
+}
+
 // A forecast for each of the next `horizon` steps. After the first, the limits are approximate,
 // since they treat the expected variance as if it were certain.
 pub fn Fit.forecast(self, tail_probability: TailProbability, horizon: Size = 1) -> List<Forecast>
     fails Problem {
   claim if succeeds { result.size == horizon }
   claim if succeeds and horizon > 0 { result[0].variance == @ending.next_variance }
+  claim if succeeds {
+    every ahead, forecast in result {
+      textbook.expected_variance(@parameters, @ending.steps, @ending.next_variance, ahead)
+        == forecast.variance
+    }
+  }
+
+  claim if succeeds {
+    every forecast in result { forecast.has_its_limits(@parameters, tail_probability) }
+  }
 
   variances = outlook.expected_variances(@parameters, @ending, horizon) else fail :out_of_range
   critical_value = @parameters.distribution.critical_value(tail_probability)

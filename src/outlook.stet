@@ -2,6 +2,7 @@
 // run.
 import ./recurrence { Course, Parameters, Response, Variance, lagged }
 import ./special
+import ./textbook
 
 // The share of a step's level that's expected to come back through this response. Half of all
 // surprises are falls, and EGARCH's impacts average 0.
@@ -79,6 +80,11 @@ pub fn expected_variances(
 
   claim if result is some(variances) { variances.size == horizon }
   claim if result is some(variances) and horizon > 0 { variances[0] == course.next_variance }
+  claim if result is some(variances) {
+    every ahead, variance in variances {
+      textbook.expected_variance(parameters, course.steps, course.next_variance, ahead) == variance
+    }
+  }
 
   Parameters { recurrence, omega, responses, beta, distribution, .. } = parameters
   mean_size = distribution.mean_size()
@@ -86,8 +92,29 @@ pub fn expected_variances(
   var levels: List<F64> = [recurrence.level_of(course.next_variance)], spread = 0.0
   var variances: List<Variance> = [course.next_variance]
   for ahead in 1..horizon {
+    invariant levels.size == ahead and variances.size == ahead
+    invariant identical(
+      spread,
+      if recurrence is :egarch { textbook.spread(parameters, ahead - 1) } else { 0.0 },
+    )
+    invariant every i, earlier in levels {
+      identical(
+        earlier,
+        textbook.expected_level(parameters, course.steps, course.next_variance, i, responses.size),
+      )
+    }
+
+    invariant every i, variance in variances {
+      textbook.expected_variance(parameters, course.steps, course.next_variance, i) == variance
+    }
+
     var level = omega + beta * levels[ahead - 1]
     for lag, response in responses {
+      invariant identical(
+        level,
+        textbook.expected_level(parameters, course.steps, course.next_variance, ahead, lag),
+      )
+
       if lag < ahead {
         level += feedback(parameters, response) * levels[ahead - 1 - lag]
       } else {
@@ -98,6 +125,14 @@ pub fn expected_variances(
 
     levels.push(level)
     spread += spreads[ahead - 1]
+    prove if recurrence is not :egarch {
+      identical(Variance.of(level + spread / 2.0), Variance.of(level))
+    }
+
+    prove identical(
+      recurrence.variance_at(level + spread / 2.0),
+      textbook.expected_variance(parameters, course.steps, course.next_variance, ahead),
+    )
     variances.push(try recurrence.variance_at(level + spread / 2.0))
   }
 
@@ -112,10 +147,20 @@ pub fn expected_variances(
 // added first, as for a lognormal. Under Student's t the exact expectation would be no use, since
 // it's infinite.
 fn log_spreads(parameters: Parameters, count: Size) -> List<F64> {
+  claim result.size == count
+  claim every lag, part in result {
+    identical(
+      part,
+      if parameters.recurrence is :egarch { textbook.spread_at(parameters, lag + 1) } else { 0.0 },
+    )
+  }
+
   if parameters.recurrence is not :egarch { return List.filled(count, 0.0) }
   size_variance = 1.0 - parameters.distribution.mean_size().powi(2)
   var spreads = List<F64>(), alpha = 0.0, gamma = 0.0
   for lag in 0..count {
+    invariant identical(Response { alpha, gamma }, textbook.echo(parameters, lag))
+
     alpha *= parameters.beta
     gamma *= parameters.beta
     if parameters.responses.get(lag) is some(response) {

@@ -68,3 +68,109 @@ pub spec fn log_likelihood(distribution: Distribution, steps: [Step], count: Int
     :student_t(nu) => 0.5 * (h.ln() + (nu + 1.0) * (e * e / h / (nu - 2.0)).log1p())
   }
 }
+
+// The variance that's expected `ahead` steps after the next one, whose own is `next`. EGARCH treats
+// h as lognormal.
+pub spec fn expected_variance(
+  parameters: Parameters,
+  history: [Step],
+  next: Variance,
+  ahead: Int,
+) -> Variance? {
+  require history.size > 0
+
+  if ahead <= 0 { return next }
+  level = expected_level(parameters, history, next, ahead, parameters.responses.size)
+  if parameters.recurrence is not :egarch { return Variance.of(level) }
+  Variance.of((level + spread(parameters, ahead) / 2.0).exp())
+}
+
+// The recurrence again, with each surprise that hasn't come yet replaced by what's expected of it.
+pub spec fn expected_level(
+  parameters: Parameters,
+  history: [Step],
+  next: Variance,
+  ahead: Int,
+  lags: Int,
+) -> F64 {
+  require history.size > 0, lags <= parameters.responses.size
+  decreases (ahead, lags)
+
+  Parameters { recurrence, omega, beta, responses, .. } = parameters
+  if ahead <= 0 {
+    return if recurrence is :egarch { next.ln() } else { next }
+  }
+
+  if lags <= 0 {
+    return omega + beta * expected_level(parameters, history, next, ahead - 1, responses.size)
+  }
+
+  response = responses[lags - 1]
+  so_far = expected_level(parameters, history, next, ahead, lags - 1)
+  if lags > ahead {
+    return so_far + term(parameters, response, history[max(history.size + ahead - lags, 0)])
+  }
+
+  // Half of all surprises are falls, and EGARCH's terms average 0.
+  share = if recurrence is :egarch { 0.0 } else { response.alpha + response.gamma / 2.0 }
+  so_far + share * expected_level(parameters, history, next, ahead - lags, responses.size)
+}
+
+// The variance of EGARCH's ln h, from `count` surprises that haven't come yet.
+pub spec fn spread(parameters: Parameters, count: Int) -> F64 {
+  if count <= 0 { 0.0 } else { spread(parameters, count - 1) + spread_at(parameters, count) }
+}
+
+// The part of that which is from the surprise of `age` steps ago.
+pub spec fn spread_at(parameters: Parameters, age: Int) -> F64 {
+  Response { alpha, gamma } = echo(parameters, age)
+  alpha * alpha * (1.0 - parameters.distribution.mean_size().powi(2)) + gamma * gamma
+}
+
+// How ln h responds to the surprise of `age` steps ago, both directly and through beta.
+pub spec fn echo(parameters: Parameters, age: Int) -> Response {
+  if age <= 0 { return Response { alpha: 0.0 } }
+  earlier = echo(parameters, age - 1)
+  alpha = earlier.alpha * parameters.beta
+  gamma = earlier.gamma * parameters.beta
+  direct = parameters.responses.get(age - 1) else return Response { alpha, gamma }
+  Response { alpha: alpha + direct.alpha, gamma: gamma + direct.gamma }
+}
+
+// Whatever is left of a history, if that's all of it or a step for each lag, gives the same future.
+pub spec fn is_enough_of(recent: [Step], history: [Step], parameters: Parameters) -> Bool {
+  0 < recent.size <= history.size
+    and (recent.size == history.size or recent.size >= parameters.responses.size)
+    and identical(recent, history[history.size - recent.size..])
+}
+
+pub proof fn recent_steps_expect_the_same(
+  parameters: Parameters,
+  recent: [Step],
+  history: [Step],
+  next: Variance,
+  ahead: Int,
+  lags: Int,
+) {
+  require is_enough_of(recent, history, parameters), lags <= parameters.responses.size
+  decreases (ahead, lags)
+
+  claim identical(
+    expected_level(parameters, recent, next, ahead, lags),
+    expected_level(parameters, history, next, ahead, lags),
+  )
+
+  if ahead > 0 {
+    recent_steps_expect_the_same(
+      parameters,
+      recent,
+      history,
+      next,
+      ahead - max(lags, 1),
+      parameters.responses.size,
+    )
+    if lags > 0 {
+      recent_steps_expect_the_same(parameters, recent, history, next, ahead, lags - 1)
+    }
+  }
+}
