@@ -79,6 +79,7 @@ internal spec fn Fit.stays_under_ceiling(self, changes: [F64]) -> Bool {
 // How much of a shock is passed on to later variances. Shocks fade only if this is less than 1.
 pub fn Fit.persistence(self) -> F64 {
   claim (result < 1.0) == shocks_fade(@parameters)
+  claim identical(result, outlook.textbook_persistence(@parameters, @parameters.responses))
 
   outlook.persistence(@parameters)
 }
@@ -86,6 +87,7 @@ pub fn Fit.persistence(self) -> F64 {
 // The steps that it takes for half of a shock to fade, or none if shocks never fade.
 pub fn Fit.half_life(self) -> F64? {
   claim (result is not none) == shocks_fade(@parameters)
+  claim identical(result, outlook.half_life(@parameters))
 
   outlook.half_life(@parameters)
 }
@@ -93,6 +95,7 @@ pub fn Fit.half_life(self) -> F64? {
 // The variance that forecasts settle at. It's none if shocks never fade, or if it's beyond an F64.
 pub fn Fit.long_run_variance(self) -> Variance? {
   claim if not shocks_fade(@parameters) { result is none }
+  claim identical(result, outlook.long_run_variance(@parameters))
 
   outlook.long_run_variance(@parameters)
 }

@@ -21,7 +21,7 @@ pub fn persistence(parameters: Parameters) -> F64 {
 }
 
 // Beta for EGARCH, and otherwise beta plus each lag's alpha and half of its gamma.
-spec fn textbook_persistence(parameters: Parameters, responses: [Response]) -> F64 {
+pub spec fn textbook_persistence(parameters: Parameters, responses: [Response]) -> F64 {
   last = responses.last() else return parameters.beta
   earlier = textbook_persistence(parameters, responses[..responses.size - 1])
   earlier + if parameters.recurrence is :egarch { 0.0 } else { last.alpha + last.gamma / 2.0 }
@@ -56,9 +56,19 @@ pub fn half_life(parameters: Parameters) -> F64? {
 // The variance that forecasts settle at. It's none if shocks never fade, or if it's beyond an F64.
 pub fn long_run_variance(parameters: Parameters) -> Variance? {
   claim if not shocks_fade(parameters) { result is none }
+  claim if shocks_fade(parameters) and parameters.recurrence is not :egarch {
+    identical(
+      result,
+      Variance.of(
+        parameters.omega / (1.0 - textbook_persistence(parameters, parameters.responses))
+      ),
+    )
+  }
 
   passed_on = persistence(parameters)
   if not (passed_on < 1.0) { return none }
+  level = parameters.omega / (1.0 - passed_on)
+  if parameters.recurrence is not :egarch { return Variance.of(level) }
 
   // After the last lag, each spread is beta² times the one before.
   spreads = log_spreads(parameters, parameters.responses.size)
@@ -67,7 +77,7 @@ pub fn long_run_variance(parameters: Parameters) -> Variance? {
     spread += if lag + 1 < spreads.size { part } else { part / (1.0 - parameters.beta.powi(2)) }
   }
 
-  parameters.recurrence.variance_at(parameters.omega / (1.0 - passed_on) + spread / 2.0)
+  Variance.of((level + spread / 2.0).exp())
 }
 
 // The expected variance at each of the next `horizon` steps, or none if one is beyond an F64.
