@@ -1,11 +1,16 @@
 // The ceiling on a model's standard deviation, which keeps one wild change from sending a limit
 // beyond all reason.
-import ./recurrence { Variance }
+import ./recurrence { Course, Variance }
 
 // The standard deviation is at most three times the greatest distance from the mean of any change
 // that was seen.
 pub spec fn is_under_ceiling(variance: Variance, mean: F64, seen: [F64]) -> Bool {
   any change in seen { variance.sqrt() <= 3.0 * (change - mean).abs() }
+}
+
+pub spec fn keeps_under_ceiling(course: Course, mean: F64, seen: [F64]) -> Bool {
+  is_under_ceiling(course.next_variance, mean, seen)
+    and every step in course.steps { is_under_ceiling(step.variance, mean, seen) }
 }
 
 pub data Ceiling { mean: F64, greatest_distance: F64 }
@@ -28,9 +33,37 @@ pub fn Ceiling.allows(self, variance: Variance) -> Bool {
   variance.sqrt() <= 3.0 * @greatest_distance
 }
 
-// It allows nothing that these changes don't.
+pub fn Ceiling.allows_all(self, course: Course, seen: ProofOnly<List<F64>>) -> Bool {
+  proved require @comes_from(@mean, seen)
+
+  claim result == keeps_under_ceiling(course, @mean, seen)
+
+  proof allows_just_what_is_under_it(self, @mean, seen, course.next_variance)
+  prove every step in course.steps {
+    @allows(step.variance) == is_under_ceiling(step.variance, @mean, seen)
+  } by {
+    allows_just_what_is_under_it(self, @mean, seen, step.variance)
+  }
+
+  @allows(course.next_variance) and course.steps.all(step => @allows(step.variance))
+}
+
+// It has the greatest distance of these changes, so it allows just what they do.
 pub spec fn Ceiling.comes_from(self, mean: F64, seen: [F64]) -> Bool {
   identical(@mean, mean)
+    and @greatest_distance >= 0.0
+    and (every change in seen { not ((change - mean).abs() > @greatest_distance) })
     and (identical(@greatest_distance, 0.0)
       or any change in seen { identical(@greatest_distance, (change - mean).abs()) })
+}
+
+pub proof fn allows_just_what_is_under_it(
+  ceiling: Ceiling,
+  mean: F64,
+  seen: [F64],
+  variance: Variance,
+) {
+  require ceiling.comes_from(mean, seen)
+
+  claim ceiling.allows(variance) == is_under_ceiling(variance, mean, seen)
 }

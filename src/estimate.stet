@@ -14,6 +14,10 @@ pub type Sample { center: F64, unit: Variance, values: List<F64>, opening: Varia
 const median_distance = 0.6745
 
 pub fn Sample.new(changes: [F64]) -> Sample fails Problem {
+  claim if every change in changes { change.is_finite() and change == changes[0] } {
+    fails :no_variation
+  }
+
   check_finite(changes)
 
   // Medians keep one wild change from setting the scale for all the rest.
@@ -26,6 +30,13 @@ pub fn Sample.new(changes: [F64]) -> Sample fails Problem {
 }
 
 fn median(values: [F64]) -> F64? {
+  claim if result is some(middle)
+      and every value in values { value.is_finite() and value == values[0] } {
+    middle == values[0]
+  }
+
+  claim (result is none) == values.is_empty()
+
   sorted = values.sorted()
   high = try sorted.get(sorted.size / 2)
   low = sorted[(sorted.size - 1) / 2]
@@ -54,6 +65,7 @@ const collapsed_variance = 1e-10
 // Returns parameters in the changes' own units.
 pub fn Sample.most_likely(self, model: Model) -> Parameters fails Problem {
   claim if succeeds { model.allows(result) }
+  claim if fails problem { problem is :no_convergence | :out_of_range | :collapsed }
 
   var peaks = List<Point>(), problem = Problem.no_convergence
   for (alpha, beta) in guesses.first_items(

@@ -1,5 +1,5 @@
 // A model that's been fitted to a series.
-import ./ceiling { Ceiling, is_under_ceiling }
+import ./ceiling { Ceiling, is_under_ceiling, keeps_under_ceiling }
 import ./distribution { TailProbability }
 import ./estimate { Sample }
 import ./likelihood
@@ -30,7 +30,28 @@ pub fn fit(changes: [F64], model: Model) -> Fit fails Problem {
   claim if succeeds { result.follows_its_recurrence(changes) }
   claim if succeeds { result.has_its_likelihood(changes) }
   claim if succeeds { result.stays_under_ceiling(changes) }
+
+  // What can't be fitted is refused, with the reason.
+  spec needed = model.parameter_count() + 1
+
   claim if any change in changes { not change.is_finite() } { fails }
+  claim if changes.size < needed { fails :too_few_changes(needed) }
+  claim if changes.size >= needed
+      and changes.find_where(change => not change.is_finite()) is some(at) {
+    fails :not_finite(at)
+  }
+
+  claim if changes.size >= needed
+      and every change in changes { change.is_finite() and change == changes[0] } {
+    fails :no_variation
+  }
+
+  // The parameters are the search's best. If they're refused for the ceiling, they do go over it.
+  claim if succeeds {
+    identical(result.parameters, Sample.new(changes).most_likely(model))
+  }
+
+  claim if fails :over_ceiling { goes_over_ceiling(changes, model) }
 
   if changes.size <= model.parameter_count() { fail :too_few_changes(model.parameter_count() + 1) }
   sample = Sample.new(changes)
@@ -41,11 +62,7 @@ pub fn fit(changes: [F64], model: Model) -> Fit fails Problem {
   if not log_likelihood.is_finite() { fail :out_of_range }
   variances = course.steps.map(step => step.variance)
   ceiling = Ceiling.new(parameters.mean, changes)
-  if not (ceiling.allows(course.next_variance)
-      and variances.all(variance => ceiling.allows(variance))) {
-    fail :over_ceiling
-  }
-
+  if not ceiling.allows_all(course, proof_only(changes)) { fail :over_ceiling }
   Fit { model, parameters, log_likelihood, variances, ending: course.last(model.lags), ceiling }
 }
 
@@ -74,6 +91,14 @@ internal spec fn Fit.stays_under_ceiling(self, changes: [F64]) -> Bool {
   @ceiling.comes_from(@parameters.mean, changes)
     and is_under_ceiling(@ending.next_variance, @parameters.mean, changes)
     and every variance in @variances { is_under_ceiling(variance, @parameters.mean, changes) }
+}
+
+spec fn goes_over_ceiling(changes: [F64], model: Model) -> Bool {
+  Sample.new(changes) returns sample
+    and sample.most_likely(model) returns parameters
+    and sample.first_variance() is some(first)
+    and parameters.run(changes, first) is some(course)
+    and not keeps_under_ceiling(course, parameters.mean, changes)
 }
 
 // How much of a shock is passed on to later variances. Shocks fade only if this is less than 1.
