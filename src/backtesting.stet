@@ -1,8 +1,9 @@
 // Checks risk limits against the changes that followed them.
 import ./distribution { TailProbability }
 import ./judging { Checks, judge }
+import ./plain_backtest { choice_after, is_limit_after, is_limit_under_ceiling }
 import ./problem { Problem, check_finite }
-import ./tracking { Limit, Plan, Side, is_limit_after, is_limit_under_ceiling }
+import ./tracking { Limit, Plan, Side }
 
 pub data Breach { step: Size, change: F64, limit: F64 }
 
@@ -26,9 +27,7 @@ pub fn backtest(changes: [F64], tail_probability: TailProbability, plan: Plan) -
   }
 
   claim if succeeds {
-    every limit in result.limits {
-      is_limit_under_ceiling(changes[..limit.step], limit, tail_probability, plan)
-    }
+    every limit in result.limits { is_limit_under_ceiling(changes[..limit.step], limit, plan) }
   }
 
   claim if succeeds {
@@ -42,6 +41,14 @@ pub fn backtest(changes: [F64], tail_probability: TailProbability, plan: Plan) -
 
   claim if succeeds {
     identical(result.expected_breach_count, tail_probability * F64(changes.size - plan.warm_up))
+  }
+
+  // It's refused only for a bad series, or at a step that has no fit to use.
+  claim if any change in changes { not change.is_finite() } { fails :not_finite(_) }
+  claim if fails problem
+      and changes.size > plan.warm_up
+      and changes.all(change => change.is_finite()) {
+    any step in plan.warm_up..changes.size { choice_after(changes[..step], plan) fails problem }
   }
 
   check_finite(changes)

@@ -92,6 +92,12 @@ pub fn compare(changes: [F64], candidates: Candidates) -> Comparison fails Probl
     every ranked in result.ranking { ranked.fit.stays_under_ceiling(changes) }
   }
 
+  claim if succeeds {
+    every ranked in result.ranking {
+      ranked.fit.follows_its_recurrence(changes) and ranked.fit.model.allows(ranked.fit.parameters)
+    }
+  }
+
   var ranking = List<Ranked>(), unfitted = List<Unfitted>()
   for model in candidates.models {
     fitted = fit(changes, model) catch problem {

@@ -174,3 +174,18 @@ pub proof fn recent_steps_expect_the_same(
     }
   }
 }
+
+pub proof fn recent_steps_give_the_same(
+  parameters: Parameters,
+  recent: [Step],
+  history: [Step],
+  lags: Int,
+) {
+  require is_enough_of(recent, history, parameters), lags <= parameters.responses.size
+
+  claim identical(next_level(parameters, recent, lags), next_level(parameters, history, lags))
+
+  if lags > 0 {
+    recent_steps_give_the_same(parameters, recent, history, lags - 1)
+  }
+}

@@ -1,12 +1,14 @@
 // Sets the limit for each step of a backtest in turn. Nothing here is ever given a change that
 // comes at or after the step whose limit it's setting.
-import ./ceiling { Ceiling, is_under_ceiling }
+import ./ceiling { Ceiling, allows_just_what_is_under_it }
 import ./comparing { Candidates, compare }
 import ./distribution { TailProbability }
 import ./fitting { Forecast }
 import ./model { Count, Model }
+import ./plain_backtest { Choice, choice_after, fresh_choice, is_limit_after }
 import ./problem { Problem }
-import ./recurrence { Course, Parameters, Variance }
+import ./recurrence { Course, Parameters, Step, Variance }
+import ./textbook
 
 // Whether the risk is a large fall or a large rise.
 pub type Side = lower | upper
@@ -36,13 +38,16 @@ type Tracker {
   course: Course,
   ceiling: Ceiling,
   failed_refit: Problem? = none,
-  first_seen: ProofOnly<Size>,  // The position of the first change that the model was fitted to.
 }
 
 // Chooses and fits a model for the step that follows `past`.
 fn Tracker.new(past: [F64], tail_probability: TailProbability, plan: Plan) -> Tracker
     fails Problem {
-  claim if succeeds { result.stays_under_ceiling(past) }
+  claim if succeeds {
+    fresh_choice(past, plan) returns choice and result.follows(choice, past, tail_probability)
+  }
+
+  claim if fails problem { fresh_choice(past, plan) fails problem }
 
   window = past.last_items(plan.window else past.size)
   comparison = compare(window, plan.candidates)
@@ -54,7 +59,6 @@ fn Tracker.new(past: [F64], tail_probability: TailProbability, plan: Plan) -> Tr
     critical_value,
     course: best.ending,
     ceiling: best.ceiling,
-    first_seen: proof_only(past.size - window.size),
   }
 }
 
@@ -63,13 +67,24 @@ fn Tracker.after(self, past: [F64], tail_probability: TailProbability, plan: Pla
     fails Problem {
   require past.size > plan.warm_up
 
-  claim if succeeds and @stays_under_ceiling(past[..past.size - 1]) {
-    result.stays_under_ceiling(past)
+  proved require choice_after(past[..past.size - 1], plan) returns earlier
+    and @follows(earlier, past[..past.size - 1], tail_probability)
+
+  claim if succeeds {
+    choice_after(past, plan) returns choice and result.follows(choice, past, tail_probability)
   }
+
+  claim if fails problem { choice_after(past, plan) fails problem }
 
   // A wild change can send the variance out of range or over the ceiling, and then it's time to
   // refit too.
   carried = @carried_through(past[past.size - 1])
+  proof {
+    if choice_after(past[..past.size - 1], plan) returns earlier {
+      carrying_follows(self, carried, earlier, past, tail_probability)
+    }
+  }
+
   is_refit_due = (past.size - plan.warm_up) % plan.refit_every == 0
   if not is_refit_due and carried is some(next) { return next }
 
@@ -112,19 +127,16 @@ pub fn limits(changes: [F64], tail_probability: TailProbability, plan: Plan) -> 
     }
   }
 
-  claim if succeeds {
-    every i, limit in result {
-      is_limit_under_ceiling(changes[..plan.warm_up + i], limit, tail_probability, plan)
-    }
+  claim if fails problem {
+    any step in plan.warm_up..changes.size { choice_after(changes[..step], plan) fails problem }
   }
 
   var tracker = Tracker.new(changes[..plan.warm_up], tail_probability, plan)
   var found: List<Limit> = [tracker.limit(plan.warm_up, plan.side)]
   for step in plan.warm_up + 1..changes.size {
     invariant found.size == step - plan.warm_up
-    invariant tracker_after(changes[..step - 1], tail_probability, plan) returns known
-      and identical(known, tracker)
-    invariant tracker.stays_under_ceiling(changes[..step - 1])
+    invariant choice_after(changes[..step - 1], plan) returns choice
+      and tracker.follows(choice, changes[..step - 1], tail_probability)
 
     tracker = tracker.after(changes[..step], tail_probability, plan)
     found.push(tracker.limit(step, plan.side))
@@ -133,38 +145,62 @@ pub fn limits(changes: [F64], tail_probability: TailProbability, plan: Plan) -> 
   found
 }
 
-// These two say what a limit is in terms of `past` alone, so no later change can have a part in it.
-spec fn tracker_after(past: [F64], tail_probability: TailProbability, plan: Plan) -> Tracker
-    fails Problem {
-  if past.size <= plan.warm_up { return Tracker.new(past, tail_probability, plan) }
-  tracker_after(past[..past.size - 1], tail_probability, plan).after(past, tail_probability, plan)
-}
-
-pub spec fn is_limit_after(
+// This tracker is where the chosen fit comes to, once it's been carried through `past`.
+spec fn Tracker.follows(
+  self,
+  choice: Choice,
   past: [F64],
-  limit: Limit,
   tail_probability: TailProbability,
-  plan: Plan,
 ) -> Bool {
-  tracker_after(past, tail_probability, plan) returns tracker
-    and identical(limit, tracker.limit(past.size, plan.side))
+  first = choice.fit.variances.first() else return false
+  seen = past.slice(choice.first_seen, past.size) else return false
+  history = textbook.steps_through(@parameters, first, seen) else return false
+  @model == choice.fit.model
+    and identical(@parameters, choice.fit.parameters)
+    and identical(@critical_value, @parameters.distribution.critical_value(tail_probability))
+    and @failed_refit == choice.failed_refit
+    and @parameters.responses.size <= @model.lags
+    and textbook.is_enough_of(@course.steps, history, @parameters)
+    and @ceiling.comes_from(@parameters.mean, seen)
+    and choice.usable_variance(past) == @course.next_variance
 }
 
-// A model has seen the changes that it was fitted to, and those that it's been carried through.
-spec fn Tracker.stays_under_ceiling(self, past: [F64]) -> Bool {
-  @first_seen <= past.size
-    and @ceiling.comes_from(@parameters.mean, past[@first_seen..])
-    and is_under_ceiling(@course.next_variance, @parameters.mean, past[@first_seen..])
-}
-
-// The limit that follows `past` is under the ceiling of the model that set it.
-pub spec fn is_limit_under_ceiling(
+// A tracker keeps only its last few steps and its greatest distance, and they're enough.
+proof fn carrying_follows(
+  tracker: Tracker,
+  carried: Tracker?,
+  choice: Choice,
   past: [F64],
-  limit: Limit,
   tail_probability: TailProbability,
-  plan: Plan,
-) -> Bool {
-  tracker_after(past, tail_probability, plan) returns tracker
-    and tracker.first_seen <= past.size
-    and is_under_ceiling(limit.variance, tracker.parameters.mean, past[tracker.first_seen..])
+) {
+  require past.size > 0, tracker.follows(choice, past[..past.size - 1], tail_probability)
+  require tracker.carried_through(past[past.size - 1]) returns _
+  require identical(carried, tracker.carried_through(past[past.size - 1]))
+
+  claim (carried is none) == (choice.usable_variance(past) is none)
+  claim if carried is some(next) { next.follows(choice, past, tail_probability) }
+
+  seen = past[choice.first_seen..]
+  change = past[past.size - 1]
+  parameters = tracker.parameters
+  step = Step { surprise: change - parameters.mean, variance: tracker.course.next_variance }
+  prove identical(seen[..seen.size - 1], past[..past.size - 1][choice.first_seen..])
+  if textbook.steps_through(parameters, choice.fit.variances[0], seen[..seen.size - 1])
+      is some(history) {
+    prove identical(
+      textbook.steps_through(parameters, choice.fit.variances[0], seen),
+      some(history + [step]),
+    )
+    prove textbook.is_enough_of(tracker.course.steps + [step], history + [step], parameters)
+    textbook.recent_steps_give_the_same(
+      parameters,
+      tracker.course.steps + [step],
+      history + [step],
+      parameters.responses.size,
+    )
+    prove tracker.ceiling.after(change).comes_from(parameters.mean, seen)
+    if textbook.next_variance(parameters, history + [step]) is some(variance) {
+      allows_just_what_is_under_it(tracker.ceiling.after(change), parameters.mean, seen, variance)
+    }
+  }
 }

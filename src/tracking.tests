@@ -1,5 +1,5 @@
 import random
-import ./comparing { Models }
+import ./comparing { Criterion, Models }
 import ./fitting { Fit }
 import ./made_up
 import ./recurrence { Recurrence }
@@ -119,6 +119,17 @@ test "the model is chosen again at each refit" {
   expect found[199].model.recurrence is :constant and found[200].model.recurrence is not :constant
 }
 
+test "each refit chooses by the plan's criterion" {
+  // GARCH gains enough here to pay AIC's penalty, and not BIC's.
+  changes = made_up.series(made_up.garch, 202, 5)
+  (criterion, recurrence) =
+    each((Criterion.aic, Recurrence.garch), (Criterion.bic, Recurrence.constant))
+  models: Models = [Model { recurrence: :constant }, Model { recurrence: :garch }]
+  plan = Plan { candidates: Candidates { models, criterion }, warm_up: 200, refit_every: 1 }
+  expect limits(changes, 0.05, plan).map(limit => limit.model.recurrence)
+    == [recurrence, recurrence]
+}
+
 test "if a refit fails, the earlier fit is used, and its limits say why" {
   changes =
     made_up.series(made_up.steady, 10, 15) + List.filled(10, 0.0) + List.filled_by(11, i => F64(i))
@@ -166,4 +177,12 @@ test "a crash that the model was carried through goes on holding its ceiling up"
 
   // No change before the crash is as much as 3 from the mean.
   expect found[1..].all(limit => limit.variance.sqrt() > 9.0)
+}
+
+test "a crash from before the window doesn't hold the ceiling up" {
+  changes = [-1e9] + storm.changes[..250] + [-90.0, 0.5]
+  candidates = Candidates { models: [Model { recurrence: :egarch }] }
+  plan = Plan { candidates, warm_up: 251, window: 250 }
+  expect limits(changes[..252], 0.01, plan).size == 1
+  expect limits(changes, 0.01, plan) fails :over_ceiling
 }

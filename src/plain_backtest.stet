@@ -1,0 +1,70 @@
+// What a backtest's limits are, worked out the slow way for claims to compare the code with. Each
+// function is given only `past`, the changes before the limit's step, so none can look ahead.
+import ./ceiling { is_under_ceiling }
+import ./comparing { compare }
+import ./distribution { TailProbability }
+import ./fitting { Fit }
+import ./problem { Problem }
+import ./recurrence { Variance }
+import ./textbook
+import ./tracking { Limit, Plan }
+
+// The fit that's in use, and the position of the first change that it was fitted to.
+pub spec data Choice { fit: Fit, first_seen: Int, failed_refit: Problem? }
+
+// The best of the plan's candidates, by the plan's criterion, for the plan's window.
+pub spec fn fresh_choice(past: [F64], plan: Plan) -> Choice fails Problem {
+  first_seen = if plan.window is some(size) { max(past.size - size, 0) } else { 0 }
+  comparison = compare(past[first_seen..], plan.candidates)
+  Choice { fit: comparison.ranking[0].fit, first_seen, failed_refit: none }
+}
+
+// The variance after `past`, by running the fit's recurrence from the start of its window. It's
+// none if it's out of range, or over the ceiling of the changes since then.
+pub spec fn Choice.usable_variance(self, past: [F64]) -> Variance? {
+  seen = try past.slice(@first_seen, past.size)
+  variance = try textbook.variance_after(@fit.parameters, try @fit.variances.first(), seen)
+  if is_under_ceiling(variance, @fit.parameters.mean, seen) { variance } else { none }
+}
+
+// A fit is kept until a refit is due, or until it has no usable variance. It's also kept if the
+// refit fails, so long as it does have one.
+pub spec fn choice_after(past: [F64], plan: Plan) -> Choice fails Problem {
+  if past.size <= plan.warm_up { return fresh_choice(past, plan) }
+  earlier = choice_after(past[..past.size - 1], plan)
+  if earlier.usable_variance(past) is none { return fresh_choice(past, plan) }
+  if (past.size - plan.warm_up) % plan.refit_every != 0 { return earlier }
+  fresh_choice(past, plan) catch problem { Choice { ..earlier, failed_refit: problem } }
+}
+
+pub spec fn is_limit_after(
+  past: [F64],
+  limit: Limit,
+  tail_probability: TailProbability,
+  plan: Plan,
+) -> Bool {
+  choice_after(past, plan) returns choice and choice.sets(limit, past, tail_probability, plan)
+}
+
+pub spec fn Choice.sets(
+  self,
+  limit: Limit,
+  past: [F64],
+  tail_probability: TailProbability,
+  plan: Plan,
+) -> Bool {
+  mean = @fit.parameters.mean
+  reach = @fit.parameters.distribution.critical_value(tail_probability) * limit.variance.sqrt()
+  limit.step == past.size
+    and limit.model == @fit.model
+    and limit.failed_refit == @failed_refit
+    and @usable_variance(past) == limit.variance
+    and identical(limit.value, if plan.side is :lower { mean - reach } else { mean + reach })
+}
+
+// The limit that follows `past` is under the ceiling of the model that set it.
+pub spec fn is_limit_under_ceiling(past: [F64], limit: Limit, plan: Plan) -> Bool {
+  choice_after(past, plan) returns choice
+    and 0 <= choice.first_seen <= past.size
+    and is_under_ceiling(limit.variance, choice.fit.parameters.mean, past[choice.first_seen..])
+}
