@@ -34,6 +34,8 @@ pub fn Checks.is_bunched(self, significance: Significance = 0.05) -> Bool {
 
 // `breached` says for each step, in order, whether its limit was breached.
 pub fn judge(breached: [Bool], tail_probability: TailProbability) -> Checks {
+  claim 0.0005 <= result.bunching_p_value <= 1.0
+
   count = breached.count(is_breach => is_breach)
   kupiec = rate_ratio(count, breached.size, tail_probability)
   christoffersen = dependence_ratio(breached)
@@ -87,6 +89,8 @@ const scatterings = 1999
 // Christoffersen's test only sees breaches on consecutive steps, and would pass a dozen in one
 // month if none were. This permutation test looks at the gaps between them.
 fn chance_of_bunching(breached: [Bool]) -> F64 {
+  claim 0.0005 <= result <= 1.0
+
   steps = List.filled_by(breached.size, at => at)
   breaches = steps.filter(at => breached[at])
 

@@ -64,3 +64,74 @@ test "every p-value is a probability" (breached: List<Bool>, tail_probability: T
     ratios.map(ratio => ratio.p_value) + [checks.frequency_p_value, checks.bunching_p_value]
   expect p_values.all(p_value => 0.0 <= p_value <= 1.0)
 }
+
+test "a verdict is given at the significance or below, which is 0.05 by default" {
+  (p_value, is_blamed) = each((0.05, true), (F64(0.05).nextafter(1.0), false))
+  sound = judge([false], 0.01)
+  frequent = Checks { ..sound, frequency_p_value: p_value }
+  expect frequent.is_too_frequent() == is_blamed and not frequent.is_bunched()
+  expect frequent.is_too_frequent(0.06) and not frequent.is_too_frequent(0.04)
+
+  bunched = Checks { ..sound, bunching_p_value: p_value }
+  expect bunched.is_bunched() == is_blamed and not bunched.is_too_frequent()
+  expect bunched.is_bunched(0.06) and not bunched.is_bunched(0.04)
+}
+
+test "the tightest bunch has a p-value of 0.0005" {
+  expect judge(breaches_at(List.filled_by(10, i => i), 200), 0.05).bunching_p_value == 0.0005
+}
+
+test "the chance of so many breaches is the sum of the binomial's terms" {
+  (count, trials, rate) = each((3, 3, 0.5), (2, 7, 0.3), (80, 10_000, 0.01), (130, 10_000, 0.01))
+  var term = (1.0 - rate).powi(trials), total = 0.0
+  for k in 0..=trials {
+    if k >= count { total += term }
+    term *= F64(trials - k) / F64(k + 1) * rate / (1.0 - rate)
+  }
+
+  expect judge(evenly(count, trials), rate).frequency_p_value.is_near(total, 1e-9)
+}
+
+// The log-likelihood of these outcomes, if each is a breach at this rate.
+fn plain_likelihood(outcomes: [Bool], rate: F64) -> F64 {
+  outcomes.map(is_breach => (if is_breach { rate } else { 1.0 - rate }).ln()).sum()
+}
+
+fn best_likelihood(outcomes: [Bool]) -> F64 {
+  plain_likelihood(outcomes, F64(outcomes.count(is_breach => is_breach)) / F64(outcomes.size))
+}
+
+test "the likelihood ratios match their definitions" (breached: List<Bool>) {
+  var after_quiet = List<Bool>(), after_breach = List<Bool>()
+  for at in 1..breached.size {
+    if breached[at - 1] { after_breach.push(breached[at]) } else { after_quiet.push(breached[at]) }
+  }
+
+  kupiec = 2.0 * (best_likelihood(breached) - plain_likelihood(breached, 0.1))
+  apart = best_likelihood(after_quiet) + best_likelihood(after_breach)
+  christoffersen = 2.0 * (apart - best_likelihood(after_quiet + after_breach))
+  checks = judge(breached, 0.1)
+  expect checks.kupiec.statistic.is_near(kupiec, 1e-9)
+  expect checks.christoffersen.statistic.is_near(christoffersen, 1e-9)
+  expect checks.conditional_coverage.statistic.is_near(kupiec + christoffersen, 1e-9)
+}
+
+// Twelve steps, with a bit set for each breach.
+type Pattern = Int where 0 <= it < 4096
+
+// The product of the gaps between the bits that are set.
+fn gap_product(bits: Int) -> Int {
+  steps = List.filled_by(12, at => at).filter(at => (bits >> at) % 2 == 1)
+  var product = 1
+  for i in 1..steps.size { product *= steps[i] - steps[i - 1] }
+  product
+}
+
+test "the chance of bunching matches a count of every way to scatter the breaches" (bits: Pattern) {
+  ways = List.filled_by(4096, way => way).filter(way => way.count_ones() == bits.count_ones())
+  as_close = ways.count(way => gap_product(way) <= gap_product(bits))
+  checks = judge(List.filled_by(12, at => (bits >> at) % 2 == 1), 0.1)
+
+  // This is three and a half standard errors of 1,999 draws.
+  expect checks.bunching_p_value.is_near(F64(as_close) / F64(ways.size), 0.04)
+}
