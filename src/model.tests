@@ -1,7 +1,7 @@
 import ./likelihood
 
 fn each_model() -> Model {
-  Model { recurrence: each(Recurrence.all), tails: each(Tails.all), lags: each(1, 2, 3) }
+  Model { recurrence: each(Recurrence.all), tails: each(Tails.all), lags: each(1..=6) }
 }
 
 test "a model has a name, and a count of parameters" {

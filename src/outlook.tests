@@ -1,5 +1,6 @@
 import random
 import ./made_up
+import ./recurrence { Recurrence }
 
 const changes = [0.5, -3.0, 2.0]
 
@@ -103,4 +104,45 @@ test "a shock that only comes back through the second lag zigzags, and never fad
   parameters = Parameters { recurrence: :garch, omega: 1.0, responses }
   expect forecasts(parameters, 4) is some(next) and next == [10.0, 5.0, 11.0, 6.0]
   expect long_run_variance(parameters) is none
+}
+
+type LagCount = Int where 1 <= it <= 6
+
+// The persistence is shared out at random among beta and the lags.
+fn drawn_model(recurrence: Recurrence, lags: LagCount, passed_on: F64, seed: Int) -> Parameters {
+  var rng = random.new(seed)
+  shares = List.filled_by(lags + 1, _ => 0.5 + rng.float())
+  parts = shares.map(share => passed_on * share / shares.sum())
+  Parameters {
+    recurrence,
+    omega: 0.01,
+    responses: parts[1..].map(part => Response { alpha: part / 2.0, gamma: part }),
+    beta: parts[0],
+  }
+}
+
+test "at any lags, what's left of a shock halves in a half-life" (lags: LagCount, seed: Int) {
+  parameters = drawn_model(:gjr, lags, each(0.05, 0.5, 0.95, 0.99999), seed)
+
+  // This is how much of a shock is left in recent variances, as a share of the latest, which is
+  // first. After many steps only its slowest part remains.
+  var left = List.filled(lags, 1.0), rate = 1.0
+  for _ in 0..2000 {
+    rate = parameters.beta
+    for lag, Response { alpha, gamma } in parameters.responses {
+      rate += (alpha + gamma / 2.0) * left[lag]
+    }
+
+    left = [1.0] + left[..lags - 1].map(share => share / rate)
+  }
+
+  steps = half_life(parameters) else panic("never fades")
+  expect rate.pow(steps).is_near(0.5, 1e-6)
+}
+
+test "at any lags, EGARCH's forecasts settle at its long-run variance" (lags: LagCount, seed: Int) {
+  parameters = Parameters { ..drawn_model(:egarch, lags, 0.5, seed), beta: each(0.0, 0.5, 0.9) }
+  expected = forecasts(parameters, 400) else panic("out of range")
+  long_run = long_run_variance(parameters) else panic("never fades")
+  expect (expected[399] / long_run).is_near(1.0, 1e-12)
 }
