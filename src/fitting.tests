@@ -68,6 +68,11 @@ test "a series that can't be fitted is refused, with the reason" {
   }
 }
 
+test "one change more than the parameters is enough, and so is one that differs" {
+  expect fit([1.0, 2.0, 4.0, 3.0, 0.0], Model { recurrence: :garch }).variances.size == 5
+  expect fit([1.0, 1.0, 4.0], Model { recurrence: :constant }).variances[0].is_near(2.0, 1e-4)
+}
+
 test "heavy tails don't shrink the variance onto a change that keeps repeating" {
   var changes = made_up.series(made_up.garch, 200, 4)
   for i in 0..200 {
@@ -76,6 +81,34 @@ test "heavy tails don't shrink the variance onto a change that keeps repeating" 
 
   expect fit(changes, Model { recurrence: :constant, tails: :student_t }) fails :collapsed
   expect fit(changes, Model { recurrence: :constant }).variances[0] > 0.05
+}
+
+test "a calm spell is fitted until its variance is 1e-10 of a typical squared change" {
+  model = Model { recurrence: :garch }
+  usual = storm.changes[..200]
+  changes = usual + usual[..90].map(change => change * 1e-5)
+  typical = (changes.map(change => change.abs()).sorted()[145] / 0.6745).powi(2)
+  expect fit(changes, model).variances.min() is some(least) and 1e-10 < least / typical < 4e-10
+
+  // This would take the variance to a quarter of that.
+  expect fit(usual + usual[..90].map(change => change * 5e-6), model) fails :collapsed
+}
+
+test "a search that doesn't settle is refused, and isn't passed off as a fit" {
+  changes = made_up.series(made_up.garch, 12, 23)
+  expect fit(changes, Model { recurrence: :egarch }) fails :no_convergence
+}
+
+test "a fit finds a peak that only one of its starting places leads to" {
+  // There's a series for each place. The other three all end at least 0.9 lower.
+  (truth, seed, recurrence, peak) = each(
+    (made_up.garch, 13, Recurrence.egarch, -119.024),
+    (made_up.gjr, 14, Recurrence.egarch, -127.955),
+    (made_up.gjr, 52, Recurrence.garch, -108.436),
+    (made_up.steady, 25, Recurrence.gjr, -194.368),
+  )
+
+  expect fit(made_up.series(truth, 100, seed), Model { recurrence }).log_likelihood >= peak
 }
 
 test "the first forecast carries the recurrence on by a step, and sets a limit on each side" {
