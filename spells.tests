@@ -19,9 +19,23 @@ test "a report has no long-run variance if shocks never fade" {
   expect report.half_life is none and report.long_run_variance is none
 }
 
+test "the defaults are the README's" {
+  candidates = Candidates { models: all_models(), criterion: :bic }
+  expect Plan {} == Plan { candidates, side: :lower, warm_up: 250, refit_every: 50, window: 1000 }
+  expect analyze(made_up.series(made_up.garch, 251, 20), 0.05).forecasts.size == 10
+}
+
+test "all the models are each recurrence with each kind of tails and each number of lags" {
+  max_lags = each(1, 2, 9)
+  models = all_models(max_lags)
+  expect models.size == 2 + 6 * max_lags and Set.of(models).size == models.size
+  expect models.all(model => model.lags <= if model.recurrence is :constant { 1 } else { max_lags })
+}
+
 test "a refusal can be shown to a person" {
   message = "{analyze([1.0, 2.0], 0.01).variances.size}" catch problem { "{problem}" }
   expect message == "at least 251 changes are needed"
+  expect "{Problem.not_finite(7)}" == "the change at position 7 isn't a finite number"
   expect "{Problem.over_ceiling}".contains("standard deviation is more than three times")
 }
 

@@ -44,7 +44,14 @@ pub fn backtest(changes: [F64], tail_probability: TailProbability, plan: Plan) -
   }
 
   // It's refused only for a bad series, or at a step that has no fit to use.
-  claim if any change in changes { not change.is_finite() } { fails :not_finite(_) }
+  claim if changes.find_where(change => not change.is_finite()) is some(at) {
+    fails :not_finite(at)
+  }
+
+  claim if changes.size <= plan.warm_up and changes.all(change => change.is_finite()) {
+    fails :too_few_changes(plan.warm_up + 1)
+  }
+
   claim if fails problem
       and changes.size > plan.warm_up
       and changes.all(change => change.is_finite()) {

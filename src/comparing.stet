@@ -48,7 +48,11 @@ pub type Comparison {
   pub readonly unfitted: List<Unfitted>,
 } where ranking.size > 0
 
-pub fn Comparison.best(self) -> read Fit { @ranking[0].fit }
+pub fn Comparison.best(self) -> read Fit {
+  claim identical(result, @ranking[0].fit)
+
+  @ranking[0].fit
+}
 
 // If no model can be fitted, this fails with the first one's problem.
 pub fn compare(changes: [F64], candidates: Candidates) -> Comparison fails Problem {
