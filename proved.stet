@@ -1,6 +1,6 @@
 // Laws about the calls that a user makes. This file is only here for its proofs, and can't be
 // imported.
-import ./spells { Model, Plan, TailProbability, backtest, fit }
+import ./spells { Fit, Forecast, Limit, Model, Plan, TailProbability, backtest, fit }
 import ./src/ceiling { is_under_ceiling }
 import ./src/recurrence { Step }
 import ./src/surprises { has_larger_surprises }
@@ -93,4 +93,11 @@ pub proof fn forecasts_follow_the_recurrence(
       fitted.parameters, recent, history, next, ahead, fitted.parameters.responses.size,
     )
   }
+}
+
+// A variance's type rules out the rest, so this is what keeps that type from being widened.
+pub proof fn every_variance_is_positive(fitted: Fit, forecast: Forecast, limit: Limit) {
+  claim every variance in fitted.variances { variance > 0.0 and variance.is_finite() }
+  claim if fitted.long_run_variance() is some(variance) { variance > 0.0 }
+  claim forecast.variance > 0.0 and limit.variance > 0.0
 }
