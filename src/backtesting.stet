@@ -78,7 +78,6 @@ pub fn backtest(changes: [F64], tail_probability: TailProbability, plan: Plan) -
     }
   }
 
-  prove breached == listed(limits, breaches)
   Backtest {
     breach_count: breaches.size,
     expected_breach_count: tail_probability * F64(limits.size),

@@ -39,11 +39,6 @@ pub fn Ceiling.allows_all(self, course: Course, seen: ProofOnly<List<F64>>) -> B
   claim result == keeps_under_ceiling(course, @mean, seen)
 
   proof allows_just_what_is_under_it(self, @mean, seen, course.next_variance)
-  prove every step in course.steps {
-    @allows(step.variance) == is_under_ceiling(step.variance, @mean, seen)
-  } by {
-    allows_just_what_is_under_it(self, @mean, seen, step.variance)
-  }
 
   @allows(course.next_variance) and course.steps.all(step => @allows(step.variance))
 }

@@ -113,7 +113,6 @@ pub fn compare(changes: [F64], candidates: Candidates) -> Comparison fails Probl
   }
 
   if ranking.is_empty() { fail unfitted[0].problem }
-  prove identical(ranking, fitted_ones)
   ranking.sort_by(ranked => ranked.score)
   Comparison { ranking, unfitted }
 }

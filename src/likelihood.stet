@@ -7,9 +7,7 @@ pub fn log_likelihood(distribution: Distribution, steps: [Step]) -> F64 {
   claim identical(result, textbook.log_likelihood(distribution, steps, steps.size))
 
   var total = F64(steps.size) * distribution.ln_peak()
-  for at, step in steps {
-    invariant identical(total, textbook.log_likelihood(distribution, steps, at))
-
+  for step in steps {
     z_squared = step.surprise * step.surprise / step.variance
     cost = match distribution {
       :normal => z_squared

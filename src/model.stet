@@ -74,7 +74,6 @@ internal fn Model.bounds(self) -> List<Bounds> {
     bounds.push(Bounds { low: 0.0, high: 1.0 })
     for lag in 0..@lags {
       invariant bounds.size == 3 + if @recurrence is :garch { lag } else { 2 * lag }
-      invariant every i, earlier in bounds { identical(earlier, @bounds_of(i)) }
 
       bounds.push(Bounds { low: 0.0 })
       if @recurrence is :gjr | :egarch { bounds.push(Bounds { low: 0.0 }) }

@@ -127,7 +127,6 @@ internal fn Parameters.run(self, changes: [F64], first_variance: Variance) -> Co
   steps.reserve(changes.size)
   spec first = variance
   for at, change in changes {
-    invariant steps.size == at
     invariant identical(textbook.steps_through(self, first, changes[..at]), some(steps))
     invariant textbook.variance_after(self, first, changes[..at]) == variance
     invariant every i, step in steps {

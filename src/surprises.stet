@@ -45,6 +45,8 @@ proof fn term_never_falls(parameters: Parameters, response: Response, calmer: St
     size_grows(calmer.surprise, wilder.surprise, calmer.variance)
     calmer_weight = if calmer.surprise < 0.0 { alpha - gamma } else { alpha + gamma }
     wilder_weight = if wilder.surprise < 0.0 { alpha - gamma } else { alpha + gamma }
+
+    // The term is the side's weight times |z|, less a constant.
     product_never_falls(calmer_weight, wilder_weight, small, large)
     difference_never_falls(
       calmer_weight * small,
@@ -106,6 +108,7 @@ proof fn sum_never_falls(a: F64, larger_a: F64, b: F64, larger_b: F64) {
 
   claim not (larger_a + larger_b < a + b)
 
+  // One part grows, and then the other.
   prove not (larger_a + b < a + b)
   prove not (larger_a + larger_b < larger_a + b)
 }

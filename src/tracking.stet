@@ -135,6 +135,8 @@ pub fn limits(changes: [F64], tail_probability: TailProbability, plan: Plan) -> 
   var found: List<Limit> = [tracker.limit(plan.warm_up, plan.side)]
   for step in plan.warm_up + 1..changes.size {
     invariant found.size == step - plan.warm_up
+
+    // The tracker keeps pace with the plain backtest.
     invariant choice_after(changes[..step - 1], plan) returns choice
       and tracker.follows(choice, changes[..step - 1], tail_probability)
 
@@ -184,21 +186,18 @@ proof fn carrying_follows(
   change = past[past.size - 1]
   parameters = tracker.parameters
   step = Step { surprise: change - parameters.mean, variance: tracker.course.next_variance }
-  prove identical(seen[..seen.size - 1], past[..past.size - 1][choice.first_seen..])
   if textbook.steps_through(parameters, choice.fit.variances[0], seen[..seen.size - 1])
       is some(history) {
     prove identical(
       textbook.steps_through(parameters, choice.fit.variances[0], seen),
       some(history + [step]),
     )
-    prove textbook.is_enough_of(tracker.course.steps + [step], history + [step], parameters)
     textbook.recent_steps_give_the_same(
       parameters,
       tracker.course.steps + [step],
       history + [step],
       parameters.responses.size,
     )
-    prove tracker.ceiling.after(change).comes_from(parameters.mean, seen)
     if textbook.next_variance(parameters, history + [step]) is some(variance) {
       allows_just_what_is_under_it(tracker.ceiling.after(change), parameters.mean, seen, variance)
     }
