@@ -42,3 +42,29 @@ test "a refusal can be shown to a person" {
 test "a tail probability is more than 0, and at most a half" {
   expect TailProbability.of(each(0.0, -0.1, 0.99, F64.nan())) is none
 }
+
+type Few = Int where 1 <= it <= 2
+type ShortSeries = List<F64> where it.size <= 3
+
+// The proofs are about calls that return, so this is what looks for a panic.
+test "any series and plan are either refused or given a sound report" (
+  ending: ShortSeries,
+  recurrence: Recurrence,
+  tails: Tails,
+  lags: Few,
+  refit_every: Few,
+  tail_probability: TailProbability,
+) {
+  changes = made_up.series(made_up.gjr, 21, 23) + ending
+  candidates = Candidates {
+    models: [Model { recurrence, tails, lags }, Model { recurrence: :constant }],
+  }
+
+  plan = Plan { candidates, warm_up: 20, refit_every, window: 20 }
+  report = analyze(changes, tail_probability, 5, plan) catch _ { return }
+  mean = report.comparison.best().parameters.mean
+  expect report.comparison.ranking.all(ranked => ranked.score.is_finite())
+  expect report.forecasts.all(next => next.lower <= mean <= next.upper)
+  expect report.backtest.limits.all(limit => limit.value.is_finite())
+  expect (report.half_life else 0.0) >= 0.0
+}

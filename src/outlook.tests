@@ -72,6 +72,16 @@ test "shocks that never fade have no half-life and no long-run variance" {
   expect forecasts(parameters, 1000) is some(expected) and expected[999] > expected[998] + 0.01
 }
 
+test "a model may have more lags than there are steps, behind it or ahead" {
+  responses = List.filled(64, Response { alpha: 1.0 / 64.0 })
+  parameters = Parameters { recurrence: :garch, omega: 1.0, responses }
+
+  // The squares of 2 and -3 count once each, and the first change stands in for all the rest.
+  next = 1.0 + (4.0 + 9.0 + 62.0 * 0.25) / 64.0
+  later = 1.0 + (next + 4.0 + 9.0 + 61.0 * 0.25) / 64.0
+  expect forecasts(parameters, 2) is some([a, b]) and a == next and b == later
+}
+
 test "a forecast that would overflow is refused" {
   expect forecasts(Parameters { ..made_up.garch, beta: 1.0 }, 10_000) is none
 }
