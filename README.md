@@ -85,21 +85,41 @@ By default, the first 250 changes are a warm-up, and each later one is tested ag
 The default backtest takes about a second for each 1,000 changes, on one core. One fit of a million changes takes about 7 seconds.
 
 ## What's proved
-These are about the calls that return.
-- In a backtest, each limit depends only on earlier changes. Two series that agree before a step get the same limit for it, from the same model (proved.stet).
-- Every change after the warm-up gets a limit. The listed breaches are exactly the changes that went past theirs, and the breach count is the number listed.
-- If the fitted persistence is 1 or more, no long-run variance and no half-life is reported. If it's less, a half-life is.
-- No fitted model has a lower score than the one that's ranked first, and the fitted and unfitted models add up to the number of candidates.
-- A fit has one variance for each change, and refuses a series with a NaN or an infinity.
+These are about the calls that return, so they don't rule out a panic. The claims compare the code with the formulas in src/textbook.stet, rounding included, and with a slow backtest in src/plain_backtest.stet. proved.stet has the laws that span several calls.
+
+**Fits**
+- A fit has one variance for each change. After the first, each is what the fitted recurrence gives from the first variance and the changes before its step. The log-likelihood is that of those variances.
+- Beta is from 0 to 1, and the degrees of freedom are from 2.05 to 500. At every lag, neither a rise nor a fall has a negative weight.
+- A larger surprise in the same direction never gives a smaller next variance, at any lag. For EGARCH this is proved of ln h′, and the last step, from there to h′, is only tested.
+- Each forecast variance is what the recurrence expects after the whole series, with the approximation for EGARCH that's described above. Its limits are the tail's critical number of standard deviations on each side of the mean.
+- The persistence follows its formula. If it's 1 or more, no long-run variance and no half-life is reported. If it's less, a half-life is, and except in EGARCH the long-run variance is ω / (1 − persistence), if an F64 can hold that.
+- A series that's too short, has a NaN or an infinity, or never varies is refused with that reason.
+
+**Comparisons**
+- Each candidate is either ranked with its own fit, or listed as unfitted with its own problem. A comparison fails only if none can be fitted.
+- Each score is the AIC or BIC that was asked for. The whole ranking is in order, ties keep the order they were given in, and `best()` is the first.
+
+**Backtests**
+- Each limit depends only on earlier changes. Two series that agree before a step get the same limit for it, from the same model.
+- Every change after the warm-up gets a limit, on the plan's side. Its model was the best of the plan's candidates, by the plan's criterion, on the plan's window. Its variance is that fit's recurrence, run on from the start of the window.
+- A refit comes just when one is due, or when the variance goes out of range or over the ceiling. If it fails, the earlier fit is kept and the limit says why, unless that fit can't go on either. Only then, or if the first fit fails, does a backtest of enough finite changes fail.
+- The listed breaches are exactly the changes that went past their limits. The breach count is the number listed, and `checks` are judged from that list.
+
+**Reports**
+- A report has the same comparison and backtest as the separate calls. Its variances, forecasts, half-life and long-run variance are its best fit's.
 
 ## What's checked on every call
 Every fitted and forecast variance is positive and finite. A call fails with `:out_of_range` rather than return one that isn't.
 
-No fitted variance, next-step forecast or backtest limit is over the ceiling. It's proved that none gets past this check, and that a limit's ceiling comes only from earlier changes. That nothing under the ceiling is refused, and that a refit comes just when it's needed, is only tested.
+No fitted variance, next-step forecast or backtest limit is over the ceiling. It's proved that none gets past this check, that a fit fails with `:over_ceiling` only if the parameters that the search found do go over it, and that a limit's ceiling comes from just the changes between the start of its model's window and its step.
 
 ## What's only tested
-The numbers themselves are only tested: the fits, scores, forecasts, half-lives, long-run variances, limits and p-values. The tests compare them with an independent fit, with series whose parameters are known, with simulated futures and with published tables.
-
-That a larger surprise never gives a smaller variance is only tested too, on drawn fits and on drawn parameters within the search's bounds.
+The tests compare these with an independent fit, with series whose parameters are known, with simulated futures, with plain definitions and with published tables.
+- That the search finds the most likely parameters, and that an ordinary series is fitted at all. So is when a fit or a forecast fails with `:collapsed`, `:no_convergence` or `:out_of_range`.
+- The variance that a recurrence starts from.
+- A distribution's critical values, its E|z| and its density's constant. The proofs above use the code's own, and take `exp` and `ln` as they come.
+- The length of a half-life, and EGARCH's long-run variance.
+- The p-values in `checks`, and the verdicts on them.
+- The defaults, and the list that `all_models` gives.
 
 The search for the most likely parameters starts from four places, and can miss a higher peak. That was rare in trials, except for series with a wild outlier, a halt or an abrupt change of scale, and mostly with normal tails.
