@@ -74,3 +74,16 @@ test "when a peg breaks, the models whose limits are beyond reason aren't ranked
     expect fit(changes, model) fails :over_ceiling
   }
 }
+
+test "a price that mostly gains a cent a day isn't said to be free of risk" {
+  // Subtracting prices leaves the days that gained a cent different in their last digits.
+  cents =
+    List.filled_by(250, i => if i % 10 == 0 { (30.0 * storm.changes[i]).round() } else { 1.0 })
+  prices = List.filled_by(251, i => (10_000.0 + cents[..i].sum()) / 100.0)
+  changes = List.filled_by(250, i => prices[i + 1] - prices[i])
+  comparison = compare(changes, Candidates {})
+  expect comparison.best().forecast(0.01)[0].lower < -0.05
+
+  model = Model { recurrence: :constant, tails: :student_t }
+  expect comparison.unfitted.has(Unfitted { model, problem: :collapsed })
+}
