@@ -83,6 +83,52 @@ test "heavy tails don't shrink the variance onto a change that keeps repeating" 
   expect fit(changes, Model { recurrence: :constant }).variances[0] > 0.05
 }
 
+// How many of 80 changes aren't the usual one, and how many digits the price has in cents.
+type MoveCount = Int where 0 <= it <= 80
+type Digits = Int where 1 <= it <= 6
+
+test "the rounding that comes from subtracting prices doesn't alter a fit" (
+  seed: Int,
+  moves: MoveCount,
+  digits: Digits,
+) {
+  var rng = random.new(seed)
+  usual = F64(1 + rng.below(9))
+  var cents = List.filled_by(80, i => usual + if i < moves { F64(1 + rng.below(50)) } else { 0.0 })
+  rng.shuffle(edit cents)
+  prices = List.filled_by(81, i => (F64(10).powi(digits) + cents[..i].sum()) / 100.0)
+
+  // Taking the usual change away leaves the rounding around 0, where only the moves show it up.
+  offset = if moves >= 5 and rng.chance(0.5) { usual } else { 0.0 }
+  exact = cents.map(change => (change - offset) / 100.0)
+  rounded = List.filled_by(80, i => prices[i + 1] - prices[i] - offset / 100.0)
+
+  // Every move is a cent or more, so under this a variance has collapsed.
+  model = Model { recurrence: each(Recurrence.all), tails: each(Tails.all) }
+  likelihood: F64? = {
+    found = fit(rounded, model)
+    expect found.variances.all(variance => variance > 1e-10 * 0.01 * 0.01)
+    some(found.log_likelihood)
+  } catch _ {
+    none
+  }
+
+  // The other recurrences have several peaks, and the last bit can decide which is found.
+  if model.recurrence is not :constant { return }
+  expected = fit(exact, model) catch _ {
+    expect likelihood is none
+    return
+  }
+
+  expect likelihood is some(value) and value.is_near(expected.log_likelihood, 1e-4)
+}
+
+test "a wild change doesn't make the rest pass for rounding" {
+  changes = storm.changes[..100] + [each(1e6, 1e12, -1e20)]
+  found = fit(changes, Model { recurrence: :constant, tails: :student_t })
+  expect -5.0 < found.forecast(0.01)[0].lower < -2.0
+}
+
 test "a calm spell is fitted until its variance is 1e-10 of a typical squared change" {
   model = Model { recurrence: :garch }
   usual = storm.changes[..200]
