@@ -27,6 +27,8 @@ None.
 - A change that lands exactly on its limit isn't a breach.
 - A fit needs more changes than its model has parameters, and they can't all be equal. That goes for
   a backtest's warm-up and window too.
+- Changes count as equal to the median if they differ from it only by rounding. That's up to a
+  billionth of the largest change, once the largest one in twenty are left out.
 - A recurrence starts from an average of the first 200 squared distances from the median, in which
   each counts 0.94 times as much as the one before. A lag that reaches before the series uses the
   first surprise.

@@ -22,11 +22,23 @@ pub fn Sample.new(changes: [F64]) -> Sample fails Problem {
 
   // Medians keep one wild change from setting the scale for all the rest.
   center = median(changes) else fail :no_variation
-  distances = changes.map(change => (change - center).abs()).filter(distance => distance > 0.0)
+  rounding = rounding_error(changes) else fail :no_variation
+  distances = changes.map(change => (change - center).abs()).filter(distance => distance > rounding)
   scale = (median(distances) else fail :no_variation) / median_distance
   unit = Variance.of(scale * scale) else fail :out_of_range
   values = changes.map(change => (change - center) / scale)
   Sample { center, unit, values, opening: opening_variance(values) else fail :out_of_range }
+}
+
+// How far apart equal changes may be. Subtracting prices leaves them different in their last
+// digits, and if that were taken for a typical distance, no variance would seem to have collapsed.
+// It's a billionth of a large change, leaving out the largest one in twenty, which may be wild.
+fn rounding_error(changes: [F64]) -> F64? {
+  claim if result is some(error) { not (error < 0.0) }
+
+  by_size = changes.sorted_by(change => change.abs())
+  large = try by_size.get((changes.size - 1) * 19 / 20)
+  1e-9 * large.abs()
 }
 
 fn median(values: [F64]) -> F64? {
