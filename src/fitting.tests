@@ -366,3 +366,19 @@ test "wherever a halt comes, no small move makes a fit more likely" {
     p.responses[0].gamma *= 1.0 + amount
   })
 }
+
+test "a constant variance has the sample's mean, even if a peg held for most of the series" {
+  changes = storm.changes[..160].map(change => change * 1e-7) + storm.changes[160..]
+  found = fit(changes, Model { recurrence: :constant })
+  expect found.parameters.mean.is_near(changes.sum() / 300.0, 1e-4)
+}
+
+test "a crash doesn't leave GJR stranded with an omega of nearly 0" {
+  var changes = copy storm.changes[..60]
+  changes[30] = -100.0
+
+  // These came from a separate program in C, with its own likelihood and a Nelder-Mead search.
+  found = fit(changes, Model { recurrence: :gjr })
+  expect found.log_likelihood.is_near(-170.347, 1e-3)
+  expect found.parameters.omega.is_near(0.570, 1e-3)
+}
