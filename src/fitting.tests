@@ -382,3 +382,24 @@ test "a crash doesn't leave GJR stranded with an omega of nearly 0" {
   expect found.log_likelihood.is_near(-170.347, 1e-3)
   expect found.parameters.omega.is_near(0.570, 1e-3)
 }
+
+test "whatever the scale of a fit's variances, no small move makes it more likely" (seed: Int) {
+  var rng = random.new(seed), changes = made_up.series(made_up.gjr, 60, seed)
+  factor = F64(10).pow(8.0 * rng.float())
+  at = rng.below(60)
+
+  // Either one change is wild, or a peg breaks.
+  end = if rng.chance(0.5) { at + 1 } else { 60 }
+  for i in at..end { changes[i] *= factor }
+  model = Model { recurrence: each(Recurrence.all), tails: each(Tails.all) }
+  found = fit(changes, model) catch _ { return }
+  least = found.variances.min() else panic("no variances")
+  expect_no_gain(found, changes, (edit p, amount) => {
+    p.omega += if p.recurrence is :egarch { amount } else { max(10.0 * amount * least, -p.omega) }
+  })
+
+  // A lopsided model can have a peak of its own wherever the mean passes a change.
+  if model.recurrence is :constant | :garch {
+    expect_no_gain(found, changes, (edit p, amount) => p.mean += 100.0 * amount * least.sqrt())
+  }
+}
