@@ -1,7 +1,7 @@
 // Finds a model's most likely parameters.
 import math
 import ./likelihood
-import ./minimize { Bounds, Point, minimize }
+import ./minimize { Bounds, Point, minimize, settled_gain }
 import ./model { Model, gradient, is_fair_guess }
 import ./problem { Problem, check_finite }
 import ./recurrence { Parameters, Variance }
@@ -97,31 +97,93 @@ fn Sample.climb(self, model: Model, alpha: F64, beta: F64) -> Point fails Proble
   proved require is_fair_guess(alpha, beta)
 
   claim if succeeds { model.may_reach(result.position) }
+  claim if fails problem { problem is :no_convergence | :out_of_range | :collapsed }
 
   mean_square = math.dot(@values, @values) / F64(@values.size)
   starts =
     [1.0, mean_square].filter_map(variance => @evaluate(model, model.guess(alpha, beta, variance)))
   start = starts.min_by(point => point.value) else fail :out_of_range
-  peak = @peak_above(start, model) else fail :no_convergence
-  course = model.parameters_at(peak.position).run(@values, @opening) else fail :out_of_range
-  if course.steps.any(step => step.variance < collapsed_variance) { fail :collapsed }
-  peak
+  @peak_above(start, model)
 }
 
-fn Sample.peak_above(self, start: Point, model: Model) -> Point? {
+const max_resumptions = 10
+
+// A search can stall far from where it began, because a slope that matters looks flat in the units
+// that suited its start. So a point only counts as a peak once a search in its own units can't
+// improve on it.
+fn Sample.peak_above(self, start: Point, model: Model) -> Point fails Problem {
+  proved require model.may_reach(start.position)
+
+  claim if succeeds { model.may_reach(result.position) }
+  claim if fails problem { problem is :no_convergence | :out_of_range | :collapsed }
+
+  var peak = @search(start, model, List.filled(start.position.size, 1.0)) else fail :no_convergence
+  for _ in 0..max_resumptions {
+    course = model.parameters_at(peak.position).run(@values, @opening) else fail :out_of_range
+    if course.steps.any(step => step.variance < collapsed_variance) { fail :collapsed }
+
+    // This is the harmonic mean, since a small move matters most to the calmest steps.
+    variance = F64(course.steps.size) / course.steps.map(step => 1.0 / step.variance).sum()
+    next = @resume(peak, model, variance) else fail :no_convergence
+    if peak.value - next.value <= settled_gain { return peak }
+    peak = next
+  }
+
+  fail :no_convergence
+}
+
+// Searches on from a point whose steps have about this variance.
+fn Sample.resume(self, from: Point, model: Model, variance: F64) -> Point? {
+  proved require model.may_reach(from.position)
+
+  claim if result is some(point) { model.may_reach(point.position) }
+
+  // The mean's unit is a standard deviation, and a weight that's more than 1 is its own unit.
+  units = [variance.sqrt(), 1.0] + from.position[2..].map(weight => max(weight, 1.0))
+  var point = @with_omega_lifted(from, model, variance)
+
+  // One very steep weight can spoil every step, so first the mean and omega each move alone.
+  for free in 0..2 {
+    var bounds = point.position.map(x => Bounds { low: x, high: x })
+    bounds[free] = Bounds {}
+    point = try minimize(point, bounds, units, position => @evaluate(model, position))
+  }
+
+  @search(point, model, units)
+}
+
+// Where omega is searched by its logarithm, it has no slope left once it has sunk to nearly 0. This
+// gives it back a small share of the variance, if that's more likely.
+fn Sample.with_omega_lifted(self, point: Point, model: Model, variance: F64) -> Point {
+  proved require model.may_reach(point.position)
+
+  claim model.may_reach(result.position)
+
+  if model.recurrence is :egarch { return point }
+  var best = copy point, position = copy point.position
+  for share in [1e-2, 1e-4, 1e-6] {
+    position[1] = (share * variance).ln()
+    if position[1] <= point.position[1] { break }
+    if @evaluate(model, position) is some(lifted) and lifted.value < best.value { best = lifted }
+  }
+
+  best
+}
+
+fn Sample.search(self, start: Point, model: Model, units: [F64]) -> Point? {
   proved require model.may_reach(start.position)
 
   claim if result is some(peak) { model.may_reach(peak.position) }
 
   var bounds = model.bounds()
-  peak = try minimize(start, bounds, position => @evaluate(model, position))
+  peak = try minimize(start, bounds, units, position => @evaluate(model, position))
   if model.recurrence is not :egarch { return peak }
 
   // EGARCH's likelihood has a corner wherever the mean equals a change. A halt can make one so
   // sharp that no step which moves the mean is a gain, so the search goes on with the mean held
   // still.
   bounds[0] = Bounds { low: peak.position[0], high: peak.position[0] }
-  minimize(peak, bounds, position => @evaluate(model, position))
+  minimize(peak, bounds, units, position => @evaluate(model, position))
 }
 
 // The function to minimize, which is minus the log-likelihood for each change.

@@ -13,19 +13,24 @@ pub spec fn is_within(position: [F64], bounds: [Bounds]) -> Bool {
     and every i, x in position { x.is_finite() and bounds[i].low <= x <= bounds[i].high }
 }
 
-// These suit a function whose coordinates and value are all about 1 in size.
+// These suit a function whose value is about 1 in size, as each coordinate is in its own unit.
 const negligible_gain = 1e-12
-const settled_gain = 1e-9
+pub const settled_gain = 1e-9
 const longest_first_try = 0.5
 
 const max_descents = 10
 const max_steps_in_a_descent = 200
 const max_tries_on_a_line = 40
 
-// `evaluate` returns none where the function has no value. The result is none if the search doesn't
-// settle.
-pub fn minimize(start: Point, bounds: [Bounds], evaluate: fn([F64]) -> Point?) -> Point? {
-  require start.position.size == bounds.size
+// `units` says how far each coordinate has to move to matter. `evaluate` returns none where the
+// function has no value. The result is none if the search doesn't settle.
+pub fn minimize(
+  start: Point,
+  bounds: [Bounds],
+  units: [F64],
+  evaluate: fn([F64]) -> Point?,
+) -> Point? {
+  require start.position.size == bounds.size, units.size == bounds.size
 
   claim if is_within(start.position, bounds) and result is some(found) {
     is_within(found.position, bounds)
@@ -35,7 +40,7 @@ pub fn minimize(start: Point, bounds: [Bounds], evaluate: fn([F64]) -> Point?) -
   // once a fresh one can't improve on it.
   var best = copy start
   for _ in 0..max_descents {
-    next = descend(best, bounds, evaluate)
+    next = descend(best, bounds, units, evaluate)
     if best.value - next.value <= settled_gain { return next }
     best = next
   }
@@ -43,14 +48,14 @@ pub fn minimize(start: Point, bounds: [Bounds], evaluate: fn([F64]) -> Point?) -
   none
 }
 
-fn descend(start: Point, bounds: [Bounds], evaluate: fn([F64]) -> Point?) -> Point {
+fn descend(start: Point, bounds: [Bounds], units: [F64], evaluate: fn([F64]) -> Point?) -> Point {
   claim if is_within(start.position, bounds) { is_within(result.position, bounds) }
 
-  var point = copy start, curvature = Curvature.identity(bounds.size)
+  var point = copy start, curvature = Curvature.new(units)
   for _ in 0..max_steps_in_a_descent {
     direction = downhill(point, bounds, curvature) else break
     if -math.dot(direction, point.gradient) <= negligible_gain { break }
-    next = search_line(point, direction, bounds, evaluate) else break
+    next = search_line(point, direction, bounds, units, evaluate) else break
     curvature.learn(minus(next.position, point.position), minus(next.gradient, point.gradient))
     point = next
   }
@@ -89,6 +94,7 @@ fn search_line(
   from: Point,
   direction: [F64],
   bounds: [Bounds],
+  units: [F64],
   evaluate: fn([F64]) -> Point?,
 ) -> Point? {
   claim if is_within(from.position, bounds) and result is some(found) {
@@ -98,7 +104,8 @@ fn search_line(
   slope = math.dot(direction, from.gradient)
   rooms = List.filled_by(bounds.size, i => bounds[i].room(from.position[i], direction[i]))
   longest = rooms.min() else F64.infinity()
-  var length = min(min(1.0, longest), longest_first_try / math.dot(direction, direction).sqrt())
+  in_units = List.filled_by(units.size, i => direction[i] / units[i])
+  var length = min(min(1.0, longest), longest_first_try / math.dot(in_units, in_units).sqrt())
   var too_short = 0.0, too_long = F64.infinity(), best: Point? = none
   for _ in 0..max_tries_on_a_line {
     position = List.filled_by(bounds.size, i => {
@@ -127,8 +134,11 @@ fn minus(a: [F64], b: [F64]) -> List<F64> { List.filled_by(a.size, i => a[i] - b
 // An estimate of the matrix of second derivatives.
 type Curvature { rows: List<List<F64>> }
 
-fn Curvature.identity(size: Size) -> Curvature {
-  Curvature { rows: List.filled_by(size, i => List.filled_by(size, j => F64(Int(i == j)))) }
+// The first estimate is a bend of 1 along each coordinate, in its own unit.
+fn Curvature.new(units: [F64]) -> Curvature {
+  size = units.size
+  rows = List.filled_by(size, i => List.filled_by(size, j => F64(Int(i == j)) / units[i].powi(2)))
+  Curvature { rows }
 }
 
 // The BFGS update, for a step `moved` across which the gradient changed by `turned`.

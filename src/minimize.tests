@@ -8,8 +8,14 @@ fn valley(position: [F64]) -> Point? {
   }
 }
 
+// A parabola whose minimum is at three units.
+fn bowl(position: [F64], unit: F64) -> Point? {
+  x = position[0] / unit - 3.0
+  Point { position, value: x * x, gradient: [2.0 * x / unit] }
+}
+
 fn lowest(start: [F64], bounds: [Bounds], evaluate: fn([F64]) -> Point?) -> List<F64>? {
-  (try minimize(try evaluate(start), bounds, evaluate)).position
+  (try minimize(try evaluate(start), bounds, List.filled(start.size, 1.0), evaluate)).position
 }
 
 test "it follows a curved valley to its end" {
@@ -40,6 +46,17 @@ test "it finds a minimum that lies on a corner" {
   })
 
   expect found is some([x, y]) and x.is_near(0.0, 1e-8) and y.is_near(1.0, 1e-4)
+}
+
+test "it finds the minimum along a coordinate whose unit is far from 1" {
+  unit = each(1e-12, 1e12)
+  found = minimize(
+    bowl([0.0], unit) else panic("no value"),
+    [Bounds {}],
+    [unit],
+    position => bowl(position, unit),
+  )
+  expect found is some(point) and (point.position[0] / unit).is_near(3.0, 1e-5)
 }
 
 test "it gives up on a function that falls forever" {
