@@ -30,3 +30,8 @@ test "the peak and the mean size match their closed forms" {
   expect Distribution.student_t(3.0).mean_size().is_near(2.0 / pi, 1e-14)
   expect Distribution.student_t(4.0).mean_size().is_near(F64(0.5).sqrt(), 1e-14)
 }
+
+test "with very many degrees of freedom, the critical values are the normal ones" {
+  distribution = Distribution.student_t(each(1e9, 1e12, 1e15, 1e18, 1e300, F64.infinity()))
+  expect distribution.critical_value(0.01).is_near(2.326348, 1e-6)
+}
