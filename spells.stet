@@ -31,6 +31,7 @@ pub type Backtest = backtesting.Backtest
 pub type Breach = backtesting.Breach
 pub type Checks = judging.Checks
 pub type Comparison = comparing.Comparison
+pub type DegreesOfFreedom = distribution.DegreesOfFreedom
 pub type Distribution = distribution.Distribution
 pub type Fit = fitting.Fit
 pub type Forecast = fitting.Forecast

@@ -6,9 +6,11 @@ import ./special
 // confidence level such as 0.99 that was given in place of 0.01.
 pub type TailProbability = F64 where 0.0 < it <= 0.5
 
-// Both have mean 0 and variance 1. Student's t holds its degrees of freedom, which are more than 2,
-// and the fewer they are, the heavier its tails.
-pub type Distribution = normal | student_t(F64)
+// With 2 or fewer, Student's t has no finite variance. The fewer they are, the heavier its tails.
+pub type DegreesOfFreedom = F64 where it > 2.0
+
+// Both have mean 0 and variance 1.
+pub type Distribution = normal | student_t(DegreesOfFreedom)
 
 // The logarithm of the density at 0.
 internal fn Distribution.ln_peak(self) -> F64 {

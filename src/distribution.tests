@@ -35,3 +35,20 @@ test "with very many degrees of freedom, the critical values are the normal ones
   distribution = Distribution.student_t(each(1e9, 1e12, 1e15, 1e18, 1e300, F64.infinity()))
   expect distribution.critical_value(0.01).is_near(2.326348, 1e-6)
 }
+
+test "any distribution that a caller can make has sound critical values" (
+  distribution: Distribution,
+  probability: TailProbability,
+) {
+  // Gauss's inequality holds for anything with one peak and a variance of 1.
+  z = distribution.critical_value(probability)
+  expect 0.0 <= z <= (2.0 / 9.0 / probability).sqrt()
+
+  if distribution is :student_t(nu) and nu >= 100.0 {
+    expect distribution.critical_value(0.01).is_near(2.326348, 1e-6 + 2.0 / nu)
+  }
+}
+
+test "Student's t needs more than 2 degrees of freedom" {
+  expect DegreesOfFreedom.of(each(2.0, 1.0, -3.0, F64.nan())) is none
+}
