@@ -36,13 +36,16 @@ pub fn Distribution.critical_value(self, probability: TailProbability) -> F64 {
   special.bisect(0.0, F64.max_value(), z => @chance_above(z) > probability)
 }
 
+// Beyond this, Student's t is closer to the normal than rounding lets its own formula come.
+const most_exact_degrees = 1e8
+
 // The probability that a draw exceeds z, which isn't negative.
 fn Distribution.chance_above(self, z: F64) -> F64 {
   match self {
-    :normal => 0.5 * (z / F64(2).sqrt()).erfc()
-    :student_t(nu) => {
+    :student_t(nu) if nu <= most_exact_degrees => {
       ratio = z * z / (nu - 2.0)
       0.5 * special.incomplete_beta(nu / 2.0, 0.5, 1.0 / (1.0 + ratio), ratio / (1.0 + ratio))
     }
+    :normal | :student_t(_) => 0.5 * (z / F64(2).sqrt()).erfc()
   }
 }
