@@ -30,3 +30,16 @@ test "a file of changes is read" {
 test "a confidence level in place of a tail probability is refused" {
   expect run(["changes.txt", "0.99"]) == (2, "")
 }
+
+// The words of the first row of forecasts, for a series in these units.
+fn first_forecast(unit: F64) -> List<Text> {
+  file = made_up_changes()[..251].map(change => "{change * unit}\n").join("")
+  lines = run(["changes.txt", "0.01"], file).1.lines().map(line => "{line}")
+  heading = lines.find_where(line => line.starts_with("Ahead")) else panic("no forecasts")
+  lines[heading + 1].words().map(word => "{word}")
+}
+
+test "a small variance isn't run together with the step before it" {
+  row = first_forecast(1e-5)
+  expect row.size == 4 and row[0] == "1"
+}
