@@ -43,3 +43,14 @@ test "a small variance isn't run together with the step before it" {
   row = first_forecast(1e-5)
   expect row.size == 4 and row[0] == "1"
 }
+
+test "in any units, the forecasts read back to four digits" {
+  unit = F64(10).powi(each(-100, -12, -4, -2, 0, 3, 6, 12, 100))
+  next =
+    spells.compare(made_up_changes()[..251].map(change => change * unit)).best().forecast(0.01)[0]
+  row = first_forecast(unit)
+  expect row.size == 4
+  for at, x in [1.0, next.variance, next.lower, next.upper] {
+    expect row[at].to_float() is some(number) and (number / x).is_near(1.0, 5e-4)
+  }
+}
