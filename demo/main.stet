@@ -62,8 +62,8 @@ fn print_report(report: Report) {
 
   Console.print("\nAhead    Variance       Lower       Upper")
   for at, forecast in report.forecasts {
-    columns = [forecast.variance, forecast.lower, forecast.upper].map(x => shown(x).pad_start(12))
-    Console.print("{at + 1}".pad_start(5) + columns.join(""))
+    columns = [forecast.variance, forecast.lower, forecast.upper].map(x => shown(x).pad_start(11))
+    Console.print("{at + 1} ".pad_start(6) + columns.join(" "))
   }
 
   print_backtest(report.backtest)
@@ -96,5 +96,7 @@ fn verdict(is_so: Bool, p_value: F64) -> Text {
 
 // Four significant digits, since changes may come in any units.
 fn shown(x: F64) -> Text {
-  x.to_fixed((3.0 - x.abs().log10().floor()).to_int_clamped(0, 20))
+  exponent = x.abs().log10().floor().to_int() else return "{x}"
+  if -4 <= exponent <= 3 { return x.to_fixed(3 - exponent) }
+  "{(x / F64(10).pow(F64(exponent))).to_fixed(3)}e{exponent}"
 }
