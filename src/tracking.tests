@@ -14,7 +14,13 @@ fn plan_for(model: Model) -> Plan {
 fn plain_limit(changes: [F64], fitted: Fit, refit: Size, step: Size, side: Side) -> Limit? {
   Parameters { mean, distribution, .. } = fitted.parameters
   var history = List<(F64, F64)>(), variance = F64(fitted.variances[0]), distance = 0.0
-  for change in changes[refit - fitted.variances.size..step] {
+  for at, change in changes[refit - fitted.variances.size..step] {
+    // EGARCH can multiply a rounding error at every step, so those in the window don't add up.
+    if fitted.variances.get(at) is some(own) {
+      expect own.is_near(variance, 1e-11 * variance)
+      variance = own
+    }
+
     history.push((change - mean, variance))
     variance = made_up.plain_variance(fitted.parameters, history)
     distance = max(distance, (change - mean).abs())
@@ -83,7 +89,7 @@ test "the limits match a plain backtest that starts again at each step" {
   expect_same_limits(found, plain_limits(changes, plan))
 }
 
-test "after wild changes, a backtest refits or fails just when a plain one does" (seed: Int) {
+fn expect_plain_backtest_after_wild_changes(seed: Int) {
   var rng = random.new(seed), changes = made_up.series(made_up.egarch, 80, seed)
   for _ in 0..3 { changes[rng.below(80)] *= F64(100).pow(rng.float()) }
 
@@ -97,6 +103,14 @@ test "after wild changes, a backtest refits or fails just when a plain one does"
   }
 
   expect_same_limits(limits(changes, 0.05, plan), expected)
+}
+
+test "after wild changes, a backtest refits or fails just when a plain one does" (seed: Int) {
+  expect_plain_backtest_after_wild_changes(seed)
+}
+
+test "a backtest matches a plain one even where EGARCH magnifies rounding errors" {
+  expect_plain_backtest_after_wild_changes(-277431465745579)
 }
 
 test "a limit is the same whatever comes at or after its step, and the next one isn't" {
