@@ -46,6 +46,12 @@ pub fn fit(changes: [F64], model: Model) -> Fit fails Problem {
     fails :no_variation
   }
 
+  // Nor is a series blamed for its length or its numbers when they aren't at fault.
+  claim if fails :too_few_changes(_) { changes.size < needed }
+  claim if fails :not_finite(_) {
+    any change in changes { not change.is_finite() }
+  }
+
   // The parameters are the search's best. If they're refused for the ceiling, they do go over it.
   claim if succeeds {
     identical(result.parameters, Sample.new(changes).most_likely(model))
