@@ -1,7 +1,28 @@
 # Notes
 
 ## Open questions
-None.
+1. **Should a backtest's limits have a floor, as they have a ceiling?** They have none, so in a halt
+   they can vanish without a warning. Take the series in src/storm.tests, and set steps 230 to 294
+   to 0: the limit for step 295 is −6e-13. The threshold for `:collapsed` judges only fits, and
+   would still let through about −2e-5. The alternative is to refit at once below some share of a
+   typical change, which you'd have to choose.
+2. **Should a long-run variance be withheld when the series can't support it?** It's now whatever
+   the fit implies. For the best model of 250 ordinary changes, it was under 1e-4 of the series'
+   variance in 8 of 300 trials, and as low as 2e-11 of it. With a halt of 20 steps, it was over
+   1,000 times that variance in 27 of 300, and as high as 4e33 times.
+3. **What's the half-life of a fit that doesn't respond to surprises at all?** With every alpha and
+   gamma at 0, it's now that of beta, so a report can say that shocks fade slowly, or never, though
+   they have no effect. The best model of 250 ordinary changes was like that in 25 of 300 trials.
+   The alternative is 0, as for a constant variance.
+4. **Are four starting places enough?** With one change of 100 standard deviations among 400, GARCH
+   with normal tails missed a higher peak in 27 of 48 trials, though the best model stayed the same.
+   The higher peak could be one that the ceiling refuses. More starts would slow every fit, and
+   move some that you've asked to stay as they are.
+5. **Are approximate limits beyond the next step good enough?** In simulations, a 1% limit ten steps
+   ahead was breached 1.1% to 1.4% of the time. The alternative is to simulate them, which is slower.
+6. **Should a backtest's refusal say which window is at fault?** It now gives the window's problem
+   as if it were the series'. A long series that opens with 250 zeros gets "all of the changes are
+   the same". The alternative is a new `Problem` with the step, which callers would have to match.
 
 ## Rules that must always hold
 1. Every fitted and forecast variance is positive.
@@ -28,10 +49,11 @@ None.
 - A fit needs more changes than its model has parameters, and they can't all be equal. That goes for
   a backtest's warm-up and window too.
 - Changes count as equal to the median if they differ from it only by rounding. That's up to a
-  billionth of the largest change, once the largest one in twenty are left out.
+  billionth of the largest change, once the largest one in twenty are left out. So if nearly all of
+  a series is rounding around 0, that's taken for its variation, and the rest for wild changes.
 - A recurrence starts from an average of the first 200 squared distances from the median, in which
-  each counts 0.94 times as much as the one before. A lag that reaches before the series uses the
-  first surprise.
+  each counts 0.94 times as much as the one before. In a short series, a typical squared change
+  stands in for those that are missing. A lag that reaches before the series uses the first surprise.
 - Beta is from 0 to 1, and alpha isn't negative, nor is alpha + gamma in GJR. The degrees of freedom
   are from 2.05 to 500.
 - A fit whose variance sinks below 1e-10 of a typical squared change is refused as `:collapsed`. That

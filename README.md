@@ -67,7 +67,7 @@ In every fitted model, and at every lag, a larger surprise in the same direction
 
 Shocks fade if the persistence is less than 1. That's β for EGARCH, and otherwise β plus each α + γ/2. The fit doesn't force it below 1.
 
-Two kinds of forecast are approximate. Limits beyond the next step treat the expected variance as certain. EGARCH's variances beyond the next step, and in the long run, treat h as lognormal.
+Two kinds of forecast are approximate. Limits beyond the next step treat the expected variance as certain, so rare ones are a little too narrow. EGARCH's variances beyond the next step, and in the long run, treat h as lognormal.
 
 ## The ceiling
 Take the greatest distance from a model's fitted mean of any change that it has seen: those that it was fitted to and, in a backtest, those that it has been carried through since. The square root of a fitted variance, of the next step's variance or of a backtest limit's variance is at most three times that distance.
@@ -76,6 +76,7 @@ Take the greatest distance from a model's fitted mean of any change that it has 
 - A comparison lists such a model as unfitted, and ranks the rest.
 - If a change takes a backtest's model over the ceiling, the model is chosen and fitted again at once. If that fails, so does the backtest.
 - Forecasts beyond the next step, and the long-run variance, have no ceiling.
+- There's no floor. While a series stands still, a backtest's limits can shrink to almost nothing.
 
 ## Backtests
 By default, the first 250 changes are a warm-up, and each later one is tested against its lower limit. Every 50 steps the model is chosen and fitted again, on the last 1,000 changes. So a backtest judges the whole method, errors of estimation included, and short windows can fail it even when the right model is a candidate.
@@ -93,7 +94,7 @@ These are about the calls that return, so they don't rule out a panic. The claim
 - A larger surprise in the same direction never gives a smaller next variance, at any lag. For EGARCH this is proved of ln h′, and the last step, from there to h′, is only tested.
 - Each forecast variance is what the recurrence expects after the whole series, with the approximation for EGARCH that's described above. Its limits are the tail's critical number of standard deviations on each side of the mean.
 - The persistence follows its formula. If it's 1 or more, no long-run variance and no half-life is reported. If it's less, a half-life is, and except in EGARCH the long-run variance is ω / (1 − persistence), if an F64 can hold that.
-- A series that's too short, has a NaN or an infinity, or never varies is refused with that reason.
+- A series that's too short, has a NaN or an infinity, or never varies is refused with that reason. No other series is refused for the first two.
 
 **Comparisons**
 - Each candidate is either ranked with its own fit, or listed as unfitted with its own problem. A comparison fails only if none can be fitted.
@@ -115,7 +116,7 @@ No fitted variance, next-step forecast or backtest limit is over the ceiling. It
 
 ## What's only tested
 The tests compare these with an independent fit, with series whose parameters are known, with simulated futures, with plain definitions and with published tables.
-- That the search finds the most likely parameters, and that an ordinary series is fitted at all. So is when a fit or a forecast fails with `:collapsed`, `:no_convergence` or `:out_of_range`.
+- That the search finds the most likely parameters, and that an ordinary series is fitted at all. So is when a fit or a forecast fails with `:collapsed`, `:no_convergence` or `:out_of_range`, and that changes which differ only by rounding count as equal.
 - The variance that a recurrence starts from.
 - A distribution's critical values, its E|z| and its density's constant. The proofs above use the code's own, and take `exp` and `ln` as they come.
 - The length of a half-life, and EGARCH's long-run variance.
