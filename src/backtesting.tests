@@ -81,3 +81,21 @@ test "a crash that takes the model over its ceiling brings a new model at once" 
   expect after.value.is_near(-143.8, 1.4)
   expect after.model == Model { recurrence: :gjr, tails: :student_t }
 }
+
+test "limits don't vanish during a trading halt" {
+  (side, value) = each((Side.lower, -0.582), (Side.upper, 0.582))
+  found = backtest(storm.halted, 0.01, Plan { side }).limits
+  for limit in found[..46] {
+    expect limit.variance.is_near(0.0625, 6e-4) and limit.value.is_near(value, 0.005)
+  }
+}
+
+test "breaches after a halt go by the limits as they're reported" {
+  var changes = copy storm.halted
+  [breach] = backtest(changes, 0.01, Plan {}).breaches else panic("not one breach")
+  expect breach.step == 295 and breach.change == -1.2 and breach.limit.is_near(-0.582, 0.005)
+
+  changes[295] = -0.5
+  tested = backtest(changes, 0.01, Plan {})
+  expect tested.breach_count == 0 and tested.checks == judge(List.filled(50, false), 0.01)
+}

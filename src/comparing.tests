@@ -87,3 +87,17 @@ test "a price that mostly gains a cent a day isn't said to be free of risk" {
   model = Model { recurrence: :constant, tails: :student_t }
   expect comparison.unfitted.has(Unfitted { model, problem: :collapsed })
 }
+
+test "forecasts don't vanish after a trading halt, and the fit isn't altered to stop them" {
+  comparison = compare(storm.halted[..250], Candidates {})
+  best = comparison.best()
+  expect best.model == Model { recurrence: :egarch } and best.log_likelihood.is_near(-233.262, 1e-3)
+  expect best.variances[249].is_near(3.47e-8, 3e-10)
+
+  forecasts = best.forecast(0.01, 40)
+  expect forecasts[39].variance.is_near(0.149, 0.001)
+  for forecast in forecasts[..37] {
+    expect forecast.variance.is_near(0.0625, 6e-4)
+    expect forecast.lower.is_near(-0.582, 0.005) and forecast.upper.is_near(0.582, 0.005)
+  }
+}

@@ -28,3 +28,6 @@ pub const changes = [
   2.90, 1.81, -2.00, -0.29, -0.84, -0.36, 3.46, 2.31, 0.65, 4.63, 2.01, 0.74,
   0.40, -1.58, -0.47, -1.19, -3.34, 0.61, 0.45, -1.20, -0.29, 1.37, -1.18, 3.05,
 ]
+
+// The same series, with trading halted from step 230 to step 294.
+pub const halted: List<F64> = changes[..230] + List.filled(65, 0.0) + changes[295..]
