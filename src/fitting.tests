@@ -403,3 +403,11 @@ test "whatever the scale of a fit's variances, no small move makes it more likel
     expect_no_gain(found, changes, (edit p, amount) => p.mean += 100.0 * amount * least.sqrt())
   }
 }
+
+test "wherever a series stands still, no forecast is under the floor" (seed: Int) {
+  changes = made_up.halted_series(seed)
+  model = Model { recurrence: each(Recurrence.all), tails: each(Tails.all) }
+  forecasts = fit(changes, model).forecast(0.01, 50) catch _ { return }
+  floor = made_up.plain_floor(changes)
+  for forecast in forecasts { expect forecast.variance.sqrt() / floor > 1.0 - 1e-12 }
+}

@@ -65,3 +65,25 @@ pub fn series(parameters: Parameters, size: Size, seed: Int) -> List<F64> {
 
   history[1..].map(((surprise, _)) => parameters.mean + surprise)
 }
+
+// 80 changes in any units, in which trading halts for up to 40 steps.
+pub fn halted_series(seed: Int) -> List<F64> {
+  var rng = random.new(seed), changes = series(gjr, 80, seed)
+  start = 30 + rng.below(50)
+  for at in start..min(start + 1 + rng.below(40), 80) { changes[at] = 0.0 }
+  unit = F64(10).powi(rng.below(13) - 6)
+  changes.map(change => change * unit)
+}
+
+// Half the median distance from the median, of the changes that don't count as equal to it.
+pub fn plain_floor(changes: [F64]) -> F64 {
+  center = plain_median(changes)
+  rounding = 1e-9 * changes.map(change => change.abs()).sorted()[(changes.size - 1) * 19 / 20]
+  distances = changes.map(change => (change - center).abs())
+  plain_median(distances.filter(distance => distance > rounding)) / 2.0
+}
+
+fn plain_median(values: [F64]) -> F64 {
+  sorted = values.sorted()
+  (sorted[(values.size - 1) / 2] + sorted[values.size / 2]) / 2.0
+}

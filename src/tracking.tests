@@ -27,6 +27,8 @@ fn plain_limit(changes: [F64], fitted: Fit, refit: Size, step: Size, side: Side)
   }
 
   if variance > 9.0 * distance * distance { return none }
+  floor = made_up.plain_floor(changes[refit - fitted.variances.size..refit])
+  if variance.sqrt() < floor { variance = floor * floor }
   reach = distribution.critical_value(0.05) * variance.sqrt()
   value = if side is :lower { mean - reach } else { mean + reach }
   Limit {
@@ -77,6 +79,15 @@ fn expect_same_limits(found: [Limit], expected: [Limit]) {
   }
 }
 
+fn expect_plain_backtest(changes: [F64], plan: Plan) {
+  expected = plain_limits(changes, plan) catch problem {
+    expect limits(changes, 0.05, plan) fails problem
+    return
+  }
+
+  expect_same_limits(limits(changes, 0.05, plan), expected)
+}
+
 test "the limits match a plain backtest that starts again at each step" {
   changes = made_up.series(made_up.gjr, 90, 12)
   model = Model { recurrence: each(Recurrence.all), tails: :student_t, lags: each(1, 2) }
@@ -97,12 +108,7 @@ fn expect_plain_backtest_after_wild_changes(seed: Int) {
   models: Models = [Model { recurrence: :egarch }, Model { recurrence: :constant }]
   candidates = Candidates { models: models[..each(1, 2)] }
   plan = Plan { candidates, warm_up: 60, refit_every: 7, window: 50 }
-  expected = plain_limits(changes, plan) catch problem {
-    expect limits(changes, 0.05, plan) fails problem
-    return
-  }
-
-  expect_same_limits(limits(changes, 0.05, plan), expected)
+  expect_plain_backtest(changes, plan)
 }
 
 test "after wild changes, a backtest refits or fails just when a plain one does" (seed: Int) {
@@ -111,6 +117,12 @@ test "after wild changes, a backtest refits or fails just when a plain one does"
 
 test "a backtest matches a plain one even where EGARCH magnifies rounding errors" {
   expect_plain_backtest_after_wild_changes(-277431465745579)
+}
+
+test "wherever a series stands still, a backtest's limits are a plain one's" (seed: Int) {
+  candidates = Candidates { models: [Model { recurrence: each(Recurrence.garch, :egarch) }] }
+  plan = Plan { candidates, side: each(Side.all), warm_up: 50, refit_every: 10, window: 40 }
+  expect_plain_backtest(made_up.halted_series(seed), plan)
 }
 
 test "a limit is the same whatever comes at or after its step, and the next one isn't" {
