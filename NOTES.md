@@ -1,33 +1,28 @@
 # Notes
 
 ## Open questions
-1. **Should a backtest's limits have a floor, as they have a ceiling?** They have none, so in a halt
-   they can vanish without a warning. Take the series in src/storm.tests, and set steps 230 to 294
-   to 0: the limit for step 295 is −6e-13. The threshold for `:collapsed` judges only fits, and
-   would still let through about −2e-5. The alternative is to refit at once below some share of a
-   typical change, which you'd have to choose.
-2. **Should a long-run variance be withheld when the series can't support it?** It's now whatever
+1. **Should a long-run variance be withheld when the series can't support it?** It's now whatever
    the fit implies. For the best model of 250 ordinary changes, it was under 1e-4 of the series'
    variance in 8 of 300 trials, and as low as 2e-11 of it. With a halt of 20 steps, it was over
    1,000 times that variance in 27 of 300, and as high as 4e33 times.
-3. **What's the half-life of a fit that doesn't respond to surprises at all?** With every alpha and
+2. **What's the half-life of a fit that doesn't respond to surprises at all?** With every alpha and
    gamma at 0, it's now that of beta, so a report can say that shocks fade slowly, or never, though
    they have no effect. The best model of 250 ordinary changes was like that in 25 of 300 trials.
    The alternative is 0, as for a constant variance.
-4. **Are four starting places enough?** With one change of 100 standard deviations among 400, GARCH
+3. **Are four starting places enough?** With one change of 100 standard deviations among 400, GARCH
    with normal tails missed a higher peak in 27 of 48 trials, though the best model stayed the same.
    The higher peak could be one that the ceiling refuses. More starts would slow every fit, and
    move some that you've asked to stay as they are.
-5. **Are approximate limits beyond the next step good enough?** In simulations, a 1% limit ten steps
+4. **Are approximate limits beyond the next step good enough?** In simulations, a 1% limit ten steps
    ahead was breached 1.1% to 1.4% of the time. The alternative is to simulate them, which is slower.
-6. **Should a backtest's refusal say which window is at fault?** It now gives the window's problem
+5. **Should a backtest's refusal say which window is at fault?** It now gives the window's problem
    as if it were the series'. A long series that opens with 250 zeros gets "all of the changes are
    the same". The alternative is a new `Problem` with the step, which callers would have to match.
 
 ## Rules that must always hold
 1. Every fitted and forecast variance is positive.
 2. In a backtest, each limit uses only earlier observations. That goes for the choice of model, and
-   for the limit's ceiling, too.
+   for the limit's ceiling and floor, too.
 3. A backtest's breach count equals the number of listed breaches, and a step is listed exactly
    when its change went past its limit.
 4. No long-run variance is reported when the fitted shocks never fade.
@@ -37,6 +32,8 @@
    smaller next variance.
 8. No fitted variance, next-step forecast or backtest limit has a standard deviation above three
    times the greatest distance from the mean that its model has seen.
+9. No forecast or backtest limit has a standard deviation under its floor, and one is marked as
+   raised exactly when the model's own was.
 
 ## Other rules
 - A model weighs the last surprise by default, and any number on request (`lags`). It always weighs
@@ -65,6 +62,8 @@
   refitted at once, and the backtest fails if that fails too. That doesn't move the regular refits.
 - A refit starts the ceiling afresh from its own window. If it fails, the earlier fit keeps its own.
 - The ceiling judges a model's most likely fit. A less likely one isn't used to get under it.
+- If the floor's square is so tiny that a 64-bit float would round it to under the floor, it's
+  rounded up instead.
 - A constant variance has a half-life of 0. With several lags, the half-life is that of the slowest
   part of a shock. EGARCH's is that of the variance's logarithm.
 - A long-run variance that's beyond a 64-bit float is none, even if shocks fade.

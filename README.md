@@ -76,7 +76,14 @@ Take the greatest distance from a model's fitted mean of any change that it has 
 - A comparison lists such a model as unfitted, and ranks the rest.
 - If a change takes a backtest's model over the ceiling, the model is chosen and fitted again at once. If that fails, so does the backtest.
 - Forecasts beyond the next step, and the long-run variance, have no ceiling.
-- There's no floor. While a series stands still, a backtest's limits can shrink to almost nothing.
+
+## The floor
+While a series stands still, as in a trading halt, a model's variance can shrink to almost nothing. So forecasts and backtest limits have a floor. Take the changes that the model was fitted to, and leave out those that count as equal to their median. The floor is half the median distance of the rest from that median.
+
+- If a forecast, at any step ahead, or a backtest limit would have a standard deviation under the floor, its variance is the floor's square instead, and its limits follow from that. Each `Forecast` and `Limit` says so in `is_raised`.
+- Breaches and checks go by the limits as they're reported.
+- The floor doesn't feed back. The recurrence runs on from its own variances, and the floor causes no refit or refusal. It doesn't alter parameters, fitted variances, likelihoods or rankings.
+- In a backtest, the floor comes from the window of the fit in use. If a refit fails, the earlier fit keeps its floor.
 
 ## Backtests
 By default, the first 250 changes are a warm-up, and each later one is tested against its lower limit. Every 50 steps the model is chosen and fitted again, on the last 1,000 changes. So a backtest judges the whole method, errors of estimation included, and short windows can fail it even when the right model is a candidate.
@@ -92,7 +99,7 @@ These are about the calls that return, so they don't rule out a panic. The claim
 - A fit has one variance for each change. After the first, each is what the fitted recurrence gives from the first variance and the changes before its step. The log-likelihood is that of those variances.
 - Beta is from 0 to 1, and the degrees of freedom are from 2.05 to 500. At every lag, neither a rise nor a fall has a negative weight.
 - A larger surprise in the same direction never gives a smaller next variance, at any lag. For EGARCH this is proved of ln h′, and the last step, from there to h′, is only tested.
-- Each forecast variance is what the recurrence expects after the whole series, with the approximation for EGARCH that's described above. Its limits are the tail's critical number of standard deviations on each side of the mean.
+- Each forecast variance is what the recurrence expects after the whole series, with the approximation for EGARCH that's described above. Just when that's under the floor, it's the floor's square instead, and is marked as raised. Its limits are the tail's critical number of standard deviations on each side of the mean.
 - The persistence follows its formula. If it's 1 or more, no long-run variance and no half-life is reported. If it's less, a half-life is, and except in EGARCH the long-run variance is ω / (1 − persistence), if an F64 can hold that.
 - A series that's too short, has a NaN or an infinity, or never varies is refused with that reason. No other series is refused for the first two.
 
@@ -101,8 +108,8 @@ These are about the calls that return, so they don't rule out a panic. The claim
 - Each score is the AIC or BIC that was asked for. The whole ranking is in order, ties keep the order they were given in, and `best()` is the first.
 
 **Backtests**
-- Each limit depends only on earlier changes. Two series that agree before a step get the same limit for it, from the same model.
-- Every change after the warm-up gets a limit, on the plan's side. Its model was the best of the plan's candidates, by the plan's criterion, on the plan's window. Its variance is that fit's recurrence, run on from the start of the window.
+- Each limit depends only on earlier changes. Two series that agree before a step get the same limit for it, from the same model, and it's raised in both or in neither.
+- Every change after the warm-up gets a limit, on the plan's side. Its model was the best of the plan's candidates, by the plan's criterion, on the plan's window. Its variance is that fit's recurrence, run on from the start of the window. Just when that's under that fit's floor, it's the floor's square instead, and is marked as raised.
 - A refit comes just when one is due, or when the variance goes out of range or over the ceiling. If it fails, the earlier fit is kept and the limit says why, unless that fit can't go on either. Only then, or if the first fit fails, does a backtest of enough finite changes fail.
 - The listed breaches are exactly the changes that went past their limits. The breach count is the number listed, and `checks` are judged from that list.
 
@@ -112,12 +119,13 @@ These are about the calls that return, so they don't rule out a panic. The claim
 ## What's checked on every call
 Every fitted and forecast variance is positive and finite. A call fails with `:out_of_range` rather than return one that isn't.
 
-No fitted variance, next-step forecast or backtest limit is over the ceiling. It's proved that none gets past this check, that a fit fails with `:over_ceiling` only if the parameters that the search found do go over it, and that a limit's ceiling comes from just the changes between the start of its model's window and its step.
+No fitted variance, next-step forecast or backtest limit is over the ceiling. It's proved that none gets past this check, raised or not, that a fit fails with `:over_ceiling` only if the parameters that the search found do go over it, and that a limit's ceiling comes from just the changes between the start of its model's window and its step. The floor can't be over the ceiling, since it's at most half of the changes' range, but that isn't proved, so each fit checks it and would panic.
 
 ## What's only tested
 The tests compare these with an independent fit, with series whose parameters are known, with simulated futures, with plain definitions and with published tables.
 - That the search finds the most likely parameters, and that an ordinary series is fitted at all. So is when a fit or a forecast fails with `:collapsed`, `:no_convergence` or `:out_of_range`, and that changes which differ only by rounding count as equal.
 - The variance that a recurrence starts from.
+- The size of the floor. The proofs above use the code's own, and show which changes it's worked out from.
 - A distribution's critical values, its E|z| and its density's constant. The proofs above use the code's own, and take `exp` and `ln` as they come.
 - The length of a half-life, and EGARCH's long-run variance.
 - The p-values in `checks`, and the verdicts on them.

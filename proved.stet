@@ -2,6 +2,7 @@
 // imported.
 import ./spells { Fit, Forecast, Limit, Model, Plan, TailProbability, backtest, fit }
 import ./src/ceiling { is_under_ceiling }
+import ./src/estimate { Sample }
 import ./src/recurrence { Step }
 import ./src/surprises { has_larger_surprises }
 import ./src/textbook
@@ -38,6 +39,21 @@ pub proof fn no_next_forecast_is_over_the_ceiling(
   }
 }
 
+// However far ahead it is, a forecast isn't under the floor of the changes that were fitted.
+pub proof fn no_forecast_is_under_the_floor(
+  changes: [F64],
+  model: Model,
+  tail_probability: TailProbability,
+  horizon: Size,
+) {
+  claim if fit(changes, model) returns fitted
+      and fitted.forecast(tail_probability, horizon) returns forecasts {
+    every forecast in forecasts {
+      forecast.variance.sqrt() >= Sample.new(changes).floor.variance.sqrt()
+    }
+  }
+}
+
 // In any fit, larger surprises in the same direction never give a smaller next variance, at
 // whichever lags they come. In EGARCH this is of the variance's logarithm, as the prover can't
 // follow `exp`.
@@ -67,7 +83,8 @@ pub proof fn no_larger_surprise_calms_a_fit(
   }
 }
 
-// Each forecast is what the recurrence expects after the whole series.
+// Each forecast is what the recurrence expects after the whole series, unless that's under the
+// series' floor.
 pub proof fn forecasts_follow_the_recurrence(
   changes: [F64],
   model: Model,
@@ -81,8 +98,9 @@ pub proof fn forecasts_follow_the_recurrence(
       and fitted.forecast(tail_probability, horizon) returns forecasts {
     textbook.steps_through(fitted.parameters, fitted.variances[0], changes) is some(history)
       and textbook.next_variance(fitted.parameters, history) is some(next)
-      and textbook.expected_variance(fitted.parameters, history, next, ahead)
-        == forecasts[ahead].variance
+      and textbook.expected_variance(fitted.parameters, history, next, ahead) is some(own)
+      and Sample.new(changes).floor
+        .reports(own, forecasts[ahead].variance, forecasts[ahead].is_raised)
   }
 
   if fit(changes, model) returns fitted

@@ -1,7 +1,9 @@
 // Checks risk limits against the changes that followed them.
 import ./distribution { TailProbability }
 import ./judging { Checks, judge }
-import ./plain_backtest { choice_after, is_limit_after, is_limit_under_ceiling }
+import ./plain_backtest {
+  choice_after, is_limit_after, is_limit_under_ceiling, is_limit_under_floor,
+}
 import ./problem { Problem, check_finite }
 import ./tracking { Limit, Plan, Side }
 
@@ -28,6 +30,10 @@ pub fn backtest(changes: [F64], tail_probability: TailProbability, plan: Plan) -
 
   claim if succeeds {
     every limit in result.limits { is_limit_under_ceiling(changes[..limit.step], limit, plan) }
+  }
+
+  claim if succeeds {
+    every limit in result.limits { not is_limit_under_floor(changes[..limit.step], limit, plan) }
   }
 
   claim if succeeds {

@@ -59,6 +59,7 @@ fn limit_at(step: Size, changes: [F64]) -> Limit {
 test "limits neither vanish nor explode in a storm" {
   tested = backtest(storm.changes, 0.01, Plan {})
   expect tested.limits.size == 50 and tested.limits.all(limit => -4.7 <= limit.value <= -2.1)
+  expect tested.limits.all(limit => not limit.is_raised)
   expect tested.limits[289 - 250].value.is_near(-2.12, 0.02)
   expect tested.limits[290 - 250].value.is_near(-2.55, 0.02)
   expect tested.breaches.map(breach => breach.step) == [250, 265, 269, 274, 292]
@@ -88,6 +89,9 @@ test "limits don't vanish during a trading halt" {
   for limit in found[..46] {
     expect limit.variance.is_near(0.0625, 6e-4) and limit.value.is_near(value, 0.005)
   }
+
+  expect found.map(limit => limit.is_raised) == List.filled_by(50, i => i < 46)
+  if side is :lower { expect found[46].value.is_near(-3.27, 0.03) }
 }
 
 test "breaches after a halt go by the limits as they're reported" {

@@ -95,6 +95,7 @@ test "forecasts don't vanish after a trading halt, and the fit isn't altered to 
   expect best.variances[249].is_near(3.47e-8, 3e-10)
 
   forecasts = best.forecast(0.01, 40)
+  expect forecasts.map(forecast => forecast.is_raised) == List.filled_by(40, ahead => ahead < 37)
   expect forecasts[39].variance.is_near(0.149, 0.001)
   for forecast in forecasts[..37] {
     expect forecast.variance.is_near(0.0625, 6e-4)

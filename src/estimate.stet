@@ -1,5 +1,6 @@
 // Finds a model's most likely parameters.
 import math
+import ./floor { Floor }
 import ./likelihood
 import ./minimize { Bounds, Point, minimize, settled_gain }
 import ./model { Model, gradient, is_fair_guess }
@@ -8,7 +9,13 @@ import ./recurrence { Parameters, Variance }
 
 // Changes in standard units, in which a typical one is about 1 in size. The search then behaves the
 // same whether they came as fractions, percentages or dollars.
-pub type Sample { center: F64, unit: Variance, values: List<F64>, opening: Variance }
+pub type Sample {
+  center: F64,
+  unit: Variance,
+  values: List<F64>,
+  opening: Variance,
+  pub readonly floor: Floor,  // In the changes' own units.
+}
 
 // A normal distribution's median distance from its mean, in standard deviations.
 const median_distance = 0.6745
@@ -24,10 +31,12 @@ pub fn Sample.new(changes: [F64]) -> Sample fails Problem {
   center = median(changes) else fail :no_variation
   rounding = rounding_error(changes) else fail :no_variation
   distances = changes.map(change => (change - center).abs()).filter(distance => distance > rounding)
-  scale = (median(distances) else fail :no_variation) / median_distance
+  typical_distance = median(distances) else fail :no_variation
+  scale = typical_distance / median_distance
   unit = Variance.of(scale * scale) else fail :out_of_range
   values = changes.map(change => (change - center) / scale)
-  Sample { center, unit, values, opening: opening_variance(values) else fail :out_of_range }
+  opening = opening_variance(values) else fail :out_of_range
+  Sample { center, unit, values, opening, floor: Floor.new(typical_distance / 2.0) }
 }
 
 // How far apart equal changes may be. Subtracting prices leaves them different in their last

@@ -2,6 +2,7 @@
 import ./ceiling { Ceiling, is_under_ceiling, keeps_under_ceiling }
 import ./distribution { TailProbability }
 import ./estimate { Sample }
+import ./floor { Floor }
 import ./likelihood
 import ./model { Model }
 import ./outlook { shocks_fade }
@@ -19,6 +20,7 @@ pub type Fit {
 
   internal ending: Course,
   internal ceiling: Ceiling,
+  internal floor: Floor,
 }
 
 pub fn fit(changes: [F64], model: Model) -> Fit fails Problem {
@@ -30,6 +32,7 @@ pub fn fit(changes: [F64], model: Model) -> Fit fails Problem {
   claim if succeeds { result.follows_its_recurrence(changes) }
   claim if succeeds { result.has_its_likelihood(changes) }
   claim if succeeds { result.stays_under_ceiling(changes) }
+  claim if succeeds { identical(result.floor, Sample.new(changes).floor) }
 
   // What can't be fitted is refused, with the reason.
   spec needed = model.parameter_count() + 1
@@ -69,7 +72,19 @@ pub fn fit(changes: [F64], model: Model) -> Fit fails Problem {
   variances = course.steps.map(step => step.variance)
   ceiling = Ceiling.new(parameters.mean, changes)
   if not ceiling.allows_all(course, proof_only(changes)) { fail :over_ceiling }
-  Fit { model, parameters, log_likelihood, variances, ending: course.last(model.lags), ceiling }
+
+  // The floor is at most half of the changes' range, and some change is that far from any mean.
+  floor = sample.floor
+  if not ceiling.allows(floor.variance) { panic("the floor is over the ceiling") }
+  Fit {
+    model,
+    parameters,
+    log_likelihood,
+    variances,
+    ending: course.last(model.lags),
+    ceiling,
+    floor,
+  }
 }
 
 // Each variance is the recurrence's for the changes before its step, and so is the next step's.
@@ -92,10 +107,11 @@ spec fn Fit.has_its_likelihood(self, changes: [F64]) -> Bool {
     and @log_likelihood == textbook.log_likelihood(@parameters.distribution, steps, steps.size)
 }
 
-// Each fitted variance is under the ceiling, and so is the next step's.
+// Each fitted variance is under the ceiling, and so are the next step's and the floor.
 internal spec fn Fit.stays_under_ceiling(self, changes: [F64]) -> Bool {
   @ceiling.comes_from(@parameters.mean, changes)
     and is_under_ceiling(@ending.next_variance, @parameters.mean, changes)
+    and is_under_ceiling(@floor.variance, @parameters.mean, changes)
     and every variance in @variances { is_under_ceiling(variance, @parameters.mean, changes) }
 }
 
@@ -133,12 +149,20 @@ pub fn Fit.long_run_variance(self) -> Variance? {
 
 // What's expected of the change at one future step. It falls below `lower` with the tail
 // probability, and rises above `upper` with the same.
-pub data Forecast { variance: Variance, lower: F64, upper: F64 }
+pub data Forecast {
+  variance: Variance,
+  lower: F64,
+  upper: F64,
+  is_raised: Bool,  // The model's own variance was under the floor, so this is the floor's.
+}
 
-// `critical_value` is how many standard deviations the limits are from the mean.
-internal fn Forecast.new(mean: F64, variance: Variance, critical_value: F64) -> Forecast {
+// `own` is the model's variance, and `critical_value` is how many standard deviations the limits
+// are from the mean.
+internal fn Forecast.new(mean: F64, own: Variance, floor: Floor, critical_value: F64) -> Forecast {
+  is_raised = not floor.allows(own)
+  variance = if is_raised { floor.variance } else { own }
   reach = critical_value * variance.sqrt()
-  Forecast { variance, lower: mean - reach, upper: mean + reach }
+  Forecast { variance, lower: mean - reach, upper: mean + reach, is_raised }
 }
 
 // The limits are the tail's critical number of standard deviations below and above the mean.
@@ -157,11 +181,15 @@ pub spec fn Forecast.has_its_limits(
 pub fn Fit.forecast(self, tail_probability: TailProbability, horizon: Size = 1) -> List<Forecast>
     fails Problem {
   claim if succeeds { result.size == horizon }
-  claim if succeeds and horizon > 0 { result[0].variance == @ending.next_variance }
+  claim if succeeds and horizon > 0 {
+    @floor.reports(@ending.next_variance, result[0].variance, result[0].is_raised)
+  }
+
   claim if succeeds {
     every ahead, forecast in result {
       textbook.expected_variance(@parameters, @ending.steps, @ending.next_variance, ahead)
-        == forecast.variance
+          is some(own)
+        and @floor.reports(own, forecast.variance, forecast.is_raised)
     }
   }
 
@@ -171,5 +199,5 @@ pub fn Fit.forecast(self, tail_probability: TailProbability, horizon: Size = 1) 
 
   variances = outlook.expected_variances(@parameters, @ending, horizon) else fail :out_of_range
   critical_value = @parameters.distribution.critical_value(tail_probability)
-  variances.map(variance => Forecast.new(@parameters.mean, variance, critical_value))
+  variances.map(variance => Forecast.new(@parameters.mean, variance, @floor, critical_value))
 }

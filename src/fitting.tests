@@ -411,3 +411,19 @@ test "wherever a series stands still, no forecast is under the floor" (seed: Int
   floor = made_up.plain_floor(changes)
   for forecast in forecasts { expect forecast.variance.sqrt() / floor > 1.0 - 1e-12 }
 }
+
+test "the floor is half the median distance from the median, of the changes that differ from it" {
+  // The median is 1 and the others are 1, 2, 4 and 8 from it. A hair's breadth is only rounding.
+  changes = [1.0, 1.0, 1.0, each(1.0, 1.0 + 1e-13), 0.0, 3.0, -3.0, 9.0, 1.0]
+  expect fit(changes, Model { recurrence: :constant }).floor.variance == 1.5 * 1.5
+  expect fit(storm.halted[..250], Model { recurrence: :egarch }).floor.variance == 0.25 * 0.25
+}
+
+test "at the ends of a float's range, a fit's floor is still under its ceiling" {
+  unit = F64(10).pow(each(-163.0, 152.0) + F64(each(0..30)) / 10.0)
+  changes = each(storm.halted[200..250], [-1.0, 1.0, -1.0, 1.0, -1.0, 1.0, -1.0][..])
+    .map(change => change * unit)
+  found = fit(changes, Model { recurrence: each(Recurrence.constant, :garch) }) catch _ { return }
+  expect found.ceiling.allows(found.floor.variance)
+  expect found.forecast(0.01)[0].variance.sqrt() >= made_up.plain_floor(changes)
+}

@@ -58,7 +58,8 @@ pub spec fn Choice.sets(
   limit.step == past.size
     and limit.model == @fit.model
     and limit.failed_refit == @failed_refit
-    and @usable_variance(past) == limit.variance
+    and @usable_variance(past) is some(own)
+    and @fit.floor.reports(own, limit.variance, limit.is_raised)
     and identical(limit.value, if plan.side is :lower { mean - reach } else { mean + reach })
 }
 
@@ -67,4 +68,10 @@ pub spec fn is_limit_under_ceiling(past: [F64], limit: Limit, plan: Plan) -> Boo
   choice_after(past, plan) returns choice
     and 0 <= choice.first_seen <= past.size
     and is_under_ceiling(limit.variance, choice.fit.parameters.mean, past[choice.first_seen..])
+}
+
+// The limit that follows `past` is under the floor of the fit that set it.
+pub spec fn is_limit_under_floor(past: [F64], limit: Limit, plan: Plan) -> Bool {
+  choice_after(past, plan) returns choice
+    and limit.variance.sqrt() < choice.fit.floor.variance.sqrt()
 }

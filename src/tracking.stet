@@ -1,11 +1,14 @@
 // Sets the limit for each step of a backtest in turn. Nothing here is ever given a change that
 // comes at or after the step whose limit it's setting.
-import ./ceiling { Ceiling, allows_just_what_is_under_it }
+import ./ceiling { Ceiling, allows_just_what_is_under_it, is_under_ceiling }
 import ./comparing { Candidates, compare }
 import ./distribution { TailProbability }
 import ./fitting { Forecast }
+import ./floor { Floor }
 import ./model { Count, Model }
-import ./plain_backtest { Choice, choice_after, fresh_choice, is_limit_after }
+import ./plain_backtest {
+  Choice, choice_after, fresh_choice, is_limit_after, is_limit_under_ceiling,
+}
 import ./problem { Problem }
 import ./recurrence { Course, Parameters, Step, Variance }
 import ./textbook
@@ -27,6 +30,7 @@ pub data Limit {
   step: Size,  // The position of the change that it's for.
   value: F64,
   variance: Variance,
+  is_raised: Bool,  // The model's own variance was under the floor, so this is the floor's.
   model: Model,
   failed_refit: Problem?,  // If the latest refit failed, this is why, and an earlier fit was used.
 }
@@ -37,6 +41,7 @@ type Tracker {
   critical_value: F64,
   course: Course,
   ceiling: Ceiling,
+  floor: Floor,
   failed_refit: Problem? = none,
 }
 
@@ -59,6 +64,7 @@ fn Tracker.new(past: [F64], tail_probability: TailProbability, plan: Plan) -> Tr
     critical_value,
     course: best.ending,
     ceiling: best.ceiling,
+    floor: best.floor,
   }
 }
 
@@ -102,13 +108,20 @@ fn Tracker.carried_through(self, change: F64) -> Tracker? {
 }
 
 fn Tracker.limit(self, step: Size, side: Side) -> Limit {
-  forecast = Forecast.new(@parameters.mean, @course.next_variance, @critical_value)
+  forecast = Forecast.new(@parameters.mean, @course.next_variance, @floor, @critical_value)
   value = match side {
     :lower => forecast.lower
     :upper => forecast.upper
   }
 
-  Limit { step, value, variance: forecast.variance, model: @model, failed_refit: @failed_refit }
+  Limit {
+    step,
+    value,
+    variance: forecast.variance,
+    is_raised: forecast.is_raised,
+    model: @model,
+    failed_refit: @failed_refit,
+  }
 }
 
 // The limit for each change after the warm-up.
@@ -127,11 +140,18 @@ pub fn limits(changes: [F64], tail_probability: TailProbability, plan: Plan) -> 
     }
   }
 
+  claim if succeeds {
+    every i, limit in result {
+      is_limit_under_ceiling(changes[..plan.warm_up + i], limit, plan)
+    }
+  }
+
   claim if fails problem {
     any step in plan.warm_up..changes.size { choice_after(changes[..step], plan) fails problem }
   }
 
   var tracker = Tracker.new(changes[..plan.warm_up], tail_probability, plan)
+  proof sets_its_limit(tracker, changes[..plan.warm_up], tail_probability, plan)
   var found: List<Limit> = [tracker.limit(plan.warm_up, plan.side)]
   for step in plan.warm_up + 1..changes.size {
     invariant found.size == step - plan.warm_up
@@ -141,6 +161,7 @@ pub fn limits(changes: [F64], tail_probability: TailProbability, plan: Plan) -> 
       and tracker.follows(choice, changes[..step - 1], tail_probability)
 
     tracker = tracker.after(changes[..step], tail_probability, plan)
+    proof sets_its_limit(tracker, changes[..step], tail_probability, plan)
     found.push(tracker.limit(step, plan.side))
   }
 
@@ -164,7 +185,24 @@ spec fn Tracker.follows(
     and @parameters.responses.size <= @model.lags
     and textbook.is_enough_of(@course.steps, history, @parameters)
     and @ceiling.comes_from(@parameters.mean, seen)
+    and identical(@floor, choice.fit.floor)
+    and is_under_ceiling(@floor.variance, @parameters.mean, seen)
     and choice.usable_variance(past) == @course.next_variance
+}
+
+// A tracker that has kept pace with the plain backtest sets the same limit.
+proof fn sets_its_limit(
+  tracker: Tracker,
+  past: [F64],
+  tail_probability: TailProbability,
+  plan: Plan,
+) {
+  require past.size <= Size.max_items()
+  require choice_after(past, plan) returns choice
+    and tracker.follows(choice, past, tail_probability)
+
+  claim is_limit_after(past, tracker.limit(past.size, plan.side), tail_probability, plan)
+  claim is_limit_under_ceiling(past, tracker.limit(past.size, plan.side), plan)
 }
 
 // A tracker keeps only its last few steps and its greatest distance, and they're enough.

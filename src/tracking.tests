@@ -28,13 +28,15 @@ fn plain_limit(changes: [F64], fitted: Fit, refit: Size, step: Size, side: Side)
 
   if variance > 9.0 * distance * distance { return none }
   floor = made_up.plain_floor(changes[refit - fitted.variances.size..refit])
-  if variance.sqrt() < floor { variance = floor * floor }
+  is_raised = variance.sqrt() < floor
+  if is_raised { variance = floor * floor }
   reach = distribution.critical_value(0.05) * variance.sqrt()
   value = if side is :lower { mean - reach } else { mean + reach }
   Limit {
     step,
     value,
     variance: try Variance.of(variance),
+    is_raised,
     model: fitted.model,
     failed_refit: none,
   }
@@ -172,6 +174,14 @@ test "if a refit fails, the earlier fit is used, and its limits say why" {
     limit => limit.failed_refit == :no_variation and limit.value == found[0].value
   )
   expect found[20].failed_refit is none
+}
+
+test "if a refit fails, the earlier fit keeps its floor" {
+  changes = storm.halted[..250] + List.filled(251, 0.0)
+  candidates = Candidates { models: [Model { recurrence: :egarch }] }
+  found = limits(changes, 0.05, Plan { candidates, refit_every: 250, window: 250 })
+  expect found[250].failed_refit == :no_variation
+  expect found.all(limit => limit.is_raised and limit.variance == 0.0625)
 }
 
 test "a change that overflows the variance brings the refit forward" {
