@@ -427,3 +427,10 @@ test "at the ends of a float's range, a fit's floor is still under its ceiling" 
   expect found.ceiling.allows(found.floor.variance)
   expect found.forecast(0.01)[0].variance.sqrt() >= made_up.plain_floor(changes)
 }
+
+test "a forecast that's too small for a float is raised like any other under the floor" {
+  // This fit's variance falls by about 4% a step, for ever.
+  found = fit(storm.changes[150..210], Model { recurrence: :egarch })
+  forecasts = found.forecast(0.01, 20_000)
+  expect forecasts[19_999].is_raised and forecasts[19_999] == forecasts[1000]
+}
