@@ -64,6 +64,8 @@
 - The ceiling judges a model's most likely fit. A less likely one isn't used to get under it.
 - If the floor's square is so tiny that a 64-bit float would round it to under the floor, it's
   rounded up instead.
+- A forecast that shrinks to 0 in a 64-bit float is raised like any other under the floor. In a
+  backtest, the recurrence can't run on from 0, so that still counts as out of range.
 - A constant variance has a half-life of 0. With several lags, the half-life is that of the slowest
   part of a shock. EGARCH's is that of the variance's logarithm.
 - A long-run variance that's beyond a 64-bit float is none, even if shocks fade.

@@ -117,7 +117,7 @@ These are about the calls that return, so they don't rule out a panic. The claim
 - A report has the same comparison and backtest as the separate calls. Its variances, forecasts, half-life and long-run variance are its best fit's.
 
 ## What's checked on every call
-Every fitted and forecast variance is positive and finite. A call fails with `:out_of_range` rather than return one that isn't.
+Every fitted and forecast variance is positive and finite. A forecast that shrinks to 0 is raised to the floor, and otherwise a call fails with `:out_of_range` rather than return one that isn't.
 
 No fitted variance, next-step forecast or backtest limit is over the ceiling. It's proved that none gets past this check, raised or not, that a fit fails with `:over_ceiling` only if the parameters that the search found do go over it, and that a limit's ceiling comes from just the changes between the start of its model's window and its step. The floor can't be over the ceiling, since it's at most half of the changes' range, but that isn't proved, so each fit checks it and would panic.
 

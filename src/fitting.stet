@@ -7,7 +7,7 @@ import ./likelihood
 import ./model { Model }
 import ./outlook { shocks_fade }
 import ./problem { Problem }
-import ./recurrence { Course, Parameters, Variance }
+import ./recurrence { Course, ExpectedVariance, Parameters, Variance }
 import ./textbook
 
 pub type Fit {
@@ -158,9 +158,14 @@ pub data Forecast {
 
 // `own` is the model's variance, and `critical_value` is how many standard deviations the limits
 // are from the mean.
-internal fn Forecast.new(mean: F64, own: Variance, floor: Floor, critical_value: F64) -> Forecast {
+internal fn Forecast.new(
+  mean: F64,
+  own: ExpectedVariance,
+  floor: Floor,
+  critical_value: F64,
+) -> Forecast {
   is_raised = not floor.allows(own)
-  variance = if is_raised { floor.variance } else { own }
+  variance: Variance = if is_raised { floor.variance } else { own }
   reach = critical_value * variance.sqrt()
   Forecast { variance, lower: mean - reach, upper: mean + reach, is_raised }
 }

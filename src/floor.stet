@@ -1,6 +1,6 @@
 // The floor under a reported standard deviation, which keeps limits from vanishing while a series
 // stands still. It applies to what's reported, and is never fed back into a recurrence.
-import ./recurrence { Variance }
+import ./recurrence { ExpectedVariance, Variance }
 
 // This holds the floor's square, since that's what is reported in place of a variance under it.
 pub data Floor { variance: Variance }
@@ -14,11 +14,18 @@ pub fn Floor.new(deviation: F64) -> Floor {
   }
 }
 
-pub fn Floor.allows(self, variance: Variance) -> Bool { variance.sqrt() >= @variance.sqrt() }
+pub fn Floor.allows(self, variance: ExpectedVariance) -> Bool {
+  variance.sqrt() >= @variance.sqrt()
+}
 
 // This is what's reported of a model's `own` variance: the floor's square, marked as raised, if its
 // standard deviation is under the floor, and otherwise the variance itself.
-pub spec fn Floor.reports(self, own: Variance, reported: Variance, is_raised: Bool) -> Bool {
+pub spec fn Floor.reports(
+  self,
+  own: ExpectedVariance,
+  reported: Variance,
+  is_raised: Bool,
+) -> Bool {
   if own.sqrt() < @variance.sqrt() {
     is_raised and reported == @variance
   } else {

@@ -1,6 +1,6 @@
 // What a recurrence expects of the future: coming variances, how fast shocks fade, and the long
 // run.
-import ./recurrence { Course, Parameters, Response, Variance, lagged }
+import ./recurrence { Course, ExpectedVariance, Parameters, Response, Variance, lagged }
 import ./special
 import ./textbook
 
@@ -80,12 +80,13 @@ pub fn long_run_variance(parameters: Parameters) -> Variance? {
   Variance.of((level + spread / 2.0).exp())
 }
 
-// The expected variance at each of the next `horizon` steps, or none if one is beyond an F64.
+// The expected variance at each of the next `horizon` steps, or none if one is too large for an
+// F64.
 pub fn expected_variances(
   parameters: Parameters,
   course: Course,
   horizon: Size,
-) -> List<Variance>? {
+) -> List<ExpectedVariance>? {
   require course.steps.size > 0
 
   claim if result is some(variances) { variances.size == horizon }
@@ -100,7 +101,7 @@ pub fn expected_variances(
   mean_size = distribution.mean_size()
   spreads = log_spreads(parameters, horizon)
   var levels: List<F64> = [recurrence.level_of(course.next_variance)], spread = 0.0
-  var variances: List<Variance> = [course.next_variance]
+  var variances: List<ExpectedVariance> = [course.next_variance]
   for ahead in 1..horizon {
     invariant levels.size == ahead and variances.size == ahead
     invariant identical(
@@ -135,15 +136,8 @@ pub fn expected_variances(
 
     levels.push(level)
     spread += spreads[ahead - 1]
-    prove if recurrence is not :egarch {
-      identical(Variance.of(level + spread / 2.0), Variance.of(level))
-    }
-
-    prove identical(
-      recurrence.variance_at(level + spread / 2.0),
-      textbook.expected_variance(parameters, course.steps, course.next_variance, ahead),
-    )
-    variances.push(try recurrence.variance_at(level + spread / 2.0))
+    variance = if recurrence is :egarch { (level + spread / 2.0).exp() } else { level }
+    variances.push(try ExpectedVariance.of(variance))
   }
 
   variances.truncate(horizon)

@@ -14,7 +14,7 @@ fn each_fading_model() -> Parameters {
   if each(false, true) { with_second_lag(parameters) } else { parameters }
 }
 
-fn forecasts(parameters: Parameters, horizon: Size) -> List<Variance>? {
+fn forecasts(parameters: Parameters, horizon: Size) -> List<ExpectedVariance>? {
   expected_variances(parameters, try parameters.run(changes, 1.0), horizon)
 }
 

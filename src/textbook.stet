@@ -2,7 +2,7 @@
 // nothing here calls the code that it judges. A distribution's constants are the only part that's
 // shared.
 import ./distribution { Distribution }
-import ./recurrence { Parameters, Response, Step, Variance }
+import ./recurrence { ExpectedVariance, Parameters, Response, Step, Variance }
 
 // The variance of the step that follows `seen`, by a recurrence that started from `first`. It isn't
 // given that step's change. It's none if a variance has left an F64's range.
@@ -76,13 +76,13 @@ pub spec fn expected_variance(
   history: [Step],
   next: Variance,
   ahead: Int,
-) -> Variance? {
+) -> ExpectedVariance? {
   require history.size > 0
 
   if ahead <= 0 { return next }
   level = expected_level(parameters, history, next, ahead, parameters.responses.size)
-  if parameters.recurrence is not :egarch { return Variance.of(level) }
-  Variance.of((level + spread(parameters, ahead) / 2.0).exp())
+  if parameters.recurrence is not :egarch { return ExpectedVariance.of(level) }
+  ExpectedVariance.of((level + spread(parameters, ahead) / 2.0).exp())
 }
 
 // The recurrence again, with each surprise that hasn't come yet replaced by what's expected of it.
