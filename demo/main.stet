@@ -63,7 +63,8 @@ fn print_report(report: Report) {
   Console.print("\nAhead    Variance       Lower       Upper")
   for at, forecast in report.forecasts {
     columns = [forecast.variance, forecast.lower, forecast.upper].map(x => shown(x).pad_start(11))
-    Console.print("{at + 1} ".pad_start(6) + columns.join(" "))
+    mark = if forecast.is_raised { "  raised to the floor" } else { "" }
+    Console.print("{at + 1} ".pad_start(6) + columns.join(" ") + mark)
   }
 
   print_backtest(report.backtest)
@@ -86,6 +87,7 @@ fn print_backtest(tested: Backtest) {
   Console.print(
     "\nBreached {tested.breach_count} of {tested.limits.size} limits, expecting {expected}."
   )
+  Console.print("Limits raised to the floor: {tested.limits.count(limit => limit.is_raised)}")
   Console.print("Too frequent: {verdict(checks.is_too_frequent(), checks.frequency_p_value)}")
   Console.print("Bunched: {verdict(checks.is_bunched(), checks.bunching_p_value)}")
 }

@@ -1,4 +1,5 @@
 import system { FakeDisk, FakeEnv, FakeLog, FakeStdout }
+import /src/storm
 
 // Returns the exit code, and all that was printed and logged.
 fn run(arguments: List<Text>, file: Str = "") -> (u8, Text) {
@@ -19,6 +20,7 @@ test "the made-up series is found to be lopsided, with heavy tails" {
   (code, printed) = run([])
   expect code == 0 and printed.lines()[1].starts_with("gjr(1,1) student_t")
   expect printed.contains("Breached 12 of 1250 limits, expecting 12.5.")
+  expect printed.contains("Limits raised to the floor: 0\n")
 }
 
 test "a file of changes is read" {
@@ -53,4 +55,18 @@ test "in any units, the forecasts read back to four digits" {
   for at, x in [1.0, next.variance, next.lower, next.upper] {
     expect row[at].to_float() is some(number) and (number / x).is_near(1.0, 5e-4)
   }
+}
+
+fn report_on(changes: [F64]) -> Text {
+  run(["changes.txt", "0.01"], changes.map(change => "{change}\n").join("")).1
+}
+
+test "the forecasts that were raised are marked" {
+  (halt, marked) = each((1, 0), (12, 5))
+  printed = report_on(made_up_changes()[..250] + List.filled(halt, 0.0))
+  expect printed.lines().count(line => line.ends_with("  raised to the floor")) == marked
+}
+
+test "the limits that were raised are counted" {
+  expect report_on(storm.halted).contains("Limits raised to the floor: 46\n")
 }
