@@ -102,3 +102,16 @@ test "forecasts don't vanish after a trading halt, and the fit isn't altered to 
     expect forecast.lower.is_near(-0.582, 0.005) and forecast.upper.is_near(0.582, 0.005)
   }
 }
+
+test "a long-run variance that's far from anything in the series is withheld" {
+  (start, end, half_life) = each((150, 300, 305.0), (90, 210, 330.0))
+  best = compare(storm.changes[start..end], Candidates {}).best()
+  expect best.half_life() is some(steps) and steps.is_near(half_life, 1.0)
+  expect best.long_run_variance() is none
+}
+
+test "an ordinary long-run variance is reported" {
+  best = compare(storm.changes[..250], Candidates {}).best()
+  expect best.half_life() is some(steps) and steps.is_near(19.2, 0.1)
+  expect best.long_run_variance() is some(variance) and variance.is_near(0.722, 0.001)
+}
