@@ -3,6 +3,7 @@
 import ./spells { Fit, Forecast, Limit, Model, Plan, TailProbability, backtest, fit }
 import ./src/ceiling { is_under_ceiling }
 import ./src/estimate { Sample }
+import ./src/outlook
 import ./src/recurrence { Step }
 import ./src/surprises { has_larger_surprises }
 import ./src/textbook
@@ -51,6 +52,23 @@ pub proof fn no_forecast_is_under_the_floor(
     every forecast in forecasts {
       forecast.variance.sqrt() >= Sample.new(changes).floor.variance.sqrt()
     }
+  }
+}
+
+// A long-run variance is reported only if shocks fade, and then just when it's from the floor to
+// the ceiling of the changes that were fitted.
+pub proof fn no_long_run_variance_is_beyond_the_series(changes: [F64], model: Model) {
+  claim if fit(changes, model) returns fitted and fitted.long_run_variance() is some(variance) {
+    fitted.persistence() < 1.0
+      and variance.sqrt() >= Sample.new(changes).floor.variance.sqrt()
+      and is_under_ceiling(variance, fitted.parameters.mean, changes)
+  }
+
+  claim if fit(changes, model) returns fitted
+      and outlook.long_run_variance(fitted.parameters) is some(variance)
+      and variance.sqrt() >= Sample.new(changes).floor.variance.sqrt()
+      and is_under_ceiling(variance, fitted.parameters.mean, changes) {
+    fitted.long_run_variance() == variance
   }
 }
 
