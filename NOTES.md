@@ -1,21 +1,17 @@
 # Notes
 
 ## Open questions
-1. **Should a long-run variance be withheld when the series can't support it?** It's now whatever
-   the fit implies. For the best model of 250 ordinary changes, it was under 1e-4 of the series'
-   variance in 8 of 300 trials, and as low as 2e-11 of it. With a halt of 20 steps, it was over
-   1,000 times that variance in 27 of 300, and as high as 4e33 times.
-2. **What's the half-life of a fit that doesn't respond to surprises at all?** With every alpha and
+1. **What's the half-life of a fit that doesn't respond to surprises at all?** With every alpha and
    gamma at 0, it's now that of beta, so a report can say that shocks fade slowly, or never, though
    they have no effect. The best model of 250 ordinary changes was like that in 25 of 300 trials.
    The alternative is 0, as for a constant variance.
-3. **Are four starting places enough?** With one change of 100 standard deviations among 400, GARCH
+2. **Are four starting places enough?** With one change of 100 standard deviations among 400, GARCH
    with normal tails missed a higher peak in 27 of 48 trials, though the best model stayed the same.
    The higher peak could be one that the ceiling refuses. More starts would slow every fit, and
    move some that you've asked to stay as they are.
-4. **Are approximate limits beyond the next step good enough?** In simulations, a 1% limit ten steps
+3. **Are approximate limits beyond the next step good enough?** In simulations, a 1% limit ten steps
    ahead was breached 1.1% to 1.4% of the time. The alternative is to simulate them, which is slower.
-5. **Should a backtest's refusal say which window is at fault?** It now gives the window's problem
+4. **Should a backtest's refusal say which window is at fault?** It now gives the window's problem
    as if it were the series'. A long series that opens with 250 zeros gets "all of the changes are
    the same". The alternative is a new `Problem` with the step, which callers would have to match.
 
@@ -34,6 +30,8 @@
    times the greatest distance from the mean that its model has seen.
 9. No forecast or backtest limit has a standard deviation under its floor, and one is marked as
    raised exactly when the model's own was.
+10. A long-run variance is reported only if the persistence is under 1 and its square root lies from
+    the floor to the ceiling.
 
 ## Other rules
 - A model weighs the last surprise by default, and any number on request (`lags`). It always weighs

@@ -67,6 +67,8 @@ In every fitted model, and at every lag, a larger surprise in the same direction
 
 Shocks fade if the persistence is less than 1. That's β for EGARCH, and otherwise β plus each α + γ/2. The fit doesn't force it below 1.
 
+A long-run variance is reported only if shocks fade and its square root lies from the fit's floor to its ceiling, both included. One that's outside them is withheld, and the half-life is still given.
+
 Two kinds of forecast are approximate. Limits beyond the next step treat the expected variance as certain, so rare ones are a little too narrow. EGARCH's variances beyond the next step, and in the long run, treat h as lognormal.
 
 ## The ceiling
@@ -75,7 +77,7 @@ Take the greatest distance from a model's fitted mean of any change that it has 
 - A fit that goes over the ceiling fails with `:over_ceiling`. Its variances aren't trimmed to fit.
 - A comparison lists such a model as unfitted, and ranks the rest.
 - If a change takes a backtest's model over the ceiling, the model is chosen and fitted again at once. If that fails, so does the backtest.
-- Forecasts beyond the next step, and the long-run variance, have no ceiling.
+- Forecasts beyond the next step have no ceiling.
 
 ## The floor
 While a series stands still, as in a trading halt, a model's variance can shrink to almost nothing. So forecasts and backtest limits have a floor. Take the changes that the model was fitted to, and leave out those that count as equal to their median. The floor is half the median distance of the rest from that median.
@@ -100,7 +102,7 @@ These are about the calls that return, so they don't rule out a panic. The claim
 - Beta is from 0 to 1, and the degrees of freedom are from 2.05 to 500. At every lag, neither a rise nor a fall has a negative weight.
 - A larger surprise in the same direction never gives a smaller next variance, at any lag. For EGARCH this is proved of ln h′, and the last step, from there to h′, is only tested.
 - Each forecast variance is what the recurrence expects after the whole series, with the approximation for EGARCH that's described above. Just when that's under the floor, it's the floor's square instead, and is marked as raised. Its limits are the tail's critical number of standard deviations on each side of the mean.
-- The persistence follows its formula. If it's 1 or more, no long-run variance and no half-life is reported. If it's less, a half-life is, and except in EGARCH the long-run variance is ω / (1 − persistence), if an F64 can hold that.
+- The persistence follows its formula. If it's 1 or more, no long-run variance and no half-life is reported. If it's less, a half-life is, and the long-run variance is reported just when an F64 can hold it and its square root lies from the floor to the ceiling. Except in EGARCH, it's ω / (1 − persistence).
 - A series that's too short, has a NaN or an infinity, or never varies is refused with that reason. No other series is refused for the first two.
 
 **Comparisons**

@@ -3,6 +3,7 @@
 import ./spells { Fit, Forecast, Limit, Model, Plan, TailProbability, backtest, fit }
 import ./src/ceiling { is_under_ceiling }
 import ./src/estimate { Sample }
+import ./src/fitting { has_the_ceiling_of }
 import ./src/outlook
 import ./src/recurrence { Step }
 import ./src/surprises { has_larger_surprises }
@@ -69,6 +70,11 @@ pub proof fn no_long_run_variance_is_beyond_the_series(changes: [F64], model: Mo
       and variance.sqrt() >= Sample.new(changes).floor.variance.sqrt()
       and is_under_ceiling(variance, fitted.parameters.mean, changes) {
     fitted.long_run_variance() == variance
+  }
+
+  if fit(changes, model) returns fitted
+      and outlook.long_run_variance(fitted.parameters) is some(variance) {
+    has_the_ceiling_of(changes, fitted, variance)
   }
 }
 

@@ -73,10 +73,10 @@ pub fn backtest(changes: [F64], tail_probability: TailProbability, plan: Plan = 
 // Everything but `comparison` and `backtest` is from the best model for the whole series.
 pub data Report {
   comparison: Comparison,
-  variances: List<Variance>,  // One for each change.
-  forecasts: List<Forecast>,  // One for each step of the horizon.
-  half_life: F64?,            // In steps. This and the next are none if shocks never fade.
-  long_run_variance: Variance?,
+  variances: List<Variance>,     // One for each change.
+  forecasts: List<Forecast>,     // One for each step of the horizon.
+  half_life: F64?,               // In steps. It's none if shocks never fade.
+  long_run_variance: Variance?,  // So is this, or if it's under the floor or over the ceiling.
   backtest: Backtest,
 }
 

@@ -1,5 +1,5 @@
 // A model that's been fitted to a series.
-import ./ceiling { Ceiling, is_under_ceiling, keeps_under_ceiling }
+import ./ceiling { Ceiling, allows_just_what_is_under_it, is_under_ceiling, keeps_under_ceiling }
 import ./distribution { TailProbability }
 import ./estimate { Sample }
 import ./floor { Floor }
@@ -115,6 +115,16 @@ internal spec fn Fit.stays_under_ceiling(self, changes: [F64]) -> Bool {
     and every variance in @variances { is_under_ceiling(variance, @parameters.mean, changes) }
 }
 
+// This is for proofs outside this folder, which can't name a fit's ceiling.
+pub proof fn has_the_ceiling_of(changes: [F64], fitted: Fit, variance: Variance) {
+  require fitted.stays_under_ceiling(changes)
+
+  claim fitted.ceiling.allows(variance)
+    == is_under_ceiling(variance, fitted.parameters.mean, changes)
+
+  allows_just_what_is_under_it(fitted.ceiling, fitted.parameters.mean, changes, variance)
+}
+
 spec fn goes_over_ceiling(changes: [F64], model: Model) -> Bool {
   Sample.new(changes) returns sample
     and sample.most_likely(model) returns parameters
@@ -139,12 +149,17 @@ pub fn Fit.half_life(self) -> F64? {
   outlook.half_life(@parameters)
 }
 
-// The variance that forecasts settle at. It's none if shocks never fade, or if it's beyond an F64.
+// The variance that forecasts settle at. It's none if shocks never fade, or if it's under the floor
+// or over the ceiling, since the series has then shown nothing like it.
 pub fn Fit.long_run_variance(self) -> Variance? {
   claim if not shocks_fade(@parameters) { result is none }
-  claim identical(result, outlook.long_run_variance(@parameters))
+  claim if result is not none { identical(result, outlook.long_run_variance(@parameters)) }
+  claim if outlook.long_run_variance(@parameters) is some(own) {
+    (result is not none) == (@floor.allows(own) and @ceiling.allows(own))
+  }
 
-  outlook.long_run_variance(@parameters)
+  variance = try outlook.long_run_variance(@parameters)
+  if @floor.allows(variance) and @ceiling.allows(variance) { variance } else { none }
 }
 
 // What's expected of the change at one future step. It falls below `lower` with the tail

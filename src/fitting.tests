@@ -434,3 +434,11 @@ test "a forecast that's too small for a float is raised like any other under the
   forecasts = found.forecast(0.01, 20_000)
   expect forecasts[19_999].is_raised and forecasts[19_999] == forecasts[1000]
 }
+
+test "a long-run variance that's exactly on the floor or the ceiling is reported" {
+  var found = fit([-1.0, 0.0, 1.0], Model { recurrence: :constant })
+  found.ceiling = Ceiling.new(0.0, [1.0])
+  (omega, is_reported) = each((0.2499999, false), (0.25, true), (9.0, true), (9.0000001, false))
+  found.parameters.omega = omega
+  expect (found.long_run_variance() == omega) == is_reported
+}
