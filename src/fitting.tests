@@ -442,3 +442,14 @@ test "a long-run variance that's exactly on the floor or the ceiling is reported
   found.parameters.omega = omega
   expect (found.long_run_variance() == omega) == is_reported
 }
+
+test "a fit that ignores surprises has a half-life of 0, and keeps its persistence" {
+  fading = fit(storm.changes[..150], Model { recurrence: :garch })
+  expect fading.parameters.responses[0].alpha == 0.0 and fading.persistence().is_near(0.987, 1e-3)
+  expect fading.long_run_variance() is some(variance) and variance.is_near(0.935, 1e-3)
+  expect fading.half_life() == 0.0
+
+  lasting = fit(storm.changes[..160], Model { recurrence: :garch })
+  expect lasting.parameters.responses[0].alpha == 0.0 and lasting.persistence() == 1.0
+  expect lasting.long_run_variance() is none and lasting.half_life() == 0.0
+}
