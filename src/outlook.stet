@@ -31,9 +31,14 @@ pub spec fn shocks_fade(parameters: Parameters) -> Bool {
   textbook_persistence(parameters, parameters.responses) < 1.0
 }
 
+pub spec fn ignores_surprises(parameters: Parameters) -> Bool {
+  every response in parameters.responses { response.alpha == 0.0 and response.gamma == 0.0 }
+}
+
 // The steps that it takes for what's left of a shock to halve, or none if shocks never fade.
 pub fn half_life(parameters: Parameters) -> F64? {
   claim (result is not none) == shocks_fade(parameters)
+  claim if ignores_surprises(parameters) { result == 0.0 }
 
   passed_on = persistence(parameters)
   if not (passed_on < 1.0) { return none }

@@ -156,3 +156,24 @@ test "at any lags, EGARCH's forecasts settle at its long-run variance" (lags: La
   long_run = long_run_variance(parameters) else panic("never fades")
   expect (expected[399] / long_run).is_near(1.0, 1e-12)
 }
+
+type Weight = Int where 0 <= it <= 1
+type SparseLags = List<(Weight, Weight)> where 1 <= it.size <= 3
+
+test "a half-life is 0 just when no shock moves any forecast" (beta: Sixteenths, lags: SparseLags) {
+  recurrence = each(Recurrence.garch, :gjr, :egarch)
+  responses = lags.map(((rise, fall)) => match recurrence {
+    :constant | :garch => Response { alpha: F64(rise) / 8.0 }
+    :gjr => Response { alpha: F64(rise) / 8.0, gamma: F64(fall - rise) / 8.0 }
+    :egarch => Response { alpha: F64(rise + fall) / 8.0, gamma: F64(rise - fall) / 8.0 }
+  })
+
+  // With a beta of 0, EGARCH passes no shock on, however it responds.
+  parameters = Parameters { recurrence, omega: 0.1, responses, beta: F64(max(beta, 1)) / 16.0 }
+  outlooks = [0.0, 5.0, -5.0].map(shock => {
+    course = parameters.run(changes + [shock], 1.0) else panic("out of range")
+    expected_variances(parameters, course, 4)
+  })
+
+  expect (half_life(parameters) == 0.0) == (outlooks[0] == outlooks[1] == outlooks[2])
+}
