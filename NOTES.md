@@ -1,17 +1,13 @@
 # Notes
 
 ## Open questions
-1. **What's the half-life of a fit that doesn't respond to surprises at all?** With every alpha and
-   gamma at 0, it's now that of beta, so a report can say that shocks fade slowly, or never, though
-   they have no effect. The best model of 250 ordinary changes was like that in 25 of 300 trials.
-   The alternative is 0, as for a constant variance.
-2. **Are four starting places enough?** With one change of 100 standard deviations among 400, GARCH
+1. **Are four starting places enough?** With one change of 100 standard deviations among 400, GARCH
    with normal tails missed a higher peak in 27 of 48 trials, though the best model stayed the same.
    The higher peak could be one that the ceiling refuses. More starts would slow every fit, and
    move some that you've asked to stay as they are.
-3. **Are approximate limits beyond the next step good enough?** In simulations, a 1% limit ten steps
+2. **Are approximate limits beyond the next step good enough?** In simulations, a 1% limit ten steps
    ahead was breached 1.1% to 1.4% of the time. The alternative is to simulate them, which is slower.
-4. **Should a backtest's refusal say which window is at fault?** It now gives the window's problem
+3. **Should a backtest's refusal say which window is at fault?** It now gives the window's problem
    as if it were the series'. A long series that opens with 250 zeros gets "all of the changes are
    the same". The alternative is a new `Problem` with the step, which callers would have to match.
 
@@ -64,8 +60,8 @@
   rounded up instead.
 - A forecast that shrinks to 0 in a 64-bit float is raised like any other under the floor. In a
   backtest, the recurrence can't run on from 0, so that still counts as out of range.
-- A constant variance has a half-life of 0. With several lags, the half-life is that of the slowest
-  part of a shock. EGARCH's is that of the variance's logarithm.
+- With several lags, the half-life is that of the slowest part of a shock. EGARCH's is that of the
+  variance's logarithm.
 - A long-run variance that's beyond a 64-bit float is none, even if shocks fade.
 - The same changes always give the same answers. The bunching test uses 1,999 fixed draws, so its
   p-value is at least 0.0005.

@@ -69,6 +69,8 @@ Shocks fade if the persistence is less than 1. That's β for EGARCH, and otherwi
 
 A long-run variance is reported only if shocks fade and its square root lies from the fit's floor to its ceiling, both included. One that's outside them is withheld, and the half-life is still given.
 
+A fit whose every α and γ is 0 ignores surprises, so its half-life is 0, as a constant variance's is, whatever its β. Its persistence is still β, and if that's 1 it has no long-run variance.
+
 Two kinds of forecast are approximate. Limits beyond the next step treat the expected variance as certain, so rare ones are a little too narrow. EGARCH's variances beyond the next step, and in the long run, treat h as lognormal.
 
 ## The ceiling
@@ -102,7 +104,8 @@ These are about the calls that return, so they don't rule out a panic. The claim
 - Beta is from 0 to 1, and the degrees of freedom are from 2.05 to 500. At every lag, neither a rise nor a fall has a negative weight.
 - A larger surprise in the same direction never gives a smaller next variance, at any lag. For EGARCH this is proved of ln h′, and the last step, from there to h′, is only tested.
 - Each forecast variance is what the recurrence expects after the whole series, with the approximation for EGARCH that's described above. Just when that's under the floor, it's the floor's square instead, and is marked as raised. Its limits are the tail's critical number of standard deviations on each side of the mean.
-- The persistence follows its formula. If it's 1 or more, no long-run variance and no half-life is reported. If it's less, a half-life is, and the long-run variance is reported just when an F64 can hold it and its square root lies from the floor to the ceiling. Except in EGARCH, it's ω / (1 − persistence).
+- The persistence follows its formula. If it's 1 or more, no long-run variance is reported. If it's less, one is reported just when an F64 can hold it and its square root lies from the floor to the ceiling. Except in EGARCH, it's ω / (1 − persistence).
+- A fit whose every α and γ is 0 has a half-life of 0. Any other has a half-life just when its persistence is less than 1.
 - A series that's too short, has a NaN or an infinity, or never varies is refused with that reason. No other series is refused for the first two.
 
 **Comparisons**
@@ -129,7 +132,7 @@ The tests compare these with an independent fit, with series whose parameters ar
 - The variance that a recurrence starts from.
 - The size of the floor. The proofs above use the code's own, and show which changes it's worked out from.
 - A distribution's critical values, its E|z| and its density's constant. The proofs above use the code's own, and take `exp` and `ln` as they come.
-- The length of a half-life, and EGARCH's long-run variance.
+- The length of a half-life where a fit responds to surprises, and EGARCH's long-run variance.
 - The p-values in `checks`, and the verdicts on them.
 - The defaults, and the list that `all_models` gives.
 

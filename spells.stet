@@ -73,10 +73,10 @@ pub fn backtest(changes: [F64], tail_probability: TailProbability, plan: Plan = 
 // Everything but `comparison` and `backtest` is from the best model for the whole series.
 pub data Report {
   comparison: Comparison,
-  variances: List<Variance>,     // One for each change.
-  forecasts: List<Forecast>,     // One for each step of the horizon.
-  half_life: F64?,               // In steps. It's none if shocks never fade.
-  long_run_variance: Variance?,  // So is this, or if it's under the floor or over the ceiling.
+  variances: List<Variance>,  // One for each change.
+  forecasts: List<Forecast>,  // One for each step of the horizon.
+  half_life: F64?,  // In steps. It's 0 if shocks have no effect, or none if they never fade.
+  long_run_variance: Variance?,  // None unless shocks fade, and it's from the floor to the ceiling.
   backtest: Backtest,
 }
 
@@ -112,11 +112,15 @@ pub fn analyze(
   }
 
   claim if succeeds {
-    (result.half_life is not none) == (result.comparison.best().persistence() < 1.0)
+    if outlook.ignores_surprises(result.comparison.best().parameters) {
+      result.half_life == 0.0
+    } else {
+      (result.half_life is not none) == (result.comparison.best().persistence() < 1.0)
+    }
   }
 
   claim if succeeds and not outlook.shocks_fade(result.comparison.best().parameters) {
-    result.long_run_variance is none and result.half_life is none
+    result.long_run_variance is none
   }
 
   // It fails only if one of its parts does.

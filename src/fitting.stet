@@ -5,7 +5,7 @@ import ./estimate { Sample }
 import ./floor { Floor }
 import ./likelihood
 import ./model { Model }
-import ./outlook { shocks_fade }
+import ./outlook { ignores_surprises, shocks_fade }
 import ./problem { Problem }
 import ./recurrence { Course, ExpectedVariance, Parameters, Variance }
 import ./textbook
@@ -141,9 +141,11 @@ pub fn Fit.persistence(self) -> F64 {
   outlook.persistence(@parameters)
 }
 
-// The steps that it takes for half of a shock to fade, or none if shocks never fade.
+// The steps that it takes for half of a shock to fade, or none if shocks never fade. It's 0 if
+// the fit ignores surprises.
 pub fn Fit.half_life(self) -> F64? {
-  claim (result is not none) == shocks_fade(@parameters)
+  claim (result is not none) == (shocks_fade(@parameters) or ignores_surprises(@parameters))
+  claim if ignores_surprises(@parameters) { result == 0.0 }
   claim identical(result, outlook.half_life(@parameters))
 
   outlook.half_life(@parameters)

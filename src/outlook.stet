@@ -35,10 +35,15 @@ pub spec fn ignores_surprises(parameters: Parameters) -> Bool {
   every response in parameters.responses { response.alpha == 0.0 and response.gamma == 0.0 }
 }
 
-// The steps that it takes for what's left of a shock to halve, or none if shocks never fade.
+// The steps that it takes for what's left of a shock to halve, or none if shocks never fade. A
+// shock that has no effect takes 0, whatever the persistence is.
 pub fn half_life(parameters: Parameters) -> F64? {
-  claim (result is not none) == shocks_fade(parameters)
+  claim (result is not none) == (shocks_fade(parameters) or ignores_surprises(parameters))
   claim if ignores_surprises(parameters) { result == 0.0 }
+
+  if parameters.responses.all(response => response.alpha == 0.0 and response.gamma == 0.0) {
+    return 0.0
+  }
 
   passed_on = persistence(parameters)
   if not (passed_on < 1.0) { return none }
