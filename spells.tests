@@ -1,4 +1,5 @@
 import ./src/made_up
+import ./src/storm
 
 test "a report has the best model's answers, and a backtest" {
   changes = made_up.series(made_up.garch, 600, 20)
@@ -67,4 +68,12 @@ test "any series and plan are either refused or given a sound report" (
   expect report.forecasts.all(next => next.lower <= mean <= next.upper)
   expect report.backtest.limits.all(limit => limit.value.is_finite())
   expect (report.half_life else 0.0) >= 0.0
+}
+
+test "a refusal for one window says which window, and doesn't blame the whole series" {
+  changes = List.filled(250, 0.0) + storm.changes
+  expected = "step 250 got no limit, because the window from step 0 to step 249 can't be fitted: "
+    + "all of the changes are the same"
+  expect ("{backtest(changes, 0.01).breach_count}" catch problem { "{problem}" }) == expected
+  expect ("{analyze(changes, 0.01).variances.size}" catch problem { "{problem}" }) == expected
 }
