@@ -2,7 +2,7 @@
 import ./distribution { TailProbability }
 import ./judging { Checks, judge }
 import ./plain_backtest {
-  choice_after, is_limit_after, is_limit_under_ceiling, is_limit_under_floor,
+  is_limit_after, is_limit_under_ceiling, is_limit_under_floor, names_its_window,
 }
 import ./problem { Problem, check_finite }
 import ./tracking { Limit, Plan, Side }
@@ -49,7 +49,7 @@ pub fn backtest(changes: [F64], tail_probability: TailProbability, plan: Plan) -
     identical(result.expected_breach_count, tail_probability * F64(changes.size - plan.warm_up))
   }
 
-  // It's refused only for a bad series, or at a step that has no fit to use.
+  // It's refused only for a bad series, or at a step that has no fit to use, which it names.
   claim if changes.find_where(change => not change.is_finite()) is some(at) {
     fails :not_finite(at)
   }
@@ -61,7 +61,7 @@ pub fn backtest(changes: [F64], tail_probability: TailProbability, plan: Plan) -
   claim if fails problem
       and changes.size > plan.warm_up
       and changes.all(change => change.is_finite()) {
-    any step in plan.warm_up..changes.size { choice_after(changes[..step], plan) fails problem }
+    names_its_window(problem, changes, plan)
   }
 
   check_finite(changes)

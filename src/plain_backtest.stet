@@ -12,9 +12,14 @@ import ./tracking { Limit, Plan }
 // The fit that's in use, and the position of the first change that it was fitted to.
 pub spec data Choice { fit: Fit, first_seen: Int, failed_refit: Problem? }
 
+// The position of the first change in the window that comes before `step`.
+spec fn window_start(step: Int, plan: Plan) -> Int {
+  if plan.window is some(size) { max(step - size, 0) } else { 0 }
+}
+
 // The best of the plan's candidates, by the plan's criterion, for the plan's window.
 pub spec fn fresh_choice(past: [F64], plan: Plan) -> Choice fails Problem {
-  first_seen = if plan.window is some(size) { max(past.size - size, 0) } else { 0 }
+  first_seen = window_start(past.size, plan)
   comparison = compare(past[first_seen..], plan.candidates)
   Choice { fit: comparison.ranking[0].fit, first_seen, failed_refit: none }
 }
@@ -35,6 +40,18 @@ pub spec fn choice_after(past: [F64], plan: Plan) -> Choice fails Problem {
   if earlier.usable_variance(past) is none { return fresh_choice(past, plan) }
   if (past.size - plan.warm_up) % plan.refit_every != 0 { return earlier }
   fresh_choice(past, plan) catch problem { Choice { ..earlier, failed_refit: problem } }
+}
+
+// The problem names the first step that has no fit to use, that step's window, and the problem that
+// a comparison on just that window gives.
+pub spec fn names_its_window(problem: Problem, changes: [F64], plan: Plan) -> Bool {
+  :unfitted_window(step, first, last, own) = problem else return false
+  plan.warm_up <= step < changes.size
+    and first == window_start(step, plan)
+    and last == step - 1
+    and compare(changes[first..step], plan.candidates) fails own
+    and choice_after(changes[..step], plan) fails own
+    and (step == plan.warm_up or choice_after(changes[..step - 1], plan) succeeds)
 }
 
 pub spec fn is_limit_after(

@@ -8,6 +8,8 @@ pub type Problem =
   | no_convergence
   | out_of_range
   | over_ceiling
+  // A backtest's `step` got no limit, as the changes from `first` to `last` had this problem.
+  | unfitted_window(step: Size, first: Size, last: Size, problem: Problem)
 
 pub Problem is Shown {
   fn text(self) -> Text {
@@ -20,6 +22,9 @@ pub Problem is Shown {
       :out_of_range => "a variance is too large or too small for a 64-bit float"
       :over_ceiling =>
         "a fitted standard deviation is more than three times any change's distance from the mean"
+      :unfitted_window(step, first, last, problem) =>
+        "step {step} got no limit, because the window from step {first} to step {last} "
+          + "can't be fitted: {problem}"
     }
   }
 }
