@@ -7,9 +7,6 @@
    move some that you've asked to stay as they are.
 2. **Are approximate limits beyond the next step good enough?** In simulations, a 1% limit ten steps
    ahead was breached 1.1% to 1.4% of the time. The alternative is to simulate them, which is slower.
-3. **Should a backtest's refusal say which window is at fault?** It now gives the window's problem
-   as if it were the series'. A long series that opens with 250 zeros gets "all of the changes are
-   the same". The alternative is a new `Problem` with the step, which callers would have to match.
 
 ## Rules that must always hold
 1. Every fitted and forecast variance is positive.

@@ -92,6 +92,8 @@ While a series stands still, as in a trading halt, a model's variance can shrink
 ## Backtests
 By default, the first 250 changes are a warm-up, and each later one is tested against its lower limit. Every 50 steps the model is chosen and fitted again, on the last 1,000 changes. So a backtest judges the whole method, errors of estimation included, and short windows can fail it even when the right model is a candidate.
 
+If a backtest fails because a window can't be fitted, its problem is `:unfitted_window(step, first, last, problem)`. That gives the step that got no limit, the window's first and last steps, and the window's own problem, and all four are printed. `analyze` passes it on. A series that's too short for the warm-up, or has a change that isn't finite, is refused as a whole. If a refit fails and the earlier fit can go on, the limits' `failed_refit` is just the window's own problem.
+
 `checks.is_too_frequent()` is an exact binomial test, and `checks.is_bunched()` is a permutation test of the gaps between breaches. Both take a significance level, which is 0.05 by default. `checks` also has their p-values, and Kupiec's, Christoffersen's and the conditional coverage tests.
 
 The default backtest takes about a second for each 1,000 changes, on one core. One fit of a million changes takes about 7 seconds.
@@ -115,11 +117,11 @@ These are about the calls that return, so they don't rule out a panic. The claim
 **Backtests**
 - Each limit depends only on earlier changes. Two series that agree before a step get the same limit for it, from the same model, and it's raised in both or in neither.
 - Every change after the warm-up gets a limit, on the plan's side. Its model was the best of the plan's candidates, by the plan's criterion, on the plan's window. Its variance is that fit's recurrence, run on from the start of the window. Just when that's under that fit's floor, it's the floor's square instead, and is marked as raised.
-- A refit comes just when one is due, or when the variance goes out of range or over the ceiling. If it fails, the earlier fit is kept and the limit says why, unless that fit can't go on either. Only then, or if the first fit fails, does a backtest of enough finite changes fail.
+- A refit comes just when one is due, or when the variance goes out of range or over the ceiling. If it fails, the earlier fit is kept and the limit says why, unless that fit can't go on either. Only then, or if the first fit fails, does a backtest of enough finite changes fail. Its problem then gives the first step that has no fit to use, that step's window, and the problem that a comparison on that window gives.
 - The listed breaches are exactly the changes that went past their limits. The breach count is the number listed, and `checks` are judged from that list.
 
 **Reports**
-- A report has the same comparison and backtest as the separate calls. Its variances, forecasts, half-life and long-run variance are its best fit's.
+- A report has the same comparison and backtest as the separate calls. Its variances, forecasts, half-life and long-run variance are its best fit's. If the backtest fails, the report fails with the same problem.
 
 ## What's checked on every call
 Every fitted and forecast variance is positive and finite. A forecast that shrinks to 0 is raised to the floor, and otherwise a call fails with `:out_of_range` rather than return one that isn't.
@@ -134,6 +136,6 @@ The tests compare these with an independent fit, with series whose parameters ar
 - A distribution's critical values, its E|z| and its density's constant. The proofs above use the code's own, and take `exp` and `ln` as they come.
 - The length of a half-life where a fit responds to surprises, and EGARCH's long-run variance.
 - The p-values in `checks`, and the verdicts on them.
-- The defaults, and the list that `all_models` gives.
+- The defaults, the list that `all_models` gives, and a problem's printed text.
 
 The search for the most likely parameters starts from four places, and can miss a higher peak. That was rare in trials, except for series with a wild outlier, a halt or an abrupt change of scale, and mostly with normal tails.

@@ -123,6 +123,9 @@ pub fn analyze(
     result.long_run_variance is none
   }
 
+  // A backtest's problem is passed on as it is.
+  claim if backtest(changes, tail_probability, plan) fails problem { fails problem }
+
   // It fails only if one of its parts does.
   claim if backtest(changes, tail_probability, plan) succeeds
       and compare(changes, plan.candidates) returns compared

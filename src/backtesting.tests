@@ -48,7 +48,30 @@ test "a backtest needs a finite change to test, and a warm-up that can be fitted
   changes = made_up.series(made_up.garch, 250, 19)
   expect backtest(changes, 0.01, Plan {}) fails :too_few_changes(251)
   expect backtest(changes + [F64.nan()], 0.01, Plan {}) fails :not_finite(250)
-  expect backtest(List.filled(250, 0.0) + changes, 0.01, Plan {}) fails :no_variation
+  expect backtest(List.filled(250, 0.0) + changes, 0.01, Plan {}) fails :unfitted_window(
+    250,
+    0,
+    249,
+    :no_variation,
+  )
+}
+
+test "a window that's too short is blamed, and a series only if it's too short for the warm-up" {
+  expect backtest(storm.changes, 0.01, Plan { window: 2 }) fails :unfitted_window(
+    250,
+    248,
+    249,
+    :too_few_changes(3),
+  )
+  expect backtest(storm.changes, 0.01, Plan { warm_up: 2, window: none }) fails :unfitted_window(
+    2,
+    0,
+    1,
+    :too_few_changes(3),
+  )
+  expect backtest(storm.changes[..250], 0.01, only(Model {
+    recurrence: :egarch,
+  })) fails :too_few_changes(251)
 }
 
 // The limit for a step of a backtest at 1%, with the default plan.

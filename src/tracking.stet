@@ -7,7 +7,7 @@ import ./fitting { Forecast }
 import ./floor { Floor }
 import ./model { Count, Model }
 import ./plain_backtest {
-  Choice, choice_after, fresh_choice, is_limit_after, is_limit_under_ceiling,
+  Choice, choice_after, fresh_choice, is_limit_after, is_limit_under_ceiling, names_its_window,
 }
 import ./problem { Problem }
 import ./recurrence { Course, Parameters, Step, Variance }
@@ -24,6 +24,16 @@ pub data Plan {
   warm_up: Count = 250,  // How many changes come before the first limit.
   refit_every: Count = 50,  // How often the model is chosen and fitted afresh.
   window: Count? = 1000,  // How many of the latest changes a fit uses. With none, it uses them all.
+}
+
+// The position of the first change that a fit for `step` uses.
+fn Plan.window_start(self, step: Size) -> Size { max(step - (@window else step), 0) }
+
+// Why a backtest ends at `step`, whose window has this problem.
+fn Plan.refusal_at(self, step: Size, take problem: Problem) -> Problem {
+  require step > 0
+
+  :unfitted_window(step, @window_start(step), step - 1, problem)
 }
 
 pub data Limit {
@@ -54,8 +64,7 @@ fn Tracker.new(past: [F64], tail_probability: TailProbability, plan: Plan) -> Tr
 
   claim if fails problem { fresh_choice(past, plan) fails problem }
 
-  window = past.last_items(plan.window else past.size)
-  comparison = compare(window, plan.candidates)
+  comparison = compare(past[plan.window_start(past.size)..], plan.candidates)
   best = comparison.best()
   critical_value = best.parameters.distribution.critical_value(tail_probability)
   Tracker {
@@ -80,7 +89,9 @@ fn Tracker.after(self, past: [F64], tail_probability: TailProbability, plan: Pla
     choice_after(past, plan) returns choice and result.follows(choice, past, tail_probability)
   }
 
-  claim if fails problem { choice_after(past, plan) fails problem }
+  claim if fails problem {
+    choice_after(past, plan) fails problem and fresh_choice(past, plan) fails problem
+  }
 
   // A wild change can send the variance out of range or over the ceiling, and then it's time to
   // refit too.
@@ -146,11 +157,12 @@ pub fn limits(changes: [F64], tail_probability: TailProbability, plan: Plan) -> 
     }
   }
 
-  claim if fails problem {
-    any step in plan.warm_up..changes.size { choice_after(changes[..step], plan) fails problem }
+  claim if fails problem { names_its_window(problem, changes, plan) }
+
+  var tracker = Tracker.new(changes[..plan.warm_up], tail_probability, plan) catch problem {
+    fail plan.refusal_at(plan.warm_up, problem)
   }
 
-  var tracker = Tracker.new(changes[..plan.warm_up], tail_probability, plan)
   proof sets_its_limit(tracker, changes[..plan.warm_up], tail_probability, plan)
   var found: List<Limit> = [tracker.limit(plan.warm_up, plan.side)]
   for step in plan.warm_up + 1..changes.size {
@@ -160,7 +172,10 @@ pub fn limits(changes: [F64], tail_probability: TailProbability, plan: Plan) -> 
     invariant choice_after(changes[..step - 1], plan) returns choice
       and tracker.follows(choice, changes[..step - 1], tail_probability)
 
-    tracker = tracker.after(changes[..step], tail_probability, plan)
+    tracker = tracker.after(changes[..step], tail_probability, plan) catch problem {
+      fail plan.refusal_at(step, problem)
+    }
+
     proof sets_its_limit(tracker, changes[..step], tail_probability, plan)
     found.push(tracker.limit(step, plan.side))
   }

@@ -44,7 +44,11 @@ fn plain_limit(changes: [F64], fitted: Fit, refit: Size, step: Size, side: Side)
 
 // A backtest at 5% that starts again at each step.
 fn plain_limits(changes: [F64], plan: Plan) -> List<Limit> fails Problem {
-  var fitted = plain_choice(changes[..plan.warm_up], plan), refit: Size = plan.warm_up
+  var refit: Size = plan.warm_up
+  var fitted = plain_choice(changes[..refit], plan) catch problem {
+    fail plain_refusal(refit, plan, problem)
+  }
+
   var found = List<Limit>(), failed_refit: Problem? = none
   for step in plan.warm_up..changes.size {
     is_usable = plain_limit(changes, fitted, refit, step, plan.side) is not none
@@ -54,7 +58,7 @@ fn plain_limits(changes: [F64], plan: Plan) -> List<Limit> fails Problem {
         refit = step
         failed_refit = none
       } catch problem {
-        if not is_usable { fail problem }
+        if not is_usable { fail plain_refusal(step, plan, problem) }
         failed_refit = problem
       }
     }
@@ -69,6 +73,11 @@ fn plain_limits(changes: [F64], plan: Plan) -> List<Limit> fails Problem {
 fn plain_choice(past: [F64], plan: Plan) -> Fit fails Problem {
   start = if plan.window is some(size) { max(past.size - size, 0) } else { 0 }
   compare(past[start..], plan.candidates).best()
+}
+
+fn plain_refusal(step: Size, plan: Plan, problem: Problem) -> Problem {
+  first = if plan.window is some(size) { max(step - size, 0) } else { 0 }
+  :unfitted_window(step, first, step - 1, problem)
 }
 
 fn expect_same_limits(found: [Limit], expected: [Limit]) {
@@ -195,14 +204,17 @@ test "a change that overflows the variance brings the refit forward" {
   expect limits(changes, 0.01, Plan {
     candidates: Candidates { models },
     warm_up: 500,
-  }) fails :out_of_range
+  }) fails :unfitted_window(502, 0, 501, :out_of_range)
 }
 
 test "if a change takes the model over its ceiling and the refit fails, so does the backtest" {
   changes = storm.changes[..250] + [-90.0, 0.5]
   candidates = Candidates { models: [Model { recurrence: :egarch }] }
   expect limits(changes[..251], 0.01, Plan { candidates }).size == 1
-  expect limits(changes, 0.01, Plan { candidates, refit_every: each(1, 50) }) fails :over_ceiling
+  expect limits(changes, 0.01, Plan {
+    candidates,
+    refit_every: each(1, 50),
+  }) fails :unfitted_window(251, 0, 250, :over_ceiling)
 }
 
 test "a crash that the model was carried through goes on holding its ceiling up" {
@@ -220,5 +232,5 @@ test "a crash from before the window doesn't hold the ceiling up" {
   candidates = Candidates { models: [Model { recurrence: :egarch }] }
   plan = Plan { candidates, warm_up: 251, window: 250 }
   expect limits(changes[..252], 0.01, plan).size == 1
-  expect limits(changes, 0.01, plan) fails :over_ceiling
+  expect limits(changes, 0.01, plan) fails :unfitted_window(252, 2, 251, :over_ceiling)
 }
