@@ -1,12 +1,7 @@
 # Notes
 
 ## Open questions
-1. **Are four starting places enough?** With one change of 100 standard deviations among 400, GARCH
-   with normal tails missed a higher peak in 27 of 48 trials, though the best model stayed the same.
-   The higher peak could be one that the ceiling refuses. More starts would slow every fit, and
-   move some that you've asked to stay as they are.
-2. **Are approximate limits beyond the next step good enough?** In simulations, a 1% limit ten steps
-   ahead was breached 1.1% to 1.4% of the time. The alternative is to simulate them, which is slower.
+None.
 
 ## Rules that must always hold
 1. Every fitted and forecast variance is positive.
@@ -37,8 +32,7 @@
 - A fit needs more changes than its model has parameters, and they can't all be equal. That goes for
   a backtest's warm-up and window too.
 - Changes count as equal to the median if they differ from it only by rounding. That's up to a
-  billionth of the largest change, once the largest one in twenty are left out. So if nearly all of
-  a series is rounding around 0, that's taken for its variation, and the rest for wild changes.
+  billionth of the largest change, once the largest one in twenty are left out.
 - A recurrence starts from an average of the first 200 squared distances from the median, in which
   each counts 0.94 times as much as the one before. In a short series, a typical squared change
   stands in for those that are missing. A lag that reaches before the series uses the first surprise.

@@ -88,6 +88,7 @@ While a series stands still, as in a trading halt, a model's variance can shrink
 - Breaches and checks go by the limits as they're reported.
 - The floor doesn't feed back. The recurrence runs on from its own variances, and the floor causes no refit or refusal. It doesn't alter parameters, fitted variances, likelihoods or rankings.
 - In a backtest, the floor comes from the window of the fit in use. If a refit fails, the earlier fit keeps its floor.
+- If a series seldom moves, the floor can be above its ordinary standard deviation. Then even a constant variance's limits are raised, and it has no long-run variance.
 
 ## Backtests
 By default, the first 250 changes are a warm-up, and each later one is tested against its lower limit. Every 50 steps the model is chosen and fitted again, on the last 1,000 changes. So a backtest judges the whole method, errors of estimation included, and short windows can fail it even when the right model is a candidate.
@@ -97,6 +98,11 @@ If a backtest fails because a window can't be fitted, its problem is `:unfitted_
 `checks.is_too_frequent()` is an exact binomial test, and `checks.is_bunched()` is a permutation test of the gaps between breaches. Both take a significance level, which is 0.05 by default. `checks` also has their p-values, and Kupiec's, Christoffersen's and the conditional coverage tests.
 
 The default backtest takes about a second for each 1,000 changes, on one core. One fit of a million changes takes about 7 seconds.
+
+## Shortcomings
+- The search for the most likely parameters starts from four places, and can miss a higher peak. That was rare in trials, except for series with a wild outlier, a halt or an abrupt change of scale, and mostly with normal tails. With one change of 100 standard deviations among 400, GARCH with normal tails missed a higher peak in 27 of 48 trials, though the best model stayed the same.
+- Limits beyond the next step are approximate. In simulations, a 1% limit ten steps ahead was breached 1.1% to 1.4% of the time.
+- A series that's nearly all rounding around 0 is taken at face value. If more than about 95% of its changes are like that, the rounding is taken for its variation and sets its floor, and the rest are taken for wild changes.
 
 ## What's proved
 These are about the calls that return, so they don't rule out a panic. The claims compare the code with the formulas in src/textbook.stet, rounding included, and with a slow backtest in src/plain_backtest.stet. proved.stet has the laws that span several calls.
@@ -137,5 +143,3 @@ The tests compare these with an independent fit, with series whose parameters ar
 - The length of a half-life where a fit responds to surprises, and EGARCH's long-run variance.
 - The p-values in `checks`, and the verdicts on them.
 - The defaults, the list that `all_models` gives, and a problem's printed text.
-
-The search for the most likely parameters starts from four places, and can miss a higher peak. That was rare in trials, except for series with a wild outlier, a halt or an abrupt change of scale, and mostly with normal tails.
