@@ -31,6 +31,12 @@ pub fn Sample.new(changes: [F64]) -> Sample fails Problem {
   center = median(changes) else fail :no_variation
   rounding = rounding_error(changes) else fail :no_variation
   distances = changes.map(change => (change - center).abs()).filter(distance => distance > rounding)
+
+  // This step spares the prover a long search.
+  prove if every change in changes { change.is_finite() and change == changes[0] } {
+    distances.is_empty()
+  }
+
   typical_distance = median(distances) else fail :no_variation
   scale = typical_distance / median_distance
   unit = Variance.of(scale * scale) else fail :out_of_range
