@@ -5,10 +5,10 @@ None.
 
 ## Rules that must always hold
 1. Every fitted and forecast variance is positive.
-2. In a backtest, each limit uses only earlier observations. That goes for the choice of model, and
-   for the limit's ceiling and floor, too.
-3. A backtest's breach count equals the number of listed breaches, and a step is listed exactly
-   when its change went past its limit.
+2. In a backtest, a period's limit and shortfall use only changes before its first step. That goes
+   for the choice of model, and for the limit's ceiling and floor, too.
+3. A backtest's breach count equals the number of listed breaches, and a period is listed exactly
+   when its total went past its limit.
 4. No long-run variance is reported when the fitted shocks never fade.
 5. The model that's called best has the best penalized likelihood of those that were fitted.
 6. I'm told when my data can't be fitted, and am never given a made-up answer instead.
@@ -20,6 +20,10 @@ None.
    raised exactly when the model's own was.
 10. A long-run variance is reported only if the persistence is under 1 and its square root lies from
     the floor to the ceiling.
+11. A shortfall is never inside its limit.
+12. In a backtest, no change counts in two periods.
+13. The same changes always give the same answers. Straight after a refit, a period's limit and
+    shortfall are exactly those that the fit gives by itself.
 
 ## Other rules
 - A model weighs the last surprise by default, and any number on request (`lags`). It always weighs
@@ -28,7 +32,7 @@ None.
   upper.
 - A shock never fades entirely, so the time reported is its half-life.
 - Steps are positions in the list of changes, counted from 0.
-- A change that lands exactly on its limit isn't a breach.
+- A total that lands exactly on its limit isn't a breach.
 - A fit needs more changes than its model has parameters, and they can't all be equal. That goes for
   a backtest's warm-up and window too.
 - Changes count as equal to the median if they differ from it only by rounding. That's up to a
@@ -54,5 +58,9 @@ None.
 - With several lags, the half-life is that of the slowest part of a shock. EGARCH's is that of the
   variance's logarithm.
 - A long-run variance that's beyond a 64-bit float is none, even if shocks fade.
-- The same changes always give the same answers. The bunching test uses 1,999 fixed draws, so its
-  p-value is at least 0.0005.
+- The bunching test uses 1,999 fixed draws, so its p-value is at least 0.0005.
+- A backtest's model is carried through an incomplete last period too, so a refit there can fail it,
+  as with a period of 1.
+- A backtest or a report that has several faults names a change that isn't finite first, then too few
+  changes, then a tail probability that's too small for the period.
+- If a ceiling's square is beyond a 64-bit float, a future's variance is cut to the largest that fits.
