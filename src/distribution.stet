@@ -9,6 +9,9 @@ pub type TailProbability = F64 where 0.0 < it <= 0.5
 // With 2 or fewer, Student's t has no finite variance. The fewer they are, the heavier its tails.
 pub type DegreesOfFreedom = F64 where it > 2.0
 
+// How far a shortfall lies past its limit. It isn't negative, so a shortfall is never inside.
+pub type Excess = F64 where it >= 0.0
+
 // Both have mean 0 and variance 1.
 pub type Distribution = normal | student_t(DegreesOfFreedom)
 
@@ -34,6 +37,28 @@ internal fn Distribution.mean_size(self) -> F64 {
 pub fn Distribution.critical_value(self, probability: TailProbability) -> F64 {
   if probability == 0.5 { return 0.0 }
   special.bisect(0.0, F64.max_value(), z => @chance_above(z) > probability)
+}
+
+// A rarer probability, and the density that goes with it, have too few digits to divide.
+const rarest_exact_probability = 1e-300
+
+// How far past the critical value a draw lies on average, given that it's past it.
+internal fn Distribution.mean_excess(self, probability: TailProbability) -> Excess {
+  exact: TailProbability = max(probability, rarest_exact_probability)
+  z = @critical_value(exact)
+  excess = @moment_above(z) / exact - z
+
+  // This far out, the excess is a nearly fixed share of the critical value.
+  if probability < exact { excess / z * @critical_value(probability) } else { excess }
+}
+
+// The integral of a draw times its density, from z up.
+fn Distribution.moment_above(self, z: F64) -> F64 {
+  match self {
+    :student_t(nu) if nu <= most_exact_degrees =>
+      0.5 * @mean_size() * (-0.5 * (nu - 1.0) * (z * z / (nu - 2.0)).log1p()).exp()
+    :normal | :student_t(_) => (-0.5 * z * z).exp() / tau.sqrt()
+  }
 }
 
 // Beyond this, Student's t is closer to the normal than rounding lets its own formula come.

@@ -52,3 +52,49 @@ test "any distribution that a caller can make has sound critical values" (
 test "Student's t needs more than 2 degrees of freedom" {
   expect DegreesOfFreedom.of(each(2.0, 1.0, -3.0, F64.nan())) is none
 }
+
+fn shortfall(distribution: Distribution, probability: TailProbability) -> F64 {
+  distribution.critical_value(probability) + distribution.mean_excess(probability)
+}
+
+test "normal shortfalls match the tables" {
+  (probability, expected) =
+    each((0.5, 0.797885), (0.05, 2.062713), (0.025, 2.337803), (0.01, 2.665214))
+
+  expect shortfall(:normal, probability).is_near(expected, 1e-6)
+}
+
+test "a shortfall is the mean of the critical values beyond it" {
+  distribution = each(Distribution.normal, :student_t(2.05), :student_t(3.36), :student_t(500.0))
+  probability = each(0.5, 0.01, 1e-9, 1e-200)
+
+  // The midpoint rule, at the probability times x⁴, which takes out the pole at 0.
+  var mean = 0.0
+  for i in 0..400 {
+    x = (F64(i) + 0.5) / 400.0
+    mean += distribution.critical_value(probability * x.powi(4)) * 4.0 * x.powi(3) / 400.0
+  }
+
+  expect (shortfall(distribution, probability) / mean).is_near(1.0, 1e-4)
+}
+
+test "shortfalls stay sound at probabilities that a float can barely hold" {
+  probability = each(1e-299, 1e-301, 1e-310, 5e-324)
+  z = Distribution.normal.critical_value(probability)
+  expect (shortfall(:normal, probability) / (z + 1.0 / z)).is_near(1.0, 1e-4)
+
+  // Far out, Student's t is a power law.
+  heavy = Distribution.student_t(4.0)
+  expect (shortfall(heavy, probability) / heavy.critical_value(probability)).is_near(
+    4.0 / 3.0,
+    1e-9,
+  )
+}
+
+test "any distribution's shortfall is past its limit, and within what its variance allows" (
+  distribution: Distribution,
+  probability: TailProbability,
+) {
+  expect distribution.mean_excess(probability) > 0.0
+  expect shortfall(distribution, probability) <= (0.5 / probability).sqrt()
+}

@@ -1,6 +1,6 @@
 // A model that's been fitted to a series.
 import ./ceiling { Ceiling, allows_just_what_is_under_it, is_under_ceiling, keeps_under_ceiling }
-import ./distribution { TailProbability }
+import ./distribution { Excess, TailProbability }
 import ./estimate { Sample }
 import ./floor { Floor }
 import ./likelihood
@@ -170,21 +170,32 @@ pub data Forecast {
   variance: Variance,
   lower: F64,
   upper: F64,
+  lower_shortfall: F64,  // The mean change, given that it's below `lower`.
+  upper_shortfall: F64,
   is_raised: Bool,  // The model's own variance was under the floor, so this is the floor's.
 }
 
-// `own` is the model's variance, and `critical_value` is how many standard deviations the limits
-// are from the mean.
+// `own` is the model's variance. `critical_value` is how many standard deviations the limits are
+// from the mean, and `mean_excess` is how many more the shortfalls are.
 internal fn Forecast.new(
   mean: F64,
   own: ExpectedVariance,
   floor: Floor,
   critical_value: F64,
+  mean_excess: Excess,
 ) -> Forecast {
   is_raised = not floor.allows(own)
   variance: Variance = if is_raised { floor.variance } else { own }
   reach = critical_value * variance.sqrt()
-  Forecast { variance, lower: mean - reach, upper: mean + reach, is_raised }
+  excess = mean_excess * variance.sqrt()
+  Forecast {
+    variance,
+    lower: mean - reach,
+    upper: mean + reach,
+    lower_shortfall: mean - reach - excess,
+    upper_shortfall: mean + reach + excess,
+    is_raised,
+  }
 }
 
 // The limits are the tail's critical number of standard deviations below and above the mean.
@@ -196,6 +207,17 @@ pub spec fn Forecast.has_its_limits(
   deviations = parameters.distribution.critical_value(tail_probability)
   identical(@lower, parameters.mean - deviations * @variance.sqrt())
     and identical(@upper, parameters.mean + deviations * @variance.sqrt())
+}
+
+// The shortfalls are the tail's mean excess past the limits, at the variance that's reported.
+pub spec fn Forecast.has_its_shortfalls(
+  self,
+  parameters: Parameters,
+  tail_probability: TailProbability,
+) -> Bool {
+  deviations = parameters.distribution.mean_excess(tail_probability)
+  identical(@lower_shortfall, @lower - deviations * @variance.sqrt())
+    and identical(@upper_shortfall, @upper + deviations * @variance.sqrt())
 }
 
 // A forecast for each of the next `horizon` steps. After the first, the limits are approximate,
@@ -219,7 +241,12 @@ pub fn Fit.forecast(self, tail_probability: TailProbability, horizon: Size = 1) 
     every forecast in result { forecast.has_its_limits(@parameters, tail_probability) }
   }
 
+  claim if succeeds {
+    every forecast in result { forecast.has_its_shortfalls(@parameters, tail_probability) }
+  }
+
   variances = outlook.expected_variances(@parameters, @ending, horizon) else fail :out_of_range
   critical_value = @parameters.distribution.critical_value(tail_probability)
-  variances.map(variance => Forecast.new(@parameters.mean, variance, @floor, critical_value))
+  mean_excess = @parameters.distribution.mean_excess(tail_probability)
+  variances.map(own => Forecast.new(@parameters.mean, own, @floor, critical_value, mean_excess))
 }

@@ -1,4 +1,5 @@
 import random
+import ./comparing { Candidates, compare }
 import ./made_up
 import ./model { Tails }
 import ./recurrence { Recurrence, Response, Step }
@@ -452,4 +453,32 @@ test "a fit that ignores surprises has a half-life of 0, and keeps its persisten
   lasting = fit(storm.changes[..160], Model { recurrence: :garch })
   expect lasting.parameters.responses[0].alpha == 0.0 and lasting.persistence() == 1.0
   expect lasting.long_run_variance() is none and lasting.half_life() == 0.0
+}
+
+fn best_fit(changes: [F64]) -> Fit { compare(changes, Candidates {}).best() }
+
+fn expect_forecast(found: Forecast, expected: [F64]) {
+  for i, figure in [found.lower, found.upper, found.lower_shortfall, found.upper_shortfall] {
+    expect storm.is_within(figure, expected[i], 0.002)
+  }
+}
+
+test "each forecast has a shortfall on each side" {
+  best = best_fit(storm.changes)
+  expect best.model == Model { recurrence: :gjr }
+  forecasts = best.forecast(0.01, 10)
+  expect_forecast(forecasts[0], [-3.854, 3.962, -4.424, 4.531])
+  expect_forecast(forecasts[9], [-3.984, 4.092, -4.572, 4.680])
+}
+
+test "heavy tails put a shortfall far past its limit" {
+  found = fit(storm.changes, Model { recurrence: :constant, tails: :student_t })
+  expect found.parameters.distribution is :student_t(nu) and nu.is_near(3.36, 0.005)
+  expect_forecast(found.forecast(0.01)[0], [-3.084, 3.155, -4.561, 4.633])
+}
+
+test "a raised forecast's shortfalls are at the floor's variance" {
+  next = best_fit(storm.halted[..250]).forecast(0.01)[0]
+  expect next.is_raised
+  expect_forecast(next, [-0.5816, 0.5816, -0.6663, 0.6663])
 }

@@ -2,7 +2,7 @@
 // comes at or after the step whose limit it's setting.
 import ./ceiling { Ceiling, allows_just_what_is_under_it, is_under_ceiling }
 import ./comparing { Candidates, compare }
-import ./distribution { TailProbability }
+import ./distribution { Excess, TailProbability }
 import ./fitting { Forecast }
 import ./floor { Floor }
 import ./model { Count, Model }
@@ -49,6 +49,7 @@ type Tracker {
   model: Model,
   parameters: Parameters,
   critical_value: F64,
+  mean_excess: Excess,
   course: Course,
   ceiling: Ceiling,
   floor: Floor,
@@ -71,6 +72,7 @@ fn Tracker.new(past: [F64], tail_probability: TailProbability, plan: Plan) -> Tr
     model: best.model,
     parameters: best.parameters,
     critical_value,
+    mean_excess: best.parameters.distribution.mean_excess(tail_probability),
     course: best.ending,
     ceiling: best.ceiling,
     floor: best.floor,
@@ -119,7 +121,8 @@ fn Tracker.carried_through(self, change: F64) -> Tracker? {
 }
 
 fn Tracker.limit(self, step: Size, side: Side) -> Limit {
-  forecast = Forecast.new(@parameters.mean, @course.next_variance, @floor, @critical_value)
+  forecast =
+    Forecast.new(@parameters.mean, @course.next_variance, @floor, @critical_value, @mean_excess)
   value = match side {
     :lower => forecast.lower
     :upper => forecast.upper
@@ -196,6 +199,7 @@ spec fn Tracker.follows(
   @model == choice.fit.model
     and identical(@parameters, choice.fit.parameters)
     and identical(@critical_value, @parameters.distribution.critical_value(tail_probability))
+    and identical(@mean_excess, @parameters.distribution.mean_excess(tail_probability))
     and @failed_refit == choice.failed_refit
     and @parameters.responses.size <= @model.lags
     and textbook.is_enough_of(@course.steps, history, @parameters)
