@@ -7,7 +7,7 @@ import ./plain_backtest {
 import ./problem { Problem, check_finite }
 import ./tracking { Limit, Plan, Side }
 
-pub data Breach { step: Size, change: F64, limit: F64 }
+pub data Breach { step: Size, change: F64, limit: F64, shortfall: F64 }
 
 pub type Backtest {
   pub readonly limits: List<Limit>,     // One for each change after the warm-up.
@@ -15,6 +15,10 @@ pub type Backtest {
   pub readonly breach_count: Size,
   pub readonly expected_breach_count: F64,
   pub readonly checks: Checks,
+
+  // How far the breaches went past their limits, over how far their shortfalls lay past them. It's
+  // near 1 if the shortfalls are sound, and none if there's no breach.
+  pub readonly depth: F64?,
 }
   claim @breach_count == @breaches.size
 
@@ -49,6 +53,8 @@ pub fn backtest(changes: [F64], tail_probability: TailProbability, plan: Plan) -
     identical(result.expected_breach_count, tail_probability * F64(changes.size - plan.warm_up))
   }
 
+  claim if succeeds { is_depth_of(result.breaches, result.depth) }
+
   // It's refused only for a bad series, or at a step that has no fit to use, which it names.
   claim if changes.find_where(change => not change.is_finite()) is some(at) {
     fails :not_finite(at)
@@ -80,7 +86,12 @@ pub fn backtest(changes: [F64], tail_probability: TailProbability, plan: Plan) -
     is_breach = is_past(change, limit.value, plan.side)
     breached.push(is_breach)
     if is_breach {
-      breaches.push(Breach { step: limit.step, change, limit: limit.value })
+      breaches.push(Breach {
+        step: limit.step,
+        change,
+        limit: limit.value,
+        shortfall: limit.shortfall,
+      })
     }
   }
 
@@ -88,9 +99,25 @@ pub fn backtest(changes: [F64], tail_probability: TailProbability, plan: Plan) -
     breach_count: breaches.size,
     expected_breach_count: tail_probability * F64(limits.size),
     checks: judge(breached, tail_probability),
+    depth: depth_of(breaches),
     limits,
     breaches,
   }
+}
+
+fn depth_of(breaches: [Breach]) -> F64? {
+  claim is_depth_of(breaches, result)
+
+  if breaches.is_empty() { return none }
+  var reached = 0.0, expected = 0.0
+  for at, breach in breaches {
+    invariant identical((reached, expected), distances_past(breaches[..at]))
+
+    reached += (breach.change - breach.limit).abs()
+    expected += (breach.shortfall - breach.limit).abs()
+  }
+
+  reached / expected
 }
 
 // A change that lands exactly on its limit hasn't breached it.
@@ -108,7 +135,7 @@ pub spec fn breaches_of(changes: [F64], limits: [Limit], side: Side) -> [Breach]
   change = changes.get(limit.step) else return earlier
   is_breach = (side is :lower and change < limit.value) or (side is :upper and change > limit.value)
   if is_breach {
-    earlier + [Breach { step: limit.step, change, limit: limit.value }]
+    earlier + [Breach { step: limit.step, change, limit: limit.value, shortfall: limit.shortfall }]
   } else {
     earlier
   }
@@ -117,4 +144,16 @@ pub spec fn breaches_of(changes: [F64], limits: [Limit], side: Side) -> [Breach]
 // For each limit, whether its step is among the breaches.
 spec fn listed(limits: [Limit], breaches: [Breach]) -> [Bool] {
   limits.map(limit => breaches.any(breach => breach.step == limit.step))
+}
+
+spec fn is_depth_of(breaches: [Breach], depth: F64?) -> Bool {
+  (reached, expected) = distances_past(breaches)
+  if breaches.size == 0 { depth is none } else { identical(depth, some(reached / expected)) }
+}
+
+// How far in all the breaches went past their limits, and how far their shortfalls lay past them.
+spec fn distances_past(breaches: [Breach]) -> (F64, F64) {
+  Breach { change, limit, shortfall, .. } = breaches.last() else return (0.0, 0.0)
+  (reached, expected) = distances_past(breaches[..breaches.size - 1])
+  (reached + (change - limit).abs(), expected + (shortfall - limit).abs())
 }

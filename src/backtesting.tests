@@ -14,6 +14,7 @@ test "the right model's limits pass, on either side" {
   expect tested.limits.size == 2750 and tested.expected_breach_count.is_near(137.5, 1e-9)
   expect not tested.checks.is_too_frequent() and not tested.checks.is_bunched()
   expect tested.checks.conditional_coverage.p_value > 0.05
+  expect tested.depth is some(depth) and depth.is_near(1.0, 0.2)
 }
 
 test "a constant variance's breaches are bunched in the storms" {
@@ -30,11 +31,12 @@ test "a step is listed only if its change went past its limit" {
   var changes = made_up.series(made_up.steady, 250, 18) + [1.0]
   (side, outward) = each((Side.lower, -F64.infinity()), (Side.upper, F64.infinity()))
   plan = Plan { ..only(Model { recurrence: :constant }), side }
-  limit = backtest(changes, 0.01, plan).limits[0].value
+  Limit { value: limit, shortfall, .. } = backtest(changes, 0.01, plan).limits[0]
   change = limit.nextafter(outward)
   changes.extend([limit, change, -100.0 * limit])
   tested = backtest(changes, 0.01, plan)
-  expect tested.breaches == [Breach { step: 252, change, limit }] and tested.breach_count == 1
+  expect tested.breaches == [Breach { step: 252, change, limit, shortfall }]
+  expect tested.breach_count == 1
 }
 
 test "the checks are judged from the listed breaches" {
@@ -125,4 +127,21 @@ test "breaches after a halt go by the limits as they're reported" {
   changes[295] = -0.5
   tested = backtest(changes, 0.01, Plan {})
   expect tested.breach_count == 0 and tested.checks == judge(List.filled(50, false), 0.01)
+}
+
+test "each breach has its shortfall, and the depth compares the two" {
+  tested = backtest(storm.changes, 0.01, Plan {})
+  expect tested.breaches.map(breach => breach.step) == [250, 265, 269, 274, 292]
+  for i, expected in [-3.901, -2.730, -2.924, -3.503, -3.185] {
+    breach = tested.breaches[i]
+    expect storm.is_within(breach.shortfall, expected, 0.002)
+    expect breach.shortfall == tested.limits[breach.step - 250].shortfall
+  }
+
+  expect tested.depth is some(depth) and storm.is_within(depth, 1.597, 0.002)
+}
+
+test "with no breach, there's no depth" {
+  tested = backtest(storm.changes[..250] + [0.0], 0.01, Plan { side: each(Side.all) })
+  expect tested.breach_count == 0 and tested.depth is none
 }

@@ -72,12 +72,17 @@ pub spec fn Choice.sets(
 ) -> Bool {
   mean = @fit.parameters.mean
   reach = @fit.parameters.distribution.critical_value(tail_probability) * limit.variance.sqrt()
+  excess = @fit.parameters.distribution.mean_excess(tail_probability) * limit.variance.sqrt()
   limit.step == past.size
     and limit.model == @fit.model
     and limit.failed_refit == @failed_refit
     and @usable_variance(past) is some(own)
     and @fit.floor.reports(own, limit.variance, limit.is_raised)
     and identical(limit.value, if plan.side is :lower { mean - reach } else { mean + reach })
+    and identical(
+      limit.shortfall,
+      if plan.side is :lower { limit.value - excess } else { limit.value + excess },
+    )
 }
 
 // The limit that follows `past` is under the ceiling of the model that set it.

@@ -39,6 +39,7 @@ fn Plan.refusal_at(self, step: Size, take problem: Problem) -> Problem {
 pub data Limit {
   step: Size,  // The position of the change that it's for.
   value: F64,
+  shortfall: F64,  // The mean change, given that it's past the limit.
   variance: Variance,
   is_raised: Bool,  // The model's own variance was under the floor, so this is the floor's.
   model: Model,
@@ -123,14 +124,15 @@ fn Tracker.carried_through(self, change: F64) -> Tracker? {
 fn Tracker.limit(self, step: Size, side: Side) -> Limit {
   forecast =
     Forecast.new(@parameters.mean, @course.next_variance, @floor, @critical_value, @mean_excess)
-  value = match side {
-    :lower => forecast.lower
-    :upper => forecast.upper
+  (value, shortfall) = match side {
+    :lower => (forecast.lower, forecast.lower_shortfall)
+    :upper => (forecast.upper, forecast.upper_shortfall)
   }
 
   Limit {
     step,
     value,
+    shortfall,
     variance: forecast.variance,
     is_raised: forecast.is_raised,
     model: @model,

@@ -32,9 +32,11 @@ fn plain_limit(changes: [F64], fitted: Fit, refit: Size, step: Size, side: Side)
   if is_raised { variance = floor * floor }
   reach = distribution.critical_value(0.05) * variance.sqrt()
   value = if side is :lower { mean - reach } else { mean + reach }
+  excess = distribution.mean_excess(0.05) * variance.sqrt()
   Limit {
     step,
     value,
+    shortfall: if side is :lower { value - excess } else { value + excess },
     variance: try Variance.of(variance),
     is_raised,
     model: fitted.model,
@@ -83,9 +85,10 @@ fn plain_refusal(step: Size, plan: Plan, problem: Problem) -> Problem {
 fn expect_same_limits(found: [Limit], expected: [Limit]) {
   expect found.size == expected.size
   for i, limit in found {
-    Limit { value, variance, .. } = expected[i]
-    expect Limit { ..limit, value, variance } == expected[i]
+    Limit { value, shortfall, variance, .. } = expected[i]
+    expect Limit { ..limit, value, shortfall, variance } == expected[i]
     expect limit.value.is_near(value, 1e-11 * variance.sqrt())
+    expect limit.shortfall.is_near(shortfall, 1e-11 * variance.sqrt())
     expect limit.variance.is_near(variance, 1e-11 * variance)
   }
 }
