@@ -33,6 +33,11 @@ pub fn Ceiling.allows(self, variance: Variance) -> Bool {
   variance.sqrt() <= 3.0 * @greatest_distance
 }
 
+// The ceiling's square, or the largest variance that there is if that's beyond a float.
+pub fn Ceiling.variance(self) -> Variance {
+  min((3.0 * @greatest_distance).powi(2), F64.max_value())
+}
+
 pub fn Ceiling.allows_all(self, course: Course, seen: ProofOnly<List<F64>>) -> Bool {
   proved require @comes_from(@mean, seen)
 

@@ -56,6 +56,25 @@ pub fn plain_variance(parameters: Parameters, history: [(F64, F64)]) -> F64 {
   if recurrence is :egarch { total.exp() } else { total }
 }
 
+// The total of the future that follows `past`, if these are its draws. The ceiling and the floor
+// are standard deviations.
+pub fn plain_total(
+  parameters: Parameters,
+  past: [(F64, F64)],
+  ceiling: F64,
+  floor: F64,
+  draws: [F64],
+) -> F64 {
+  var history = copy past, total = 0.0
+  for z in draws {
+    deviation = min(plain_variance(parameters, history).sqrt(), ceiling)
+    history.push((deviation * z, deviation * deviation))
+    total += parameters.mean + max(deviation, floor) * z
+  }
+
+  total
+}
+
 pub fn series(parameters: Parameters, size: Size, seed: Int) -> List<F64> {
   var rng = random.new(seed), history: List<(F64, F64)> = [(0.0, 1.0)]
   for _ in 0..size {
