@@ -6,9 +6,11 @@ import ./src/backtesting
 import ./src/comparing
 import ./src/distribution
 import ./src/fitting
+import ./src/futures
 import ./src/judging
 import ./src/model
 import ./src/outlook
+import ./src/periods
 import ./src/problem
 import ./src/recurrence
 import ./src/tracking
@@ -19,6 +21,7 @@ pub type Count = model.Count
 pub type Criterion = comparing.Criterion
 pub type Model = model.Model
 pub type Models = comparing.Models
+pub type Period = futures.Period
 pub type Plan = tracking.Plan
 pub type Recurrence = recurrence.Recurrence
 pub type Side = tracking.Side
@@ -37,6 +40,7 @@ pub type Fit = fitting.Fit
 pub type Forecast = fitting.Forecast
 pub type Limit = tracking.Limit
 pub type Parameters = recurrence.Parameters
+pub type PeriodLimits = periods.PeriodLimits
 pub type Problem = problem.Problem
 pub type Ranked = comparing.Ranked
 pub type RatioTest = judging.RatioTest

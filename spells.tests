@@ -38,6 +38,7 @@ test "a refusal can be shown to a person" {
   expect message == "at least 251 changes are needed"
   expect "{Problem.not_finite(7)}" == "the change at position 7 isn't a finite number"
   expect "{Problem.over_ceiling}".contains("standard deviation is more than three times")
+  expect "{Problem.too_rare_for_period}".contains("must be at least 0.001, because too few")
 }
 
 test "a tail probability is more than 0, and at most a half" {

@@ -40,6 +40,6 @@ fn point_in_circle(edit rng: Rng) -> (F64, F64) {
 fn squared_radius(distribution: Distribution, chance: F64) -> F64 {
   match distribution {
     :normal => -2.0 * chance.ln()
-    :student_t(nu) => (nu - 2.0) * (-2.0 / nu * chance.ln()).expm1()
+    :student_t(nu) => (nu - 2.0) * ((-2.0 / nu * chance.ln()).exp() - 1.0)
   }
 }

@@ -3,9 +3,11 @@ import ./ceiling { Ceiling, allows_just_what_is_under_it, is_under_ceiling, keep
 import ./distribution { Excess, TailProbability }
 import ./estimate { Sample }
 import ./floor { Floor }
+import ./futures { Futures, Period }
 import ./likelihood
 import ./model { Model }
 import ./outlook { ignores_surprises, shocks_fade }
+import ./periods { PeriodLimits, check_tail }
 import ./problem { Problem }
 import ./recurrence { Course, ExpectedVariance, Parameters, Variance }
 import ./textbook
@@ -198,6 +200,16 @@ internal fn Forecast.new(
   }
 }
 
+// The limits for a period that's just this step.
+internal fn Forecast.limits(self) -> PeriodLimits {
+  PeriodLimits {
+    lower: @lower,
+    upper: @upper,
+    lower_shortfall: @lower_shortfall,
+    upper_shortfall: @upper_shortfall,
+  }
+}
+
 // The limits are the tail's critical number of standard deviations below and above the mean.
 pub spec fn Forecast.has_its_limits(
   self,
@@ -249,4 +261,22 @@ pub fn Fit.forecast(self, tail_probability: TailProbability, horizon: Size = 1) 
   critical_value = @parameters.distribution.critical_value(tail_probability)
   mean_excess = @parameters.distribution.mean_excess(tail_probability)
   variances.map(own => Forecast.new(@parameters.mean, own, @floor, critical_value, mean_excess))
+}
+
+// The limits and shortfalls of the total of the next `period` steps. For more than one step they're
+// estimates, from the model's possible futures.
+pub fn Fit.period_limits(self, tail_probability: TailProbability, period: Period) -> PeriodLimits
+    fails Problem {
+  claim fails == (period > 1 and tail_probability < 0.001)
+  claim if fails problem { problem is :too_rare_for_period }
+  claim if succeeds and period == 1 and @forecast(tail_probability) returns forecasts {
+    identical(result.lower, forecasts[0].lower)
+      and identical(result.upper, forecasts[0].upper)
+      and identical(result.lower_shortfall, forecasts[0].lower_shortfall)
+      and identical(result.upper_shortfall, forecasts[0].upper_shortfall)
+  }
+
+  check_tail(tail_probability, period)
+  if period == 1 { return @forecast(tail_probability)[0].limits() }
+  periods.estimate(Futures.new(@parameters, @ending, @ceiling, @floor, period), tail_probability)
 }

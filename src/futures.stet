@@ -10,7 +10,7 @@ pub type Period = Size where 1 <= it <= 250
 // What all the futures of one period share. They're run on the recurrence's level, so EGARCH's
 // variance can't leave a float's range, however far it falls.
 pub type Futures {
-  parameters: Parameters,
+  pub readonly parameters: Parameters,
   mean_size: F64,
   known_levels: List<F64>,  // The part of each step's level that no draw affects.
   ceiling_level: F64,
@@ -48,9 +48,11 @@ pub fn Futures.new(
   }
 }
 
+pub fn Futures.period(self) -> Size { @known_levels.size }
+
 // The totals of four futures, given each step's draws from the tails.
 pub fn Futures.totals(self, draws: [Four]) -> Four {
-  require draws.size == @known_levels.size
+  require draws.size == @period()
 
   Parameters { recurrence, mean, responses, beta, .. } = @parameters
   var levels = @known_levels.map(level => [level; 4]), totals = [0.0; 4]

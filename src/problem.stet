@@ -8,6 +8,7 @@ pub type Problem =
   | no_convergence
   | out_of_range
   | over_ceiling
+  | too_rare_for_period  // The tail probability is under 0.001, and the period is over 1.
   // A backtest's `step` got no limit, as the changes from `first` to `last` had this problem.
   | unfitted_window(step: Size, first: Size, last: Size, problem: Problem)
 
@@ -22,6 +23,8 @@ pub Problem is Shown {
       :out_of_range => "a variance is too large or too small for a 64-bit float"
       :over_ceiling =>
         "a fitted standard deviation is more than three times any change's distance from the mean"
+      :too_rare_for_period => "for a period over 1, the tail probability must be at least 0.001, "
+        + "because too few simulated futures pass a rarer limit to estimate it"
       :unfitted_window(step, first, last, problem) =>
         "step {step} got no limit, because the window from step {first} to step {last} "
           + "can't be fitted: {problem}"
