@@ -9,20 +9,22 @@ import ./src/recurrence { Step }
 import ./src/surprises { has_larger_surprises }
 import ./src/textbook
 
-// If two series agree before a step, their backtests set the same limit for it, by the same model,
-// whatever comes at that step or later.
+// If two series agree before a period, their backtests set the same limit and shortfall for it, by
+// the same model, whatever comes at its first step or later.
 pub proof fn no_limit_looks_ahead(
   a: [F64],
   b: [F64],
-  step: Size,
+  position: Size,
   tail_probability: TailProbability,
   plan: Plan,
 ) {
-  require plan.warm_up <= step < min(a.size, b.size), identical(a[..step], b[..step])
+  spec step = plan.warm_up + position * plan.period
+
+  require step + plan.period <= min(a.size, b.size), identical(a[..step], b[..step])
 
   claim if backtest(a, tail_probability, plan) returns first
       and backtest(b, tail_probability, plan) returns second {
-    identical(first.limits[step - plan.warm_up], second.limits[step - plan.warm_up])
+    identical(first.limits[position], second.limits[position])
   }
 }
 

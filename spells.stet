@@ -65,7 +65,7 @@ pub fn compare(changes: [F64], candidates: Candidates = Candidates {}) -> Compar
 // Every recurrence with each kind of tails, and with each number of lags up to `max_lags`.
 pub fn all_models(max_lags: Count = 1) -> Models { comparing.all_models(max_lags) }
 
-// Sets a limit for each change after a warm-up, from the earlier changes alone, and checks how
+// Sets a limit for each period after a warm-up, from the earlier changes alone, and checks how
 // often and how closely together the limits were breached.
 pub fn backtest(changes: [F64], tail_probability: TailProbability, plan: Plan = Plan {}) -> Backtest
     fails Problem {

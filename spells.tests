@@ -22,7 +22,8 @@ test "a report has no long-run variance if shocks never fade" {
 
 test "the defaults are the README's" {
   candidates = Candidates { models: all_models(), criterion: :bic }
-  expect Plan {} == Plan { candidates, side: :lower, warm_up: 250, refit_every: 50, window: 1000 }
+  expect Plan {}
+    == Plan { candidates, side: :lower, warm_up: 250, refit_every: 50, window: 1000, period: 1 }
   expect analyze(made_up.series(made_up.garch, 251, 20), 0.05).forecasts.size == 10
 }
 

@@ -1,16 +1,22 @@
 // Checks risk limits against the changes that followed them.
 import ./distribution { TailProbability }
 import ./judging { Checks, judge }
+import ./periods { check_tail }
 import ./plain_backtest {
   is_limit_after, is_limit_under_ceiling, is_limit_under_floor, names_its_window,
 }
 import ./problem { Problem, check_finite }
 import ./tracking { Limit, Plan, Side }
 
-pub data Breach { step: Size, change: F64, limit: F64, shortfall: F64 }
+pub data Breach {
+  step: Size,   // The period's first.
+  change: F64,  // The period's total.
+  limit: F64,
+  shortfall: F64,
+}
 
 pub type Backtest {
-  pub readonly limits: List<Limit>,     // One for each change after the warm-up.
+  pub readonly limits: List<Limit>,     // One for each whole period after the warm-up.
   pub readonly breaches: List<Breach>,  // In order.
   pub readonly breach_count: Size,
   pub readonly expected_breach_count: F64,
@@ -24,10 +30,13 @@ pub type Backtest {
 
 pub fn backtest(changes: [F64], tail_probability: TailProbability, plan: Plan) -> Backtest
     fails Problem {
-  // Each change after the warm-up has a limit, which comes from the changes before it.
+  spec whole_periods = (changes.size - plan.warm_up) / plan.period
+
+  // Each whole period after the warm-up has a limit, which comes from the changes before it.
   claim if succeeds {
-    result.limits.size == changes.size - plan.warm_up and every i, limit in result.limits {
-      limit.step == plan.warm_up + i
+    result.limits.size == whole_periods and every i, limit in result.limits {
+      limit.step == plan.warm_up + i * plan.period
+        and limit.step + plan.period <= changes.size
         and is_limit_after(changes[..limit.step], limit, tail_probability, plan)
     }
   }
@@ -41,48 +50,58 @@ pub fn backtest(changes: [F64], tail_probability: TailProbability, plan: Plan) -
   }
 
   claim if succeeds {
-    identical(result.breaches, breaches_of(changes, result.limits, plan.side))
+    identical(result.breaches, breaches_of(changes, result.limits, plan))
   }
 
-  // The checks are judged from the listed breaches, among the steps that had a limit.
+  // The checks are judged from the listed breaches, among the periods that had a limit.
   claim if succeeds {
     identical(result.checks, judge(listed(result.limits, result.breaches), tail_probability))
   }
 
   claim if succeeds {
-    identical(result.expected_breach_count, tail_probability * F64(changes.size - plan.warm_up))
+    identical(result.expected_breach_count, tail_probability * F64(whole_periods))
   }
 
   claim if succeeds { is_depth_of(result.breaches, result.depth) }
 
-  // It's refused only for a bad series, or at a step that has no fit to use, which it names.
+  // It's refused only for a bad series, for a limit that's too rare, or at a step that has no fit
+  // to use, which it names.
+  spec needed = plan.warm_up + plan.period
+  spec is_too_rare = plan.period > 1 and tail_probability < 0.001
+
   claim if changes.find_where(change => not change.is_finite()) is some(at) {
     fails :not_finite(at)
   }
 
-  claim if changes.size <= plan.warm_up and changes.all(change => change.is_finite()) {
-    fails :too_few_changes(plan.warm_up + 1)
+  claim if changes.size < needed and changes.all(change => change.is_finite()) {
+    fails :too_few_changes(needed)
+  }
+
+  claim if is_too_rare and changes.size >= needed and changes.all(change => change.is_finite()) {
+    fails :too_rare_for_period
   }
 
   claim if fails problem
-      and changes.size > plan.warm_up
+      and not is_too_rare
+      and changes.size >= needed
       and changes.all(change => change.is_finite()) {
     names_its_window(problem, changes, plan)
   }
 
   check_finite(changes)
-  if changes.size <= plan.warm_up { fail :too_few_changes(plan.warm_up + 1) }
+  if changes.size < plan.warm_up + plan.period { fail :too_few_changes(plan.warm_up + plan.period) }
+  check_tail(tail_probability, plan.period)
 
   limits = tracking.limits(changes, tail_probability, plan)
   var breaches = List<Breach>(), breached = List<Bool>()
   for at, limit in limits {
     invariant breached.size == at
-    invariant every breach in breaches { breach.step < plan.warm_up + at }
+    invariant every breach in breaches { breach.step < plan.warm_up + at * plan.period }
     invariant every i in 0..at {
-      breached[i] == breaches.any(breach => breach.step == plan.warm_up + i)
+      breached[i] == breaches.any(breach => breach.step == limits[i].step)
     }
 
-    change = changes[limit.step]
+    change = changes[limit.step..limit.step + plan.period].sum()
     is_breach = is_past(change, limit.value, plan.side)
     breached.push(is_breach)
     if is_breach {
@@ -120,7 +139,7 @@ fn depth_of(breaches: [Breach]) -> F64? {
   reached / expected
 }
 
-// A change that lands exactly on its limit hasn't breached it.
+// A total that lands exactly on its limit hasn't breached it.
 fn is_past(change: F64, limit: F64, side: Side) -> Bool {
   match side {
     :lower => change < limit
@@ -128,11 +147,13 @@ fn is_past(change: F64, limit: F64, side: Side) -> Bool {
   }
 }
 
-// The limits that their changes went past, in order.
-pub spec fn breaches_of(changes: [F64], limits: [Limit], side: Side) -> [Breach] {
+// The limits that their periods' totals went past, in order.
+pub spec fn breaches_of(changes: [F64], limits: [Limit], plan: Plan) -> [Breach] {
   limit = limits.last() else return []
-  earlier = breaches_of(changes, limits[..limits.size - 1], side)
-  change = changes.get(limit.step) else return earlier
+  earlier = breaches_of(changes, limits[..limits.size - 1], plan)
+  covered = changes.slice(limit.step, limit.step + plan.period) else return earlier
+  change = covered.sum()
+  side = plan.side
   is_breach = (side is :lower and change < limit.value) or (side is :upper and change > limit.value)
   if is_breach {
     earlier + [Breach { step: limit.step, change, limit: limit.value, shortfall: limit.shortfall }]

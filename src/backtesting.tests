@@ -1,4 +1,4 @@
-import ./comparing { Candidates }
+import ./comparing { Candidates, compare }
 import ./made_up
 import ./model { Model }
 import ./storm
@@ -144,4 +144,81 @@ test "each breach has its shortfall, and the depth compares the two" {
 test "with no breach, there's no depth" {
   tested = backtest(storm.changes[..250] + [0.0], 0.01, Plan { side: each(Side.all) })
   expect tested.breach_count == 0 and tested.depth is none
+}
+
+const ten_days = Plan { period: 10 }
+
+test "periods lie end to end from the warm-up, each with a limit for its total" {
+  tested = backtest(storm.changes, 0.01, ten_days)
+  expect tested.limits.map(limit => limit.step) == [250, 260, 270, 280, 290]
+  for i, expected in [-11.9, -10.1, -12.6, -12.9, -9.26] {
+    expect storm.is_within(tested.limits[i].value, expected, 0.03)
+  }
+
+  first = tested.limits[0]
+  own = compare(storm.changes[..250], Candidates {}).best().period_limits(0.01, 10)
+  expect storm.is_within(first.shortfall, -14.7, 0.04)
+  expect first.value == own.lower and first.shortfall == own.lower_shortfall
+  expect tested.breaches.is_empty() and tested.depth is none
+}
+
+test "each whole period is one trial, and an incomplete one gets no limit" {
+  tested = backtest(storm.changes, 0.01, Plan { period: 20, side: :upper })
+  [first, second] = tested.limits else panic("not two limits")
+  expect first.step == 250 and storm.is_within(first.value, 11.9, 0.03)
+  expect second.step == 270 and storm.is_within(second.value, 12.5, 0.03)
+
+  [breach] = tested.breaches else panic("not one breach")
+  expect breach.step == 270 and breach.change.is_near(18.26, 1e-9) and breach.limit == second.value
+  expect storm.is_within(breach.shortfall, 13.9, 0.04)
+  expect tested.expected_breach_count == 0.02 and tested.checks == judge([false, true], 0.01)
+  expect tested.checks.frequency_p_value.is_near(0.0199, 1e-9)
+  expect tested.depth is some(depth) and 3.5 <= depth <= 4.7
+}
+
+test "a crash within a period breaches its limit, and moves only later ones" {
+  set_time_limit(120s)
+  var changes = copy storm.changes
+  changes[265] = -40.0
+  tested = backtest(changes, 0.01, ten_days)
+  expect tested.limits[..2] == backtest(storm.changes[..270], 0.01, ten_days).limits
+  [breach] = tested.breaches else panic("not one breach")
+  expect breach.step == 260 and breach.change.is_near(-41.02, 1e-9)
+
+  after = tested.limits[2]
+  expect after.model == Model { recurrence: :gjr, tails: :student_t }
+  expect storm.is_within(after.variance, 288.7, 0.002)
+  expect storm.is_within(after.value, -177.0, 0.03)
+    and storm.is_within(after.shortfall, -254.0, 0.04)
+}
+
+test "a change counts in just the period that it falls in" {
+  var changes = storm.changes[..250] + List.filled(5, 0.0)
+  (step, breached) = each((250, 250), (251, 250), (252, 252), (253, 252), (254, -1))
+  changes[step] = -40.0
+  tested = backtest(changes, 0.01, Plan { ..only(Model { recurrence: :constant }), period: 2 })
+  expect tested.breaches.map(breach => (breach.step, breach.change))
+    == if breached < 0 { [] } else { [(breached, -40.0)] }
+}
+
+test "a backtest needs the warm-up and one whole period" {
+  expect backtest(storm.changes[..259], 0.01, ten_days) fails :too_few_changes(260)
+  expect backtest(storm.changes[..260], 0.01, ten_days).limits.size == 1
+}
+
+test "a backtest refuses a tail probability under 0.001 for a period over 1" {
+  changes = storm.changes[..252]
+  expect backtest(changes, 0.0009, Plan { period: 2 }) fails :too_rare_for_period
+  expect backtest(changes, 0.001, Plan { period: 2 }).limits.size == 1
+  expect backtest(changes, 0.0009, Plan {}).limits.size == 2
+}
+
+test "a backtest fails at the same step whatever its period, even in an incomplete one" {
+  changes = storm.changes[..250] + [-90.0] + List.filled(9, 0.5)
+  plan = Plan { ..only(Model { recurrence: :egarch }), period: each(1, 10) }
+  expect backtest(changes, 0.01, plan) fails :unfitted_window(251, 0, 250, :over_ceiling)
+
+  // Here the only whole period of 10 is from step 240 to step 249.
+  earlier = Plan { ..plan, warm_up: 240, refit_every: 10 }
+  expect backtest(changes[..252], 0.01, earlier) fails :unfitted_window(251, 0, 250, :over_ceiling)
 }

@@ -1,11 +1,13 @@
 // What a backtest's limits are, worked out the slow way for claims to compare the code with. Each
 // function is given only `past`, the changes before the limit's step, so none can look ahead.
-import ./ceiling { is_under_ceiling }
+import ./ceiling { Ceiling, is_under_ceiling }
 import ./comparing { compare }
 import ./distribution { TailProbability }
 import ./fitting { Fit }
+import ./futures { Futures, Period }
+import ./periods { PeriodLimits }
 import ./problem { Problem }
-import ./recurrence { Variance }
+import ./recurrence { Course, Variance }
 import ./textbook
 import ./tracking { Limit, Plan }
 
@@ -70,19 +72,56 @@ pub spec fn Choice.sets(
   tail_probability: TailProbability,
   plan: Plan,
 ) -> Bool {
-  mean = @fit.parameters.mean
-  reach = @fit.parameters.distribution.critical_value(tail_probability) * limit.variance.sqrt()
-  excess = @fit.parameters.distribution.mean_excess(tail_probability) * limit.variance.sqrt()
   limit.step == past.size
     and limit.model == @fit.model
     and limit.failed_refit == @failed_refit
     and @usable_variance(past) is some(own)
     and @fit.floor.reports(own, limit.variance, limit.is_raised)
-    and identical(limit.value, if plan.side is :lower { mean - reach } else { mean + reach })
+    and if plan.period == 1 {
+      @sets_for_one_step(limit, tail_probability, plan)
+    } else {
+      @futures_after(past, plan.period) is some(futures)
+        and is_side_of(periods.estimate(futures, tail_probability), limit, plan)
+    }
+}
+
+spec fn Choice.sets_for_one_step(
+  self,
+  limit: Limit,
+  tail_probability: TailProbability,
+  plan: Plan,
+) -> Bool {
+  mean = @fit.parameters.mean
+  reach = @fit.parameters.distribution.critical_value(tail_probability) * limit.variance.sqrt()
+  excess = @fit.parameters.distribution.mean_excess(tail_probability) * limit.variance.sqrt()
+  identical(limit.value, if plan.side is :lower { mean - reach } else { mean + reach })
     and identical(
       limit.shortfall,
       if plan.side is :lower { limit.value - excess } else { limit.value + excess },
     )
+}
+
+// The fit's futures, once it's been run from the start of its window through `past`. Their ceiling
+// comes from those same changes.
+pub spec fn Choice.futures_after(self, past: [F64], period: Period) -> Futures? {
+  seen = try past.slice(@first_seen, past.size)
+  history = try textbook.steps_through(@fit.parameters, try @fit.variances.first(), seen)
+  if not (0 < seen.size <= Size.max_items()) { return none }
+  course = Course {
+    steps: history[max(history.size - @fit.model.lags, 0)..],
+    next_variance: try @usable_variance(past),
+  }
+
+  Futures.new(@fit.parameters, course, Ceiling.new(@fit.parameters.mean, seen), @fit.floor, period)
+}
+
+// The limit has the value and the shortfall of the plan's side.
+pub spec fn is_side_of(both: PeriodLimits, limit: Limit, plan: Plan) -> Bool {
+  if plan.side is :lower {
+    identical(limit.value, both.lower) and identical(limit.shortfall, both.lower_shortfall)
+  } else {
+    identical(limit.value, both.upper) and identical(limit.shortfall, both.upper_shortfall)
+  }
 }
 
 // The limit that follows `past` is under the ceiling of the model that set it.

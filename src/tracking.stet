@@ -1,11 +1,13 @@
-// Sets the limit for each step of a backtest in turn. Nothing here is ever given a change that
-// comes at or after the step whose limit it's setting.
+// Sets the limit for each period of a backtest in turn. Nothing here is ever given a change that
+// comes at or after the first step of the period whose limit it's setting.
 import ./ceiling { Ceiling, allows_just_what_is_under_it, is_under_ceiling }
 import ./comparing { Candidates, compare }
 import ./distribution { Excess, TailProbability }
 import ./fitting { Forecast }
 import ./floor { Floor }
+import ./futures { Futures, Period }
 import ./model { Count, Model }
+import ./periods
 import ./plain_backtest {
   Choice, choice_after, fresh_choice, is_limit_after, is_limit_under_ceiling, names_its_window,
 }
@@ -24,6 +26,7 @@ pub data Plan {
   warm_up: Count = 250,  // How many changes come before the first limit.
   refit_every: Count = 50,  // How often the model is chosen and fitted afresh.
   window: Count? = 1000,  // How many of the latest changes a fit uses. With none, it uses them all.
+  period: Period = 1,  // How many changes each limit is for the total of.
 }
 
 // The position of the first change that a fit for `step` uses.
@@ -36,10 +39,11 @@ fn Plan.refusal_at(self, step: Size, take problem: Problem) -> Problem {
   :unfitted_window(step, @window_start(step), step - 1, problem)
 }
 
+// A limit for a period's total. All but its value and its shortfall are of the period's first step.
 pub data Limit {
-  step: Size,  // The position of the change that it's for.
+  step: Size,  // The position of the first change that it's for.
   value: F64,
-  shortfall: F64,  // The mean change, given that it's past the limit.
+  shortfall: F64,  // The mean total, given that it's past the limit.
   variance: Variance,
   is_raised: Bool,  // The model's own variance was under the floor, so this is the floor's.
   model: Model,
@@ -121,12 +125,21 @@ fn Tracker.carried_through(self, change: F64) -> Tracker? {
   Tracker { ..copy self, course: course.last(@model.lags), ceiling }
 }
 
-fn Tracker.limit(self, step: Size, side: Side) -> Limit {
+fn Tracker.limit(self, step: Size, tail_probability: TailProbability, plan: Plan) -> Limit {
   forecast =
     Forecast.new(@parameters.mean, @course.next_variance, @floor, @critical_value, @mean_excess)
-  (value, shortfall) = match side {
-    :lower => (forecast.lower, forecast.lower_shortfall)
-    :upper => (forecast.upper, forecast.upper_shortfall)
+  both = if plan.period == 1 {
+    forecast.limits()
+  } else {
+    periods.estimate(
+      Futures.new(@parameters, @course, @ceiling, @floor, plan.period),
+      tail_probability,
+    )
+  }
+
+  (value, shortfall) = match plan.side {
+    :lower => (both.lower, both.lower_shortfall)
+    :upper => (both.upper, both.upper_shortfall)
   }
 
   Limit {
@@ -140,25 +153,27 @@ fn Tracker.limit(self, step: Size, side: Side) -> Limit {
   }
 }
 
-// The limit for each change after the warm-up.
+// The limit for each whole period after the warm-up. The model is carried through every step, so
+// that refits and failures come at the same steps whatever the period is.
 pub fn limits(changes: [F64], tail_probability: TailProbability, plan: Plan) -> List<Limit>
     fails Problem {
-  require changes.size > plan.warm_up
+  require changes.size >= plan.warm_up + plan.period
 
-  claim if succeeds { result.size == changes.size - plan.warm_up }
+  claim if succeeds { result.size == (changes.size - plan.warm_up) / plan.period }
   claim if succeeds {
-    every i, limit in result { limit.step == plan.warm_up + i }
+    every i, limit in result { limit.step == plan.warm_up + i * plan.period }
   }
 
   claim if succeeds {
-    every i, limit in result {
-      is_limit_after(changes[..plan.warm_up + i], limit, tail_probability, plan)
+    every limit in result {
+      limit.step < changes.size
+        and is_limit_after(changes[..limit.step], limit, tail_probability, plan)
     }
   }
 
   claim if succeeds {
-    every i, limit in result {
-      is_limit_under_ceiling(changes[..plan.warm_up + i], limit, plan)
+    every limit in result {
+      limit.step < changes.size and is_limit_under_ceiling(changes[..limit.step], limit, plan)
     }
   }
 
@@ -169,9 +184,11 @@ pub fn limits(changes: [F64], tail_probability: TailProbability, plan: Plan) -> 
   }
 
   proof sets_its_limit(tracker, changes[..plan.warm_up], tail_probability, plan)
-  var found: List<Limit> = [tracker.limit(plan.warm_up, plan.side)]
+  var found: List<Limit> = [tracker.limit(plan.warm_up, tail_probability, plan)]
   for step in plan.warm_up + 1..changes.size {
-    invariant found.size == step - plan.warm_up
+    invariant found.size * plan.period <= changes.size - plan.warm_up
+    invariant step <= plan.warm_up + found.size * plan.period
+      or changes.size - plan.warm_up < (found.size + 1) * plan.period
 
     // The tracker keeps pace with the plain backtest.
     invariant choice_after(changes[..step - 1], plan) returns choice
@@ -181,8 +198,10 @@ pub fn limits(changes: [F64], tail_probability: TailProbability, plan: Plan) -> 
       fail plan.refusal_at(step, problem)
     }
 
-    proof sets_its_limit(tracker, changes[..step], tail_probability, plan)
-    found.push(tracker.limit(step, plan.side))
+    if step == plan.warm_up + found.size * plan.period and step + plan.period <= changes.size {
+      proof sets_its_limit(tracker, changes[..step], tail_probability, plan)
+      found.push(tracker.limit(step, tail_probability, plan))
+    }
   }
 
   found
@@ -205,6 +224,7 @@ spec fn Tracker.follows(
     and @failed_refit == choice.failed_refit
     and @parameters.responses.size <= @model.lags
     and textbook.is_enough_of(@course.steps, history, @parameters)
+    and @course.steps.size == min(history.size, @model.lags)
     and @ceiling.comes_from(@parameters.mean, seen)
     and identical(@floor, choice.fit.floor)
     and is_under_ceiling(@floor.variance, @parameters.mean, seen)
@@ -222,8 +242,13 @@ proof fn sets_its_limit(
   require choice_after(past, plan) returns choice
     and tracker.follows(choice, past, tail_probability)
 
-  claim is_limit_after(past, tracker.limit(past.size, plan.side), tail_probability, plan)
-  claim is_limit_under_ceiling(past, tracker.limit(past.size, plan.side), plan)
+  claim is_limit_after(
+    past,
+    tracker.limit(past.size, tail_probability, plan),
+    tail_probability,
+    plan,
+  )
+  claim is_limit_under_ceiling(past, tracker.limit(past.size, tail_probability, plan), plan)
 }
 
 // A tracker keeps only its last few steps and its greatest distance, and they're enough.

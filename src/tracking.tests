@@ -237,3 +237,40 @@ test "a crash from before the window doesn't hold the ceiling up" {
   expect limits(changes[..252], 0.01, plan).size == 1
   expect limits(changes, 0.01, plan) fails :unfitted_window(252, 2, 251, :over_ceiling)
 }
+
+test "a period's limit is marked as its first step's is, with refits that fall inside periods" {
+  set_time_limit(120s)
+
+  // The halt raises limits, and then makes a refit fail.
+  changes = storm.changes[..60] + List.filled(23, 0.0)
+  plan = Plan { ..plan_for(Model { recurrence: :constant }), window: 8, period: 3 }
+  single = limits(changes, 0.05, Plan { ..plan, period: 1 })
+  found = limits(changes, 0.05, plan)
+  expect found.size == 7 and found.any(limit => limit.failed_refit is not none)
+  expect found.any(limit => limit.is_raised) and not found[0].is_raised
+  for i, limit in found {
+    expect limit == Limit { ..single[3 * i], value: limit.value, shortfall: limit.shortfall }
+  }
+}
+
+test "straight after any refit, a period's figures are exactly the fit's own" {
+  changes = made_up.series(made_up.gjr, 66, 12)
+  model = Model { recurrence: each(Recurrence.gjr, :egarch), tails: :student_t, lags: 2 }
+  plan = Plan { ..plan_for(model), side: :upper, refit_every: 4, window: 60, period: 2 }
+  limit = limits(changes, 0.05, plan)[2]
+  own = compare(changes[4..64], plan.candidates).best().period_limits(0.05, 2)
+  expect limit.value == own.upper and limit.shortfall == own.upper_shortfall
+}
+
+test "a period's futures start from the carried fit, under the ceiling that a crash has raised" {
+  changes = storm.changes[..250] + [0.5, -60.0, 0.5, 0.5]
+  candidates = Candidates { models: [Model { recurrence: :garch }] }
+  fitted = compare(changes[..250], candidates).best()
+  parameters = fitted.parameters
+  course = parameters.run(changes[..252], fitted.variances[0]) else panic("out of range")
+  ceiling = Ceiling.new(parameters.mean, changes[..252])
+  own = periods.estimate(Futures.new(parameters, course, ceiling, fitted.floor, 2), 0.05)
+  limit = limits(changes, 0.05, Plan { candidates, period: 2 })[1]
+  expect limit.value == own.lower and limit.shortfall == own.lower_shortfall
+  expect limit.value < -2.0 * limit.variance.sqrt()
+}
