@@ -79,6 +79,7 @@ pub data Report {
   comparison: Comparison,
   variances: List<Variance>,  // One for each change.
   forecasts: List<Forecast>,  // One for each step of the horizon.
+  period_limits: PeriodLimits,  // For the plan's period.
   half_life: F64?,  // In steps. It's 0 if shocks have no effect, or none if they never fade.
   long_run_variance: Variance?,  // None unless shocks fade, and it's from the floor to the ceiling.
   backtest: Backtest,
@@ -108,6 +109,13 @@ pub fn analyze(
   claim if succeeds {
     identical(result.variances, result.comparison.best().variances)
       and identical(result.forecasts, result.comparison.best().forecast(tail_probability, horizon))
+  }
+
+  claim if succeeds {
+    identical(
+      result.period_limits,
+      result.comparison.best().period_limits(tail_probability, plan.period),
+    )
   }
 
   claim if succeeds {
@@ -144,6 +152,7 @@ pub fn analyze(
   Report {
     variances: best.variances,
     forecasts: best.forecast(tail_probability, horizon),
+    period_limits: best.period_limits(tail_probability, plan.period),
     half_life: best.half_life(),
     long_run_variance: best.long_run_variance(),
     comparison,

@@ -69,6 +69,10 @@ test "any series and plan are either refused or given a sound report" (
   expect report.comparison.ranking.all(ranked => ranked.score.is_finite())
   expect report.forecasts.all(next => next.lower <= mean <= next.upper)
   expect report.backtest.limits.all(limit => limit.value.is_finite())
+  expect report.forecasts.all(
+    next => next.lower_shortfall <= next.lower and next.upper <= next.upper_shortfall
+  )
+  expect report.backtest.limits.all(limit => limit.shortfall <= limit.value)
   expect (report.half_life else 0.0) >= 0.0
 }
 
@@ -78,4 +82,34 @@ test "a refusal for one window says which window, and doesn't blame the whole se
     + "all of the changes are the same"
   expect ("{backtest(changes, 0.01).breach_count}" catch problem { "{problem}" }) == expected
   expect ("{analyze(changes, 0.01).variances.size}" catch problem { "{problem}" }) == expected
+}
+
+test "a report has its best fit's figures for the plan's period" {
+  period: Period = each(1, 10)
+  report = analyze(storm.changes, 0.01, plan: Plan { period })
+  expect report.period_limits == compare(storm.changes).best().period_limits(0.01, period)
+  expect report.backtest.limits.size == 50 / period
+}
+
+test "a report is refused as its backtest is, for a period that it can't answer" {
+  message = "{analyze(storm.changes[..259], 0.01, plan: Plan { period: 10 }).variances.size}" catch problem {
+    "{problem}"
+  }
+
+  expect message == "at least 260 changes are needed"
+
+  changes = storm.changes[..252]
+  expect analyze(changes, 0.0009, plan: Plan { period: 2 }) fails :too_rare_for_period
+  expect analyze(changes, 0.001, plan: Plan { period: 2 }) succeeds
+  expect analyze(changes, 0.0009) succeeds
+}
+
+test "at the ends of a float's range, a period's figures are finite and in order" {
+  set_time_limit(120s)
+  unit = each(1e-160, 1e153)
+  changes = storm.changes[200..].map(change => change * unit)
+  found = fit(changes, Model { recurrence: each(Recurrence.gjr, :egarch), tails: :student_t })
+  PeriodLimits { lower, upper, lower_shortfall, upper_shortfall } = found.period_limits(0.001, 3)
+  expect lower_shortfall < lower < 0.0 < upper < upper_shortfall
+  expect lower_shortfall.is_finite() and upper_shortfall.is_finite()
 }
