@@ -1,22 +1,34 @@
 // Prints a report on a series. With no arguments it makes one up. Otherwise it takes a file with
-// one change on each line, and a tail probability.
+// one change on each line, a tail probability and, if you like, a period.
 import io
 import random
-import spells { Backtest, Comparison, Report, TailProbability }
+import spells { Backtest, Comparison, Period, PeriodLimits, Plan, TailProbability }
 
 fn main() -> u8 {
-  match Env.args() {
-    [] => print_report(spells.analyze(made_up_changes(), 0.01, horizon: 5))
-    [file, tail]
-      if tail.to_float() is some(number) and TailProbability.of(number) is some(probability) =>
-        print_report(spells.analyze(read_changes("{file}"), probability, horizon: 5))
-    else => {
-      Log.line("usage: demo [FILE TAIL_PROBABILITY], with a probability such as 0.01")
-      return 2
-    }
+  arguments = Env.args()
+  if arguments.is_empty() {
+    print_report(made_up_changes(), 0.01, 1)
+    return 0
   }
 
+  (probability, period) = parse_settings(arguments[1..].map(word => "{word}")) else {
+    Log.line("usage: demo [FILE TAIL_PROBABILITY [PERIOD]]")
+    Log.line("The probability is one such as 0.01, and the period is from 1 to 250.")
+    return 2
+  }
+
+  print_report(read_changes("{arguments[0]}"), probability, period)
   0
+}
+
+fn parse_settings(words: [Text]) -> (TailProbability, Period)? {
+  (tail, steps) = match words {
+    [tail] => (tail, 1)
+    [tail, period] => (tail, try period.to_int())
+    else => return none
+  }
+
+  (try TailProbability.of(try tail.to_float()), try Period.of(steps))
 }
 
 type NotANumber { line: Int }
@@ -49,7 +61,8 @@ fn made_up_changes() -> List<F64> {
   changes
 }
 
-fn print_report(report: Report) {
+fn print_report(changes: [F64], tail_probability: TailProbability, period: Period) {
+  report = spells.analyze(changes, tail_probability, horizon: 5, plan: Plan { period })
   print_comparison(report.comparison)
   match report.half_life {
     some(steps) => Console.print("\nHalf of a shock fades in {steps.to_fixed(1)} steps.")
@@ -60,14 +73,23 @@ fn print_report(report: Report) {
     Console.print("The long-run variance is {shown(variance)}.")
   }
 
-  Console.print("\nAhead    Variance       Lower       Upper")
+  Console.print("\nAhead    Variance       Lower       Upper  Lower shortfall  Upper shortfall")
   for at, forecast in report.forecasts {
     columns = [forecast.variance, forecast.lower, forecast.upper].map(x => shown(x).pad_start(11))
+    shortfalls =
+      [forecast.lower_shortfall, forecast.upper_shortfall].map(x => shown(x).pad_start(16))
     mark = if forecast.is_raised { "  raised to the floor" } else { "" }
-    Console.print("{at + 1} ".pad_start(6) + columns.join(" ") + mark)
+    Console.print("{at + 1} ".pad_start(6) + (columns + shortfalls).join(" ") + mark)
   }
 
+  print_period(report.period_limits, period)
   print_backtest(report.backtest)
+}
+
+fn print_period(limits: PeriodLimits, period: Period) {
+  Console.print("\nThe total over the next {period.with_noun("step", "steps")}")
+  Console.print("Lower limit: {shown(limits.lower)}, shortfall: {shown(limits.lower_shortfall)}")
+  Console.print("Upper limit: {shown(limits.upper)}, shortfall: {shown(limits.upper_shortfall)}")
 }
 
 fn print_comparison(comparison: Comparison) {
@@ -90,6 +112,10 @@ fn print_backtest(tested: Backtest) {
   Console.print("Limits raised to the floor: {tested.limits.count(limit => limit.is_raised)}")
   Console.print("Too frequent: {verdict(checks.is_too_frequent(), checks.frequency_p_value)}")
   Console.print("Bunched: {verdict(checks.is_bunched(), checks.bunching_p_value)}")
+  match tested.depth {
+    some(depth) => Console.print("Depth: {shown(depth)} (near 1 if the shortfalls are sound)")
+    none => Console.print("Depth: none, as there was no breach")
+  }
 }
 
 fn verdict(is_so: Bool, p_value: F64) -> Text {

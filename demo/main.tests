@@ -43,7 +43,7 @@ fn first_forecast(unit: F64) -> List<Text> {
 
 test "a small variance isn't run together with the step before it" {
   row = first_forecast(1e-5)
-  expect row.size == 4 and row[0] == "1"
+  expect row.size == 6 and row[0] == "1"
 }
 
 test "in any units, the forecasts read back to four digits" {
@@ -51,14 +51,21 @@ test "in any units, the forecasts read back to four digits" {
   next =
     spells.compare(made_up_changes()[..251].map(change => change * unit)).best().forecast(0.01)[0]
   row = first_forecast(unit)
-  expect row.size == 4
-  for at, x in [1.0, next.variance, next.lower, next.upper] {
+  expect row.size == 6
+  for at, x in [
+    1.0,
+    next.variance,
+    next.lower,
+    next.upper,
+    next.lower_shortfall,
+    next.upper_shortfall,
+  ] {
     expect row[at].to_float() is some(number) and (number / x).is_near(1.0, 5e-4)
   }
 }
 
-fn report_on(changes: [F64]) -> Text {
-  run(["changes.txt", "0.01"], changes.map(change => "{change}\n").join("")).1
+fn report_on(changes: [F64], period: [Text] = []) -> Text {
+  run(["changes.txt", "0.01"] + period, changes.map(change => "{change}\n").join("")).1
 }
 
 test "the forecasts that were raised are marked" {
@@ -69,4 +76,24 @@ test "the forecasts that were raised are marked" {
 
 test "the limits that were raised are counted" {
   expect report_on(storm.halted).contains("Limits raised to the floor: 46\n")
+}
+
+test "with no period, the next step's figures and the depth are printed" {
+  printed = report_on(storm.changes)
+  expect printed.contains("next 1 step\nLower limit: -3.854, shortfall: -4.424\n")
+  expect printed.contains("Upper limit: 3.962, shortfall: 4.531\n")
+  expect printed.contains("Depth: 1.597 ")
+}
+
+test "a period is used for the figures and for the backtest" {
+  changes = storm.changes[..270]
+  own = spells.compare(changes).best().period_limits(0.01, 10)
+  printed = report_on(changes, ["10"])
+  expect printed.contains("next 10 steps\nLower limit: {shown(own.lower)}, ")
+  expect printed.contains("Breached 0 of 2 limits") and printed.contains("Depth: none")
+}
+
+test "a period that isn't a whole number from 1 to 250 is refused, and so is a word after it" {
+  expect run(["changes.txt", "0.01", each("0", "251", "2.5", "")]) == (2, "")
+  expect run(["changes.txt", "0.01", "10", "10"]) == (2, "")
 }
