@@ -1,10 +1,11 @@
 // Laws about the calls that a user makes. This file is only here for its proofs, and can't be
 // imported.
-import ./spells { Fit, Forecast, Limit, Model, Plan, TailProbability, backtest, fit }
+import ./spells { Fit, Forecast, Limit, Model, Plan, TailProbability, backtest, compare, fit }
 import ./src/ceiling { is_under_ceiling }
 import ./src/estimate { Sample }
 import ./src/fitting { has_the_ceiling_of }
 import ./src/outlook
+import ./src/plain_backtest { choice_after }
 import ./src/recurrence { Step }
 import ./src/surprises { has_larger_surprises }
 import ./src/textbook
@@ -25,6 +26,95 @@ pub proof fn no_limit_looks_ahead(
   claim if backtest(a, tail_probability, plan) returns first
       and backtest(b, tail_probability, plan) returns second {
     identical(first.limits[position], second.limits[position])
+  }
+}
+
+// Each period ends before any later one begins, so no change counts in two.
+pub proof fn no_periods_overlap(changes: [F64], tail_probability: TailProbability, plan: Plan) {
+  claim if backtest(changes, tail_probability, plan) returns tested {
+    every j, later in tested.limits {
+      every i in 0..j { tested.limits[i].step + plan.period <= later.step }
+    }
+  }
+}
+
+// If a period begins with a refit, whether it's due or forced, and that succeeds, its limit and
+// shortfall are exactly those that the best fit to its window gives by itself.
+pub proof fn a_refit_sets_the_fits_own_limit(
+  changes: [F64],
+  position: Size,
+  tail_probability: TailProbability,
+  plan: Plan,
+) {
+  spec step = plan.warm_up + position * plan.period
+  spec first = if plan.window is some(size) { max(step - size, 0) } else { 0 }
+
+  require step + plan.period <= changes.size
+  require (step - plan.warm_up) % plan.refit_every == 0
+    or (choice_after(changes[..step - 1], plan) returns earlier
+      and earlier.usable_variance(changes[..step]) is none)
+
+  claim if backtest(changes, tail_probability, plan) returns tested
+      and compare(changes[first..step], plan.candidates) returns compared
+      and compared.best().period_limits(tail_probability, plan.period) returns own {
+    plain_backtest.is_side_of(own, tested.limits[position], plan)
+  }
+
+  if backtest(changes, tail_probability, plan) returns tested
+      and compare(changes[first..step], plan.candidates) returns compared {
+    past = changes[..step]
+    prove position < tested.limits.size and tested.limits[position].step == step
+    prove identical(past[first..], changes[first..step])
+    choice = plain_backtest.Choice {
+      fit: compared.ranking[0].fit,
+      first_seen: first,
+      failed_refit: none,
+    }
+
+    prove plain_backtest.fresh_choice(past, plan) returns fresh and identical(choice, fresh)
+    prove choice_after(past, plan) returns chosen and identical(choice, chosen)
+    plain_backtest.is_the_fits_own(choice, past, tested.limits[position], tail_probability, plan)
+  }
+}
+
+// No shortfall is inside its limit, in a forecast, for a period or in a backtest.
+pub proof fn no_shortfall_is_inside_its_limit(
+  fitted: Fit,
+  changes: [F64],
+  tail_probability: TailProbability,
+  horizon: Size,
+  plan: Plan,
+) {
+  claim if fitted.forecast(tail_probability, horizon) returns forecasts {
+    every next in forecasts {
+      not (next.lower_shortfall > next.lower or next.upper_shortfall < next.upper)
+    }
+  }
+
+  claim if fitted.period_limits(tail_probability, plan.period) returns both {
+    not (both.lower_shortfall > both.lower or both.upper_shortfall < both.upper)
+  }
+
+  claim if backtest(changes, tail_probability, plan) returns tested {
+    every limit in tested.limits {
+      not if plan.side is :lower {
+        limit.shortfall > limit.value
+      } else {
+        limit.shortfall < limit.value
+      }
+    }
+  }
+
+  if backtest(changes, tail_probability, plan) returns tested {
+    prove every limit in tested.limits {
+      not if plan.side is :lower {
+        limit.shortfall > limit.value
+      } else {
+        limit.shortfall < limit.value
+      }
+    } by {
+      plain_backtest.has_no_shortfall_inside(changes[..limit.step], limit, tail_probability, plan)
+    }
   }
 }
 

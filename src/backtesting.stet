@@ -101,7 +101,7 @@ pub fn backtest(changes: [F64], tail_probability: TailProbability, plan: Plan) -
       breached[i] == breaches.any(breach => breach.step == limits[i].step)
     }
 
-    change = changes[limit.step..limit.step + plan.period].sum()
+    change = total_of(changes[limit.step..limit.step + plan.period])
     is_breach = is_past(change, limit.value, plan.side)
     breached.push(is_breach)
     if is_breach {
@@ -122,6 +122,21 @@ pub fn backtest(changes: [F64], tail_probability: TailProbability, plan: Plan) -
     limits,
     breaches,
   }
+}
+
+fn total_of(changes: [F64]) -> F64 {
+  require changes.size > 0
+
+  claim identical(result, plain_total(changes))
+
+  var total = changes[0]
+  for at in 1..changes.size {
+    invariant identical(total, plain_total(changes[..at]))
+
+    total += changes[at]
+  }
+
+  total
 }
 
 fn depth_of(breaches: [Breach]) -> F64? {
@@ -152,7 +167,7 @@ pub spec fn breaches_of(changes: [F64], limits: [Limit], plan: Plan) -> [Breach]
   limit = limits.last() else return []
   earlier = breaches_of(changes, limits[..limits.size - 1], plan)
   covered = changes.slice(limit.step, limit.step + plan.period) else return earlier
-  change = covered.sum()
+  change = plain_total(covered)
   side = plan.side
   is_breach = (side is :lower and change < limit.value) or (side is :upper and change > limit.value)
   if is_breach {
@@ -160,6 +175,12 @@ pub spec fn breaches_of(changes: [F64], limits: [Limit], plan: Plan) -> [Breach]
   } else {
     earlier
   }
+}
+
+// The changes, added in order. One change by itself is left just as it is.
+spec fn plain_total(changes: [F64]) -> F64 {
+  last = changes.last() else return 0.0
+  if changes.size == 1 { last } else { plain_total(changes[..changes.size - 1]) + last }
 }
 
 // For each limit, whether its step is among the breaches.

@@ -186,6 +186,8 @@ internal fn Forecast.new(
   critical_value: F64,
   mean_excess: Excess,
 ) -> Forecast {
+  claim not (result.lower_shortfall > result.lower or result.upper_shortfall < result.upper)
+
   is_raised = not floor.allows(own)
   variance: Variance = if is_raised { floor.variance } else { own }
   reach = critical_value * variance.sqrt()

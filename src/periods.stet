@@ -26,6 +26,8 @@ const rounds = 50_000
 data Outcome { total: F64, weight: F64 }
 
 pub fn estimate(futures: Futures, tail_probability: TailProbability) -> PeriodLimits {
+  claim not (result.lower_shortfall > result.lower or result.upper_shortfall < result.upper)
+
   var outcomes = outcomes_of(futures)
   tail_weight = tail_probability * outcomes.sum(outcome => outcome.weight)
   sorted.sort_unstable(edit outcomes, (a, b) => a.total < b.total)

@@ -4,10 +4,11 @@ import ./ceiling { Ceiling, is_under_ceiling }
 import ./comparing { compare }
 import ./distribution { TailProbability }
 import ./fitting { Fit }
-import ./futures { Futures, Period }
+import ./floor { Floor }
+import ./futures { Futures }
 import ./periods { PeriodLimits }
 import ./problem { Problem }
-import ./recurrence { Course, Variance }
+import ./recurrence { Course, Parameters, Variance }
 import ./textbook
 import ./tracking { Limit, Plan }
 
@@ -80,20 +81,21 @@ pub spec fn Choice.sets(
     and if plan.period == 1 {
       @sets_for_one_step(limit, tail_probability, plan)
     } else {
-      @futures_after(past, plan.period) is some(futures)
-        and is_side_of(periods.estimate(futures, tail_probability), limit, plan)
+      @sets_for_longer(limit, past, tail_probability, plan)
     }
 }
 
-spec fn Choice.sets_for_one_step(
+pub spec fn Choice.sets_for_one_step(
   self,
   limit: Limit,
   tail_probability: TailProbability,
   plan: Plan,
 ) -> Bool {
-  mean = @fit.parameters.mean
-  reach = @fit.parameters.distribution.critical_value(tail_probability) * limit.variance.sqrt()
-  excess = @fit.parameters.distribution.mean_excess(tail_probability) * limit.variance.sqrt()
+  Parameters { mean, distribution, .. } = @fit.parameters
+  if not (distribution.critical_value(tail_probability) returns _) { return false }
+  if not (distribution.mean_excess(tail_probability) returns _) { return false }
+  reach = distribution.critical_value(tail_probability) * limit.variance.sqrt()
+  excess = distribution.mean_excess(tail_probability) * limit.variance.sqrt()
   identical(limit.value, if plan.side is :lower { mean - reach } else { mean + reach })
     and identical(
       limit.shortfall,
@@ -101,18 +103,47 @@ spec fn Choice.sets_for_one_step(
     )
 }
 
-// The fit's futures, once it's been run from the start of its window through `past`. Their ceiling
-// comes from those same changes.
-pub spec fn Choice.futures_after(self, past: [F64], period: Period) -> Futures? {
+// The futures start where the fit has been carried to, with the ceiling of the changes that it has
+// seen on the way, and its own floor.
+pub spec fn Choice.sets_for_longer(
+  self,
+  limit: Limit,
+  past: [F64],
+  tail_probability: TailProbability,
+  plan: Plan,
+) -> Bool {
+  course = @course_after(past) else return false
+  ceiling = Ceiling.new(@fit.parameters.mean, past[@first_seen..])
+  is_from_futures(limit, @fit.parameters, course, ceiling, @fit.floor, tail_probability, plan)
+}
+
+// A step for each lag and the next variance, by running the fit from the start of its window.
+pub spec fn Choice.course_after(self, past: [F64]) -> Course? {
   seen = try past.slice(@first_seen, past.size)
   history = try textbook.steps_through(@fit.parameters, try @fit.variances.first(), seen)
-  if not (0 < seen.size <= Size.max_items()) { return none }
-  course = Course {
+  if past.size > Size.max_items() { return none }
+  Course {
     steps: history[max(history.size - @fit.model.lags, 0)..],
     next_variance: try @usable_variance(past),
   }
+}
 
-  Futures.new(@fit.parameters, course, Ceiling.new(@fit.parameters.mean, seen), @fit.floor, period)
+// The limit is the code's own estimate from this start. How good that is, is left to the tests.
+pub spec fn is_from_futures(
+  limit: Limit,
+  parameters: Parameters,
+  course: Course,
+  ceiling: Ceiling,
+  floor: Floor,
+  tail_probability: TailProbability,
+  plan: Plan,
+) -> Bool {
+  opaque
+
+  if not (Futures.new(parameters, course, ceiling, floor, plan.period) returns _) { return false }
+  futures = Futures.new(parameters, course, ceiling, floor, plan.period)
+  periods.estimate(futures, tail_probability) returns _
+    and is_side_of(periods.estimate(futures, tail_probability), limit, plan)
 }
 
 // The limit has the value and the shortfall of the plan's side.
@@ -135,4 +166,51 @@ pub spec fn is_limit_under_ceiling(past: [F64], limit: Limit, plan: Plan) -> Boo
 pub spec fn is_limit_under_floor(past: [F64], limit: Limit, plan: Plan) -> Bool {
   choice_after(past, plan) returns choice
     and limit.variance.sqrt() < choice.fit.floor.variance.sqrt()
+}
+
+// Straight after a refit, a limit has the figures that the fit gives by itself.
+pub proof fn is_the_fits_own(
+  choice: Choice,
+  past: [F64],
+  limit: Limit,
+  tail_probability: TailProbability,
+  plan: Plan,
+) {
+  require 0 <= choice.first_seen <= past.size <= Size.max_items()
+  require choice.fit.follows_its_recurrence(past[choice.first_seen..])
+  require choice.fit.stays_under_ceiling(past[choice.first_seen..])
+  require choice.sets(limit, past, tail_probability, plan)
+
+  claim if choice.fit.period_limits(tail_probability, plan.period) returns own {
+    is_side_of(own, limit, plan)
+  }
+
+  fitted = choice.fit
+  prove identical(fitted.ceiling, Ceiling.new(fitted.parameters.mean, past[choice.first_seen..]))
+  prove identical(choice.course_after(past), some(fitted.ending))
+  if fitted.period_limits(tail_probability, plan.period) returns own {
+    prove if plan.period > 1 { is_side_of(own, limit, plan) }
+    prove if plan.period == 1 { is_side_of(own, limit, plan) }
+  }
+}
+
+pub proof fn has_no_shortfall_inside(
+  past: [F64],
+  limit: Limit,
+  tail_probability: TailProbability,
+  plan: Plan,
+) {
+  require is_limit_after(past, limit, tail_probability, plan)
+
+  claim not if plan.side is :lower {
+    limit.shortfall > limit.value
+  } else {
+    limit.shortfall < limit.value
+  }
+
+  if choice_after(past, plan) returns choice
+      and plan.period == 1
+      and choice.fit.parameters.distribution.mean_excess(tail_probability) returns deviations {
+    prove deviations * limit.variance.sqrt() >= 0.0
+  }
 }

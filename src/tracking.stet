@@ -9,7 +9,8 @@ import ./futures { Futures, Period }
 import ./model { Count, Model }
 import ./periods
 import ./plain_backtest {
-  Choice, choice_after, fresh_choice, is_limit_after, is_limit_under_ceiling, names_its_window,
+  Choice, choice_after, fresh_choice, is_from_futures, is_limit_after, is_limit_under_ceiling,
+  names_its_window,
 }
 import ./problem { Problem }
 import ./recurrence { Course, Parameters, Step, Variance }
@@ -126,15 +127,17 @@ fn Tracker.carried_through(self, change: F64) -> Tracker? {
 }
 
 fn Tracker.limit(self, step: Size, tail_probability: TailProbability, plan: Plan) -> Limit {
+  claim if plan.period > 1 {
+    is_from_futures(result, @parameters, @course, @ceiling, @floor, tail_probability, plan)
+  }
+
   forecast =
     Forecast.new(@parameters.mean, @course.next_variance, @floor, @critical_value, @mean_excess)
   both = if plan.period == 1 {
     forecast.limits()
   } else {
-    periods.estimate(
-      Futures.new(@parameters, @course, @ceiling, @floor, plan.period),
-      tail_probability,
-    )
+    futures = Futures.new(@parameters, @course, @ceiling, @floor, plan.period)
+    periods.estimate(futures, tail_probability)
   }
 
   (value, shortfall) = match plan.side {
@@ -190,6 +193,11 @@ pub fn limits(changes: [F64], tail_probability: TailProbability, plan: Plan) -> 
     invariant step <= plan.warm_up + found.size * plan.period
       or changes.size - plan.warm_up < (found.size + 1) * plan.period
 
+    invariant every limit in found {
+      limit.step < changes.size
+        and is_limit_after(changes[..limit.step], limit, tail_probability, plan)
+    }
+
     // The tracker keeps pace with the plain backtest.
     invariant choice_after(changes[..step - 1], plan) returns choice
       and tracker.follows(choice, changes[..step - 1], tail_probability)
@@ -219,6 +227,8 @@ spec fn Tracker.follows(
   history = textbook.steps_through(@parameters, first, seen) else return false
   @model == choice.fit.model
     and identical(@parameters, choice.fit.parameters)
+    and @parameters.distribution.critical_value(tail_probability) returns _
+    and @parameters.distribution.mean_excess(tail_probability) returns _
     and identical(@critical_value, @parameters.distribution.critical_value(tail_probability))
     and identical(@mean_excess, @parameters.distribution.mean_excess(tail_probability))
     and @failed_refit == choice.failed_refit
@@ -242,13 +252,21 @@ proof fn sets_its_limit(
   require choice_after(past, plan) returns choice
     and tracker.follows(choice, past, tail_probability)
 
-  claim is_limit_after(
-    past,
-    tracker.limit(past.size, tail_probability, plan),
-    tail_probability,
-    plan,
-  )
-  claim is_limit_under_ceiling(past, tracker.limit(past.size, tail_probability, plan), plan)
+  claim if tracker.limit(past.size, tail_probability, plan) returns limit {
+    is_limit_after(past, limit, tail_probability, plan)
+      and is_limit_under_ceiling(past, limit, plan)
+  }
+
+  if choice_after(past, plan) returns choice {
+    seen = past[choice.first_seen..]
+    prove identical(tracker.ceiling, Ceiling.new(tracker.parameters.mean, seen))
+    prove identical(choice.course_after(past), some(tracker.course))
+    if tracker.limit(past.size, tail_probability, plan) returns limit {
+      prove if plan.period == 1 { choice.sets_for_one_step(limit, tail_probability, plan) }
+      prove if plan.period > 1 { choice.sets_for_longer(limit, past, tail_probability, plan) }
+      prove choice.sets(limit, past, tail_probability, plan)
+    }
+  }
 }
 
 // A tracker keeps only its last few steps and its greatest distance, and they're enough.
