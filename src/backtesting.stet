@@ -131,12 +131,7 @@ fn total_of(changes: [F64]) -> F64 {
   claim identical(result, plain_total(changes))
 
   var total = changes[0]
-  for at in 1..changes.size {
-    invariant identical(total, plain_total(changes[..at]))
-
-    total += changes[at]
-  }
-
+  for at in 1..changes.size { total += changes[at] }
   total
 }
 

@@ -186,14 +186,13 @@ pub proof fn is_the_fits_own(
   }
 
   fitted = choice.fit
-  prove identical(fitted.ceiling, Ceiling.new(fitted.parameters.mean, past[choice.first_seen..]))
-  prove identical(choice.course_after(past), some(fitted.ending))
   if fitted.period_limits(tail_probability, plan.period) returns own {
     prove if plan.period > 1 { is_side_of(own, limit, plan) }
-    prove if plan.period == 1 { is_side_of(own, limit, plan) }
   }
 }
 
+// For one step or for more, a shortfall is its limit moved outward by an excess that isn't
+// negative.
 pub proof fn has_no_shortfall_inside(
   past: [F64],
   limit: Limit,

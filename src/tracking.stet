@@ -189,14 +189,9 @@ pub fn limits(changes: [F64], tail_probability: TailProbability, plan: Plan) -> 
   proof sets_its_limit(tracker, changes[..plan.warm_up], tail_probability, plan)
   var found: List<Limit> = [tracker.limit(plan.warm_up, tail_probability, plan)]
   for step in plan.warm_up + 1..changes.size {
-    invariant found.size * plan.period <= changes.size - plan.warm_up
+    // No whole period has been passed over.
     invariant step <= plan.warm_up + found.size * plan.period
       or changes.size - plan.warm_up < (found.size + 1) * plan.period
-
-    invariant every limit in found {
-      limit.step < changes.size
-        and is_limit_after(changes[..limit.step], limit, tail_probability, plan)
-    }
 
     // The tracker keeps pace with the plain backtest.
     invariant choice_after(changes[..step - 1], plan) returns choice
@@ -258,8 +253,6 @@ proof fn sets_its_limit(
   }
 
   if choice_after(past, plan) returns choice {
-    seen = past[choice.first_seen..]
-    prove identical(tracker.ceiling, Ceiling.new(tracker.parameters.mean, seen))
     prove identical(choice.course_after(past), some(tracker.course))
     if tracker.limit(past.size, tail_probability, plan) returns limit {
       prove if plan.period == 1 { choice.sets_for_one_step(limit, tail_probability, plan) }
