@@ -3,7 +3,7 @@ import ./distribution { TailProbability }
 import ./judging { Checks, judge }
 import ./periods { check_tail }
 import ./plain_backtest {
-  is_limit_after, is_limit_under_ceiling, is_limit_under_floor, names_its_window,
+  choice_after, is_limit_after, is_limit_under_ceiling, is_limit_under_floor, names_its_window,
 }
 import ./problem { Problem, check_finite }
 import ./tracking { Limit, Plan, Side }
@@ -63,6 +63,9 @@ pub fn backtest(changes: [F64], tail_probability: TailProbability, plan: Plan) -
   }
 
   claim if succeeds { is_depth_of(result.breaches, result.depth) }
+
+  // Every step had a fit to use, even those after the last limit's.
+  claim if succeeds { choice_after(changes[..changes.size - 1], plan) succeeds }
 
   // It's refused only for a bad series, for a limit that's too rare, or at a step that has no fit
   // to use, which it names.

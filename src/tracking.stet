@@ -180,6 +180,7 @@ pub fn limits(changes: [F64], tail_probability: TailProbability, plan: Plan) -> 
     }
   }
 
+  claim if succeeds { choice_after(changes[..changes.size - 1], plan) succeeds }
   claim if fails problem { names_its_window(problem, changes, plan) }
 
   var tracker = Tracker.new(changes[..plan.warm_up], tail_probability, plan) catch problem {
