@@ -64,3 +64,4 @@ None.
 - A backtest or a report that has several faults names a change that isn't finite first, then too few
   changes, then a tail probability that's too small for the period.
 - If a ceiling's square is beyond a 64-bit float, a future's variance is cut to the largest that fits.
+- A total or a depth that's beyond a 64-bit float is given as infinite.

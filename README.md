@@ -1,5 +1,5 @@
 # spells
-A Stet package for series that have calm and stormy spells. Give it the changes, such as daily returns, and a tail probability. It fits several GARCH models, ranks them by penalized likelihood, forecasts variances and risk limits (value at risk), and backtests those limits.
+A Stet package for series that have calm and stormy spells. Give it the changes, such as daily returns, and a tail probability. It fits several GARCH models, ranks them by penalized likelihood, forecasts variances, risk limits (value at risk) and expected shortfalls, and backtests those limits. A limit can be for one step, or for the total over a holding period.
 
 Add it to your project with `stet add PATH_TO_THIS_FOLDER risk/spells`.
 
@@ -25,18 +25,19 @@ fn describe(changes: [F64]) {
 demo/main.stet is a whole program that prints a report:
 
     stet build demo/main.stet -o tmp/demo
-    tmp/demo                     # a made-up series
-    tmp/demo changes.txt 0.01    # your own, with one change on each line
+    tmp/demo                        # a made-up series
+    tmp/demo changes.txt 0.01       # your own, with one change on each line
+    tmp/demo changes.txt 0.01 10    # the same, for a period of 10 steps
 
 ## Calls
 | Call | What it returns |
 |-|-|
-| `analyze(changes, tail_probability, horizon = 10, plan)` | A `Report`: `comparison`, `variances`, `forecasts`, `half_life`, `long_run_variance` and `backtest` |
-| `fit(changes, model)` | A `Fit`: `parameters`, `log_likelihood`, `variances`, `forecast(tail_probability, horizon = 1)`, `persistence()`, `half_life()` and `long_run_variance()` |
+| `analyze(changes, tail_probability, horizon = 10, plan)` | A `Report`: `comparison`, `variances`, `forecasts`, `period_limits`, `half_life`, `long_run_variance` and `backtest` |
+| `fit(changes, model)` | A `Fit`: `parameters`, `log_likelihood`, `variances`, `forecast(tail_probability, horizon = 1)`, `period_limits(tail_probability, period)`, `persistence()`, `half_life()` and `long_run_variance()` |
 | `compare(changes, candidates)` | A `Comparison`: `best()`, the `ranking`, and the `unfitted` models with their problems |
-| `backtest(changes, tail_probability, plan)` | A `Backtest`: `limits`, `breaches`, `breach_count`, `expected_breach_count` and `checks` |
+| `backtest(changes, tail_probability, plan)` | A `Backtest`: `limits`, `breaches`, `breach_count`, `expected_breach_count`, `checks` and `depth` |
 
-`plan` and `candidates` can be left out. Each call fails with a printable `Problem` if the changes can't be fitted. A tail probability is more than 0 and at most 0.5. To make one from input, use `TailProbability.of(number)`.
+`plan` and `candidates` can be left out. Each call fails with a printable `Problem` if the changes can't be fitted. A tail probability is more than 0 and at most 0.5. To make one from input, use `TailProbability.of(number)`, and likewise `Period.of(steps)`.
 
 ```stet
 import risk/spells { Candidates, Model, Plan }
@@ -44,6 +45,9 @@ import risk/spells { Candidates, Model, Plan }
 fn look_closer(changes: [F64]) {
   fitted = spells.fit(changes, Model { recurrence: :gjr, tails: :student_t })
   for next in fitted.forecast(0.05, 3) { Console.print("{next.lower} to {next.upper}") }
+
+  ten_days = fitted.period_limits(0.01, 10)
+  Console.print("Below {ten_days.lower}, the total averages {ten_days.lower_shortfall}")
 
   candidates = Candidates { models: spells.all_models(2), criterion: :aic }
   plan = Plan { candidates, side: :upper, warm_up: 500, refit_every: 100, window: none }
@@ -79,29 +83,56 @@ Take the greatest distance from a model's fitted mean of any change that it has 
 - A fit that goes over the ceiling fails with `:over_ceiling`. Its variances aren't trimmed to fit.
 - A comparison lists such a model as unfitted, and ranks the rest.
 - If a change takes a backtest's model over the ceiling, the model is chosen and fitted again at once. If that fails, so does the backtest.
-- Forecasts beyond the next step have no ceiling.
+- Forecasts beyond the next step have no ceiling. A period's futures do, as described below.
 
 ## The floor
 While a series stands still, as in a trading halt, a model's variance can shrink to almost nothing. So forecasts and backtest limits have a floor. Take the changes that the model was fitted to, and leave out those that count as equal to their median. The floor is half the median distance of the rest from that median.
 
-- If a forecast, at any step ahead, or a backtest limit would have a standard deviation under the floor, its variance is the floor's square instead, and its limits follow from that. Each `Forecast` and `Limit` says so in `is_raised`.
+- If a forecast, at any step ahead, or a backtest limit would have a standard deviation under the floor, its variance is the floor's square instead, and its limits and shortfalls follow from that. Each `Forecast` and `Limit` says so in `is_raised`.
 - Breaches and checks go by the limits as they're reported.
 - The floor doesn't feed back. The recurrence runs on from its own variances, and the floor causes no refit or refusal. It doesn't alter parameters, fitted variances, likelihoods or rankings.
 - In a backtest, the floor comes from the window of the fit in use. If a refit fails, the earlier fit keeps its floor.
 - If a series seldom moves, the floor can be above its ordinary standard deviation. Then even a constant variance's limits are raised, and it has no long-run variance.
 
+## Shortfalls and periods
+A limit's expected shortfall is the mean outcome, given that the limit is passed. Each `Forecast` has a `lower_shortfall` and an `upper_shortfall`, which are exact for the fitted tails at the variance that's reported, raised or not.
+
+A period is 1 to 250 steps, and its total is the sum of its changes. `period_limits` gives the next period's `lower`, `upper`, `lower_shortfall` and `upper_shortfall`, and a report has its best fit's for the plan's period. For a period of 1, they're exactly the next forecast's. For a longer one, they come from the model's possible futures:
+
+- Each step's surprise is its standard deviation times a fresh draw from the fitted tails. The recurrence runs on from it, at every lag, so the two sides can differ.
+- A standard deviation over the ceiling is cut to it, and that future runs on from the cut one.
+- One under the floor is raised only in what the step adds to the total.
+- The ceiling and floor stay as they were at the period's start.
+- A tail probability under 0.001 is refused with `:too_rare_for_period`.
+
+These figures are estimates, from 200,000 futures. Large draws are made more often than chance would give, and are weighted down to match. The draws are fixed, so the same changes always give the same answers, and similar fits tend to err in the same direction.
+
+Their error was measured against a separate program with 20 million plain futures. That covered both sides, periods of 2, 10, 60 and 250, and 12 fits with one lag: all eight models on 300 daily returns, and the best on four other series, one with a halt and two with a crash. The heaviest tails had 3.4 degrees of freedom. The median error was under 0.8% of the figure at each period and probability, and these were the worst:
+
+| Tail probability | Limits, periods of 2 and 10 | Shortfalls, 2 and 10 | Limits, 60 and 250 | Shortfalls, 60 and 250 |
+|-|-|-|-|-|
+| 0.05 | 0.7% | 0.9% | 1.4% | 1.4% |
+| 0.01 | 0.9% | 1.0% | 1.3% | 2.3% |
+| 0.001 | 1.2% | 1.6% | 1.7% | 3.7% |
+
+A figure that happens to be near 0 can be off by a larger share of itself. None of this counts the error in the fit.
+
 ## Backtests
 By default, the first 250 changes are a warm-up, and each later one is tested against its lower limit. Every 50 steps the model is chosen and fitted again, on the last 1,000 changes. So a backtest judges the whole method, errors of estimation included, and short windows can fail it even when the right model is a candidate.
 
-If a backtest fails because a window can't be fitted, its problem is `:unfitted_window(step, first, last, problem)`. That gives the step that got no limit, the window's first and last steps, and the window's own problem, and all four are printed. `analyze` passes it on. A series that's too short for the warm-up, or has a change that isn't finite, is refused as a whole. If a refit fails and the earlier fit can go on, the limits' `failed_refit` is just the window's own problem.
+A plan's `period` is 1 by default. Periods lie end to end from the end of the warm-up, and an incomplete last one gets no limit, so a series needs the warm-up and one whole period. Refits and failures come at the same steps whatever the period is. Each `Limit` has its period's `value` and `shortfall`, and its other fields are those of the period's first step, whose fit, ceiling and floor it uses. A `Breach` has that first `step`, the period's total as `change`, and the `limit` and `shortfall`. The expected count and the checks take each period as one trial.
+
+A backtest's `depth` is how far in all the breaches went past their limits, divided by how far in all their shortfalls lay past those limits. It's near 1 if the shortfalls are sound, and none if there's no breach.
+
+If a backtest fails because a window can't be fitted, its problem is `:unfitted_window(step, first, last, problem)`. That gives the step that got no limit, the window's first and last steps, and the window's own problem, and all four are printed. `analyze` passes it on. A series that's too short for the warm-up and one period, or has a change that isn't finite, is refused as a whole. If a refit fails and the earlier fit can go on, the limits' `failed_refit` is just the window's own problem.
 
 `checks.is_too_frequent()` is an exact binomial test, and `checks.is_bunched()` is a permutation test of the gaps between breaches. Both take a significance level, which is 0.05 by default. `checks` also has their p-values, and Kupiec's, Christoffersen's and the conditional coverage tests.
 
-The default backtest takes about a second for each 1,000 changes, on one core. One fit of a million changes takes about 7 seconds.
+The default backtest takes about a second for each 1,000 changes, on one core. One fit of a million changes takes about 7 seconds. A period over 1 adds 3 to 6 seconds for each 1,000 changes, so a report on 2,500 with a period of 10 takes 8 to 11 seconds.
 
 ## Shortcomings
 - The search for the most likely parameters starts from four places, and can miss a higher peak. That was rare in trials, except for series with a wild outlier, a halt or an abrupt change of scale, and mostly with normal tails. With one change of 100 standard deviations among 400, GARCH with normal tails missed a higher peak in 27 of 48 trials, though the best model stayed the same.
-- Limits beyond the next step are approximate. In simulations, a 1% limit ten steps ahead was breached 1.1% to 1.4% of the time.
+- A forecast's limits beyond the next step are approximate, and so are their shortfalls. In simulations, a 1% limit ten steps ahead was breached 1.1% to 1.4% of the time.
 - A series that's nearly all rounding around 0 is taken at face value. If more than about 95% of its changes are like that, the rounding is taken for its variation and sets its floor, and the rest are taken for wild changes.
 
 ## What's proved
@@ -111,7 +142,8 @@ These are about the calls that return, so they don't rule out a panic. The claim
 - A fit has one variance for each change. After the first, each is what the fitted recurrence gives from the first variance and the changes before its step. The log-likelihood is that of those variances.
 - Beta is from 0 to 1, and the degrees of freedom are from 2.05 to 500. At every lag, neither a rise nor a fall has a negative weight.
 - A larger surprise in the same direction never gives a smaller next variance, at any lag. For EGARCH this is proved of ln h′, and the last step, from there to h′, is only tested.
-- Each forecast variance is what the recurrence expects after the whole series, with the approximation for EGARCH that's described above. Just when that's under the floor, it's the floor's square instead, and is marked as raised. Its limits are the tail's critical number of standard deviations on each side of the mean.
+- Each forecast variance is what the recurrence expects after the whole series, with the approximation for EGARCH that's described above. Just when that's under the floor, it's the floor's square instead, and is marked as raised. Its limits are the tail's critical number of standard deviations on each side of the mean, and its shortfalls are the tail's mean excess further out.
+- For a period of 1, a fit's four figures are exactly its next forecast's. A period is refused just when it's over 1 and the tail probability is under 0.001.
 - The persistence follows its formula. If it's 1 or more, no long-run variance is reported. If it's less, one is reported just when an F64 can hold it and its square root lies from the floor to the ceiling. Except in EGARCH, it's ω / (1 − persistence).
 - A fit whose every α and γ is 0 has a half-life of 0. Any other has a half-life just when its persistence is less than 1.
 - A series that's too short, has a NaN or an infinity, or never varies is refused with that reason. No other series is refused for the first two.
@@ -121,16 +153,19 @@ These are about the calls that return, so they don't rule out a panic. The claim
 - Each score is the AIC or BIC that was asked for. The whole ranking is in order, ties keep the order they were given in, and `best()` is the first.
 
 **Backtests**
-- Each limit depends only on earlier changes. Two series that agree before a step get the same limit for it, from the same model, and it's raised in both or in neither.
-- Every change after the warm-up gets a limit, on the plan's side. Its model was the best of the plan's candidates, by the plan's criterion, on the plan's window. Its variance is that fit's recurrence, run on from the start of the window. Just when that's under that fit's floor, it's the floor's square instead, and is marked as raised.
-- A refit comes just when one is due, or when the variance goes out of range or over the ceiling. If it fails, the earlier fit is kept and the limit says why, unless that fit can't go on either. Only then, or if the first fit fails, does a backtest of enough finite changes fail. Its problem then gives the first step that has no fit to use, that step's window, and the problem that a comparison on that window gives.
-- The listed breaches are exactly the changes that went past their limits. The breach count is the number listed, and `checks` are judged from that list.
+- Each limit and shortfall depends only on changes before its period. Two series that agree before a period get the same limit and shortfall for it, from the same model, and it's raised in both or in neither.
+- Every whole period after the warm-up gets a limit, on the plan's side, and no change counts in two periods. Its model was the best of the plan's candidates, by the plan's criterion, on the plan's window. Its variance is that fit's recurrence, run on from the start of the window. Just when that's under that fit's floor, it's the floor's square instead, and is marked as raised.
+- For a period over 1, the limit and shortfall are the code's estimate from that fit, carried to the period's first step, with that step's ceiling and floor. Straight after a refit that succeeds, they're exactly the fit's own, for any period.
+- A refit comes just when one is due, or when the variance goes out of range or over the ceiling. If it fails, the earlier fit is kept and the limit says why, unless that fit can't go on either. Only then, or if the first fit fails, does a backtest of enough finite changes fail, unless its tail probability is too small for its period. Its problem then gives the first step that has no fit to use, that step's window, and the problem that a comparison on that window gives.
+- The listed breaches are exactly the periods whose totals went past their limits. The breach count is the number listed, and `checks` and the depth are worked out from that list.
 
 **Reports**
-- A report has the same comparison and backtest as the separate calls. Its variances, forecasts, half-life and long-run variance are its best fit's. If the backtest fails, the report fails with the same problem.
+- A report has the same comparison and backtest as the separate calls. Its variances, forecasts, period's figures, half-life and long-run variance are its best fit's. If the backtest fails, the report fails with the same problem.
 
 ## What's checked on every call
 Every fitted and forecast variance is positive and finite. A forecast that shrinks to 0 is raised to the floor, and otherwise a call fails with `:out_of_range` rather than return one that isn't.
+
+A shortfall is never inside its limit. The distance between them is checked not to be negative, and the call would panic if it were. It's proved that no forecast, period or backtest limit gets past this check.
 
 No fitted variance, next-step forecast or backtest limit is over the ceiling. It's proved that none gets past this check, raised or not, that a fit fails with `:over_ceiling` only if the parameters that the search found do go over it, and that a limit's ceiling comes from just the changes between the start of its model's window and its step. The floor can't be over the ceiling, since it's at most half of the changes' range, but that isn't proved, so each fit checks it and would panic.
 
@@ -139,7 +174,8 @@ The tests compare these with an independent fit, with series whose parameters ar
 - That the search finds the most likely parameters, and that an ordinary series is fitted at all. So is when a fit or a forecast fails with `:collapsed`, `:no_convergence` or `:out_of_range`, and that changes which differ only by rounding count as equal.
 - The variance that a recurrence starts from.
 - The size of the floor. The proofs above use the code's own, and show which changes it's worked out from.
-- A distribution's critical values, its E|z| and its density's constant. The proofs above use the code's own, and take `exp` and `ln` as they come.
+- The figures for a period over 1: that the draws follow the tails, that each future follows the recurrence, the ceiling and the floor, and how close the estimates are.
+- A distribution's critical values, its mean excesses, its E|z| and its density's constant. The proofs above use the code's own, and take `exp` and `ln` as they come.
 - The length of a half-life where a fit responds to surprises, and EGARCH's long-run variance.
 - The p-values in `checks`, and the verdicts on them.
 - The defaults, the list that `all_models` gives, and a problem's printed text.
