@@ -1,7 +1,9 @@
 # Notes
 
 ## Open questions
-None.
+- The ticket on carrying a fit doesn't say what happens if a new change sends the variance over the
+  ceiling or out of a float's range. Rules 1, 6 and 8 forbid an answer, and nothing is to be refitted,
+  so the carry is refused with `:over_ceiling` or `:out_of_range`. A backtest refits at just those steps.
 
 ## Rules that must always hold
 1. Every fitted and forecast variance is positive.
@@ -15,15 +17,20 @@ None.
 7. In any fitted model, and at every lag, a larger surprise in the same direction never gives a
    smaller next variance.
 8. No fitted variance, next-step forecast or backtest limit has a standard deviation above three
-   times the greatest distance from the mean that its model has seen.
+   times the greatest distance from the mean that its model has seen. That goes for a carried fit
+   too, which has seen the changes that it was carried through.
 9. No forecast or backtest limit has a standard deviation under its floor, and one is marked as
    raised exactly when the model's own was.
 10. A long-run variance is reported only if the persistence is under 1 and its square root lies from
     the floor to the ceiling.
 11. A shortfall is never inside its limit.
 12. In a backtest, no change counts in two periods.
-13. The same changes always give the same answers. Straight after a refit, a period's limit and
-    shortfall are exactly those that the fit gives by itself.
+13. The same changes always give the same answers.
+14. A backtest's limit and shortfall, for any period, are exactly those of the fit that it's using,
+    carried through the changes since.
+15. Carrying a fit through some changes at once gives exactly the same as carrying it in parts.
+16. Carrying a fit refits nothing. Its model, parameters, log-likelihood, floor and earlier variances
+    stay as they were.
 
 ## Other rules
 - A model weighs the last surprise by default, and any number on request (`lags`). It always weighs
@@ -54,7 +61,7 @@ None.
 - If the floor's square is so tiny that a 64-bit float would round it to under the floor, it's
   rounded up instead.
 - A forecast that shrinks to 0 in a 64-bit float is raised like any other under the floor. In a
-  backtest, the recurrence can't run on from 0, so that still counts as out of range.
+  backtest or a carry, the recurrence can't run on from 0, so that still counts as out of range.
 - With several lags, the half-life is that of the slowest part of a shock. EGARCH's is that of the
   variance's logarithm.
 - A long-run variance that's beyond a 64-bit float is none, even if shocks fade.
@@ -65,3 +72,8 @@ None.
   changes, then a tail probability that's too small for the period.
 - If a ceiling's square is beyond a 64-bit float, a future's variance is cut to the largest that fits.
 - A total or a depth that's beyond a 64-bit float is given as infinite.
+- A carry checks the ceiling after each new change, so a later and larger change can't excuse an
+  earlier one. A carried variance is never refused as `:collapsed`.
+- A carry that has several faults names a change that isn't finite first.
+- A carried fit's AIC and BIC stay as they were, since they count only the changes that were fitted.
+- A carry can raise the ceiling, so a long-run variance that was over it can come to be reported.
