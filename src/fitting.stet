@@ -1,4 +1,4 @@
-// A model that's been fitted to a series.
+// A model that's been fitted to a series, and perhaps carried through the changes since.
 import ./ceiling { Ceiling, allows_just_what_is_under_it, is_under_ceiling, keeps_under_ceiling }
 import ./distribution { Excess, TailProbability }
 import ./estimate { Sample }
@@ -8,7 +8,7 @@ import ./likelihood
 import ./model { Model }
 import ./outlook { ignores_surprises, shocks_fade }
 import ./periods { PeriodLimits, check_tail }
-import ./problem { Problem }
+import ./problem { Problem, check_finite }
 import ./recurrence { Course, ExpectedVariance, Parameters, Variance }
 import ./textbook
 
@@ -133,6 +133,25 @@ spec fn goes_over_ceiling(changes: [F64], model: Model) -> Bool {
     and sample.first_variance() is some(first)
     and parameters.run(changes, first) is some(course)
     and not keeps_under_ceiling(course, parameters.mean, changes)
+}
+
+// This fit, with its recurrence run on through the changes that have come since, oldest first.
+// Nothing is refitted, so it fails if one sends the variance out of range or over the ceiling.
+pub fn Fit.carried_through(self, changes: [F64]) -> Fit fails Problem {
+  check_finite(changes)
+  var carried = copy self
+  for change in changes { carried = carried.after(change) }
+  carried
+}
+
+// The ceiling is checked at each step, so it makes no difference how the changes are split up.
+internal fn Fit.after(take self, change: F64) -> Fit fails Problem {
+  course = @parameters.carry_on(@ending, change) else fail :out_of_range
+  @ceiling = @ceiling.after(change)
+  if not @ceiling.allows(course.next_variance) { fail :over_ceiling }
+  @variances.push(@ending.next_variance)
+  @ending = course.last(@model.lags)
+  self
 }
 
 // How much of a shock is passed on to later variances. Shocks fade only if this is less than 1.

@@ -444,6 +444,15 @@ test "a long-run variance that's exactly on the floor or the ceiling is reported
   expect (found.long_run_variance() == omega) == is_reported
 }
 
+test "a long-run variance that was over the ceiling is reported once a new change lifts it" {
+  // No fitted change is as much as 3 from the mean.
+  var found = fit(storm.changes[..250], Model { recurrence: :garch })
+  found.parameters.omega = 100.0 * (1.0 - found.persistence())
+  expect found.carried_through([2.0]).long_run_variance() is none
+  expect found.carried_through([4.0]).long_run_variance() is some(variance)
+    and variance.is_near(100.0, 1e-9)
+}
+
 test "a fit that ignores surprises has a half-life of 0, and keeps its persistence" {
   fading = fit(storm.changes[..150], Model { recurrence: :garch })
   expect fading.parameters.responses[0].alpha == 0.0 and fading.persistence().is_near(0.987, 1e-3)

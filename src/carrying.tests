@@ -1,0 +1,141 @@
+// Carrying a fit through the changes that have come since it was fitted.
+import random
+import ./comparing { Candidates, compare }
+import ./fitting { Fit, fit }
+import ./made_up
+import ./model { Model, Tails }
+import ./problem { Problem }
+import ./recurrence { Recurrence }
+import ./storm
+
+fn best_fit(changes: [F64]) -> Fit { compare(changes[..250], Candidates {}).best() }
+
+// The variance, and then the lower and upper limits and shortfalls.
+fn expect_next(fitted: Fit, expected: [F64]) {
+  next = fitted.forecast(0.01)[0]
+  found = [F64(next.variance), next.lower, next.upper, next.lower_shortfall, next.upper_shortfall]
+  for i, figure in found { expect storm.is_within(figure, expected[i], 0.002) }
+}
+
+fn expect_ten_steps(fitted: Fit, expected: [F64]) {
+  found = fitted.period_limits(0.01, 10)
+  expect storm.is_within(found.lower, expected[0], 0.03)
+  expect storm.is_within(found.upper, expected[1], 0.03)
+  expect storm.is_within(found.lower_shortfall, expected[2], 0.04)
+  expect storm.is_within(found.upper_shortfall, expected[3], 0.04)
+}
+
+test "a carried fit has a variance for each new change, and forecasts from the last" {
+  fitted = best_fit(storm.changes)
+  expect fitted.model == Model { recurrence: :egarch }
+  expect fitted.log_likelihood.is_near(-278.39, 0.005)
+
+  carried = fitted.carried_through(storm.changes[250..260])
+  expect carried.model == fitted.model and carried.parameters == fitted.parameters
+  expect carried.log_likelihood == fitted.log_likelihood and carried.floor == fitted.floor
+  expect carried.variances.size == 260 and carried.variances[..250] == fitted.variances
+  expect storm.is_within(carried.variances[250], 2.187, 0.002)
+  expect storm.is_within(carried.variances[259], 1.754, 0.002)
+  expect_next(carried, [1.508, -2.817, 2.897, -3.233, 3.313])
+  expect_ten_steps(carried, [-10.1, 7.90, -12.5, 8.88])
+}
+
+test "carrying at once, one at a time and in two parts all give the same fit" {
+  fitted = best_fit(storm.changes)
+  carried = fitted.carried_through(storm.changes[250..])
+  var daily = copy fitted
+  for change in storm.changes[250..] { daily = daily.carried_through([change]) }
+  expect daily == carried
+  expect fitted.carried_through(storm.changes[250..270]).carried_through(storm.changes[270..])
+    == carried
+
+  expect carried.variances.size == 300 and storm.is_within(carried.variances[299], 1.913, 0.002)
+  expect_next(carried, [1.640, -2.939, 3.019, -3.373, 3.453])
+  expect carried.half_life() is some(steps) and steps.is_near(19.18, 0.005)
+  expect carried.long_run_variance() is some(variance) and variance.is_near(0.7217, 5e-5)
+}
+
+test "the fit that was carried doesn't change, and no new changes give the same fit" {
+  fitted = best_fit(storm.changes)
+  expect fitted.carried_through(storm.changes[250..]) != fitted
+  expect fitted.variances.size == 250
+  expect_next(fitted, [2.187, -3.400, 3.480, -3.901, 3.981])
+  expect fitted.carried_through([]) == fitted
+}
+
+test "a second lag reaches back to the changes from before a carry" {
+  fitted = fit(storm.changes[..250], Model { recurrence: :garch, lags: 2 })
+  carried = fitted.carried_through([storm.changes[250]])
+  expect_next(carried, [2.121, -3.317, 3.459, -3.810, 3.953])
+  expect_next(carried.carried_through(storm.changes[251..]), [2.118, -3.314, 3.457, -3.808, 3.950])
+}
+
+test "a new crash raises the ceiling, for the next step and for a period's futures" {
+  fitted = fit(storm.changes[..250], Model { recurrence: :gjr })
+  carried = fitted.carried_through(storm.changes[250..265] + [-40.0])
+  expect carried.variances.size == 266 and storm.is_within(carried.variances[265], 1.761, 0.002)
+  expect_next(carried, [298.5, -40.14, 40.25, -45.99, 46.10])
+  expect_ten_steps(carried, [-152.0, 110.0, -191.0, 125.0])
+}
+
+test "through a halt, the recurrence runs on under the floor, and the forecast is raised" {
+  carried = best_fit(storm.halted).carried_through(storm.halted[250..265])
+  expect carried.variances[264] < 1e-10 and carried.forecast(0.01)[0].is_raised
+  expect_next(carried, [0.0625, -0.5816, 0.5816, -0.6663, 0.6663])
+}
+
+test "a new change that isn't finite is refused, with its position among the new ones" {
+  fitted = best_fit(storm.changes).carried_through(storm.changes[250..260])
+  message = "{fitted.carried_through([0.3, -0.2, F64.nan()]).model}" catch problem { "{problem}" }
+  expect message == "the change at position 2 isn't a finite number"
+  expect fitted.carried_through([F64.infinity()]) fails :not_finite(0)
+  expect fitted.carried_through([-90.0, -F64.infinity()]) fails :not_finite(1)
+}
+
+test "a change that takes the variance over the ceiling is refused, whatever follows it" {
+  fitted = best_fit(storm.changes)
+  expect fitted.carried_through([-90.0]) fails :over_ceiling
+
+  // This fit ignores rises, so the second change would only lift the ceiling.
+  expect fitted.carried_through([-90.0, 1e6]) fails :over_ceiling
+  expect fitted.carried_through([1e6, -90.0]) succeeds
+}
+
+test "a variance that overflows or shrinks to 0 is refused" {
+  expect best_fit(storm.changes).carried_through([0.5, -1e200]) fails :out_of_range
+
+  // In the halt, this fit's variance more than halves at each step, so the next move is a vast one.
+  halted = best_fit(storm.halted)
+  expect halted.carried_through(storm.halted[250..295]) succeeds
+  expect halted.carried_through(storm.halted[250..296]) fails :out_of_range
+  expect halted.carried_through(List.filled(1000, 0.0)) fails :out_of_range
+}
+
+type Lags = Int where 1 <= it <= 4
+
+test "any fit is carried as the plain recurrence runs, and alike in parts" (seed: Int, lags: Lags) {
+  var rng = random.new(seed), changes = made_up.series(made_up.gjr, 70, seed)
+  for _ in 0..2 { changes[50 + rng.below(20)] *= F64(100).pow(rng.float()) }
+  model = Model { recurrence: each(Recurrence.all), tails: each(Tails.all), lags }
+  fitted = fit(changes[..50], model) catch _ { return }
+  mean = fitted.parameters.mean
+
+  var history = List.filled_by(50, i => (changes[i] - mean, F64(fitted.variances[i])))
+  var daily = copy fitted
+  for step in 50..70 {
+    history.push((changes[step] - mean, F64(daily.ending.next_variance)))
+    next = made_up.plain_variance(fitted.parameters, history)
+    is_in_range = 0.0 < next < F64.infinity()
+    if not is_in_range or history.all(((surprise, _)) => next > 9.0 * surprise.powi(2)) {
+      problem: Problem = if is_in_range { :over_ceiling } else { :out_of_range }
+      expect daily.carried_through([changes[step]]) fails problem
+      expect fitted.carried_through(changes[50..]) fails problem
+      return
+    }
+
+    daily = daily.carried_through([changes[step]])
+    expect daily == fitted.carried_through(changes[50..=step])
+    expect daily.variances.map(variance => F64(variance)) == history.map(seen => seen.1)
+    expect daily.ending.next_variance.is_near(next, 1e-9 * next)
+  }
+}
