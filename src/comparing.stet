@@ -13,12 +13,12 @@ pub fn Criterion.score(self, fitted: Fit) -> F64 {
 
   claim if self is :aic { identical(result, 2.0 * count - 2.0 * fitted.log_likelihood) }
   claim if self is :bic {
-    identical(result, count * F64(fitted.variances.size).ln() - 2.0 * fitted.log_likelihood)
+    identical(result, count * F64(fitted.fitted_count).ln() - 2.0 * fitted.log_likelihood)
   }
 
   penalty = match self {
     :aic => 2.0
-    :bic => F64(fitted.variances.size).ln()
+    :bic => F64(fitted.fitted_count).ln()
   }
 
   penalty * F64(fitted.model.parameter_count()) - 2.0 * fitted.log_likelihood
@@ -89,7 +89,9 @@ pub fn compare(changes: [F64], candidates: Candidates) -> Comparison fails Probl
   }
 
   claim if succeeds {
-    every ranked in result.ranking { ranked.fit.variances.size == changes.size }
+    every ranked in result.ranking {
+      ranked.fit.variances.size == ranked.fit.fitted_count == changes.size
+    }
   }
 
   claim if succeeds {

@@ -115,3 +115,9 @@ test "an ordinary long-run variance is reported" {
   expect best.half_life() is some(steps) and steps.is_near(19.2, 0.1)
   expect best.long_run_variance() is some(variance) and variance.is_near(0.722, 0.001)
 }
+
+test "carrying a fit doesn't change its score, whose likelihood is of the fitted changes alone" {
+  criterion = each(Criterion.all)
+  Ranked { fit: fitted, score } = compare(storm.changes[..250], Candidates { criterion }).ranking[0]
+  expect criterion.score(fitted.carried_through(storm.changes[250..])) == score
+}

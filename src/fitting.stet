@@ -20,6 +20,7 @@ pub type Fit {
   // The variance at each step, as the recurrence gave it before it saw that step's change.
   pub readonly variances: List<Variance>,
 
+  internal fitted_count: Size,  // The changes that it was fitted to, and not carried through.
   internal ending: Course,
   internal ceiling: Ceiling,
   internal floor: Floor,
@@ -27,7 +28,7 @@ pub type Fit {
 
 pub fn fit(changes: [F64], model: Model) -> Fit fails Problem {
   claim if succeeds {
-    result.model == model and result.variances.size == changes.size
+    result.model == model and result.variances.size == result.fitted_count == changes.size
   }
 
   claim if succeeds { model.allows(result.parameters) }
@@ -83,6 +84,7 @@ pub fn fit(changes: [F64], model: Model) -> Fit fails Problem {
     parameters,
     log_likelihood,
     variances,
+    fitted_count: changes.size,
     ending: course.last(model.lags),
     ceiling,
     floor,
