@@ -1,5 +1,6 @@
 // Carrying a fit through the changes that have come since it was fitted.
 import random
+import ./backtesting { backtest }
 import ./comparing { Candidates, compare }
 import ./fitting { Fit, fit }
 import ./made_up
@@ -7,6 +8,7 @@ import ./model { Model, Tails }
 import ./problem { Problem }
 import ./recurrence { Recurrence }
 import ./storm
+import ./tracking { Plan, Side }
 
 fn best_fit(changes: [F64]) -> Fit { compare(changes[..250], Candidates {}).best() }
 
@@ -137,5 +139,32 @@ test "any fit is carried as the plain recurrence runs, and alike in parts" (seed
     expect daily == fitted.carried_through(changes[50..=step])
     expect daily.variances.map(variance => F64(variance)) == history.map(seen => seen.1)
     expect daily.ending.next_variance.is_near(next, 1e-9 * next)
+  }
+}
+
+test "the default backtest's limit for step 260 is exactly the carried fit's" {
+  period = each(1, 10)
+  own = best_fit(storm.changes).carried_through(storm.changes[250..260]).period_limits(0.01, period)
+  limit = backtest(storm.changes, 0.01, Plan { period }).limits[10 / period]
+  expect limit.step == 260 and limit.value == own.lower and limit.shortfall == own.lower_shortfall
+}
+
+test "on either side and at every lag, a backtest's limits are exactly its carried fit's" {
+  set_time_limit(120s)
+  changes = storm.changes[..250] + [0.5, -20.0, 0.5, 0.5]
+  model = Model { recurrence: :gjr, tails: :student_t, lags: 3 }
+  plan = Plan {
+    candidates: Candidates { models: [model] },
+    side: each(Side.all),
+    period: each(1, 2),
+  }
+
+  fitted = fit(changes[..250], model)
+  for limit in backtest(changes, 0.05, plan).limits {
+    own = fitted.carried_through(changes[250..limit.step]).period_limits(0.05, plan.period)
+    expect (limit.value, limit.shortfall) == match plan.side {
+      :lower => (own.lower, own.lower_shortfall)
+      :upper => (own.upper, own.upper_shortfall)
+    }
   }
 }

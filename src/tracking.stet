@@ -1,10 +1,9 @@
 // Sets the limit for each period of a backtest in turn. Nothing here is ever given a change that
 // comes at or after the first step of the period whose limit it's setting.
-import ./ceiling { Ceiling, allows_just_what_is_under_it, is_under_ceiling }
+import ./ceiling { allows_just_what_is_under_it, is_under_ceiling }
 import ./comparing { Candidates, compare }
 import ./distribution { Excess, TailProbability }
-import ./fitting { Forecast }
-import ./floor { Floor }
+import ./fitting { Fit, Forecast }
 import ./futures { Futures, Period }
 import ./model { Count, Model }
 import ./periods
@@ -13,7 +12,7 @@ import ./plain_backtest {
   names_its_window,
 }
 import ./problem { Problem }
-import ./recurrence { Course, Parameters, Step, Variance }
+import ./recurrence { Step, Variance }
 import ./textbook
 
 // Whether the risk is a large fall or a large rise.
@@ -52,13 +51,9 @@ pub data Limit {
 }
 
 type Tracker {
-  model: Model,
-  parameters: Parameters,
+  fit: Fit,  // It's been carried through the changes since it was fitted.
   critical_value: F64,
   mean_excess: Excess,
-  course: Course,
-  ceiling: Ceiling,
-  floor: Floor,
   failed_refit: Problem? = none,
 }
 
@@ -73,20 +68,15 @@ fn Tracker.new(past: [F64], tail_probability: TailProbability, plan: Plan) -> Tr
 
   comparison = compare(past[plan.window_start(past.size)..], plan.candidates)
   best = comparison.best()
-  critical_value = best.parameters.distribution.critical_value(tail_probability)
   Tracker {
-    model: best.model,
-    parameters: best.parameters,
-    critical_value,
+    fit: best,
+    critical_value: best.parameters.distribution.critical_value(tail_probability),
     mean_excess: best.parameters.distribution.mean_excess(tail_probability),
-    course: best.ending,
-    ceiling: best.ceiling,
-    floor: best.floor,
   }
 }
 
 // Moves on to the step that follows `past`, of which this tracker has seen all but the last change.
-fn Tracker.after(self, past: [F64], tail_probability: TailProbability, plan: Plan) -> Tracker
+fn Tracker.after(take self, past: [F64], tail_probability: TailProbability, plan: Plan) -> Tracker
     fails Problem {
   require past.size > plan.warm_up
 
@@ -106,7 +96,7 @@ fn Tracker.after(self, past: [F64], tail_probability: TailProbability, plan: Pla
   carried = @carried_through(past[past.size - 1])
   proof {
     if choice_after(past[..past.size - 1], plan) returns earlier {
-      carrying_follows(self, carried, earlier, past, tail_probability)
+      carrying_follows(old self, carried, earlier, past, tail_probability)
     }
   }
 
@@ -119,24 +109,25 @@ fn Tracker.after(self, past: [F64], tail_probability: TailProbability, plan: Pla
   }
 }
 
-fn Tracker.carried_through(self, change: F64) -> Tracker? {
-  course = try @parameters.carry_on(@course, change)
-  ceiling = @ceiling.after(change)
-  if not ceiling.allows(course.next_variance) { return none }
-  Tracker { ..copy self, course: course.last(@model.lags), ceiling }
+fn Tracker.carried_through(take self, change: F64) -> Tracker? {
+  @fit = @fit.after(change) catch _ { return none }
+  self
 }
 
 fn Tracker.limit(self, step: Size, tail_probability: TailProbability, plan: Plan) -> Limit {
   claim if plan.period > 1 {
-    is_from_futures(result, @parameters, @course, @ceiling, @floor, tail_probability, plan)
+    is_from_futures(
+      result, @fit.parameters, @fit.ending, @fit.ceiling, @fit.floor, tail_probability, plan,
+    )
   }
 
+  Fit { model, parameters, ending, ceiling, floor, .. } = @fit
   forecast =
-    Forecast.new(@parameters.mean, @course.next_variance, @floor, @critical_value, @mean_excess)
+    Forecast.new(parameters.mean, ending.next_variance, floor, @critical_value, @mean_excess)
   both = if plan.period == 1 {
     forecast.limits()
   } else {
-    futures = Futures.new(@parameters, @course, @ceiling, @floor, plan.period)
+    futures = Futures.new(parameters, ending, ceiling, floor, plan.period)
     periods.estimate(futures, tail_probability)
   }
 
@@ -151,7 +142,7 @@ fn Tracker.limit(self, step: Size, tail_probability: TailProbability, plan: Plan
     shortfall,
     variance: forecast.variance,
     is_raised: forecast.is_raised,
-    model: @model,
+    model,
     failed_refit: @failed_refit,
   }
 }
@@ -220,21 +211,21 @@ spec fn Tracker.follows(
 ) -> Bool {
   first = choice.fit.variances.first() else return false
   seen = past.slice(choice.first_seen, past.size) else return false
-  history = textbook.steps_through(@parameters, first, seen) else return false
-  @model == choice.fit.model
-    and identical(@parameters, choice.fit.parameters)
-    and @parameters.distribution.critical_value(tail_probability) returns _
-    and @parameters.distribution.mean_excess(tail_probability) returns _
-    and identical(@critical_value, @parameters.distribution.critical_value(tail_probability))
-    and identical(@mean_excess, @parameters.distribution.mean_excess(tail_probability))
+  history = textbook.steps_through(@fit.parameters, first, seen) else return false
+  @fit.model == choice.fit.model
+    and identical(@fit.parameters, choice.fit.parameters)
+    and @fit.parameters.distribution.critical_value(tail_probability) returns _
+    and @fit.parameters.distribution.mean_excess(tail_probability) returns _
+    and identical(@critical_value, @fit.parameters.distribution.critical_value(tail_probability))
+    and identical(@mean_excess, @fit.parameters.distribution.mean_excess(tail_probability))
     and @failed_refit == choice.failed_refit
-    and @parameters.responses.size <= @model.lags
-    and textbook.is_enough_of(@course.steps, history, @parameters)
-    and @course.steps.size == min(history.size, @model.lags)
-    and @ceiling.comes_from(@parameters.mean, seen)
-    and identical(@floor, choice.fit.floor)
-    and is_under_ceiling(@floor.variance, @parameters.mean, seen)
-    and choice.usable_variance(past) == @course.next_variance
+    and @fit.parameters.responses.size <= @fit.model.lags
+    and textbook.is_enough_of(@fit.ending.steps, history, @fit.parameters)
+    and @fit.ending.steps.size == min(history.size, @fit.model.lags)
+    and @fit.ceiling.comes_from(@fit.parameters.mean, seen)
+    and identical(@fit.floor, choice.fit.floor)
+    and is_under_ceiling(@fit.floor.variance, @fit.parameters.mean, seen)
+    and choice.usable_variance(past) == @fit.ending.next_variance
 }
 
 // A tracker that has kept pace with the plain backtest sets the same limit.
@@ -254,7 +245,7 @@ proof fn sets_its_limit(
   }
 
   if choice_after(past, plan) returns choice {
-    prove identical(choice.course_after(past), some(tracker.course))
+    prove identical(choice.course_after(past), some(tracker.fit.ending))
     if tracker.limit(past.size, tail_probability, plan) returns limit {
       prove if plan.period == 1 { choice.sets_for_one_step(limit, tail_probability, plan) }
       prove if plan.period > 1 { choice.sets_for_longer(limit, past, tail_probability, plan) }
@@ -280,8 +271,8 @@ proof fn carrying_follows(
 
   seen = past[choice.first_seen..]
   change = past[past.size - 1]
-  parameters = tracker.parameters
-  step = Step { surprise: change - parameters.mean, variance: tracker.course.next_variance }
+  parameters = tracker.fit.parameters
+  step = Step { surprise: change - parameters.mean, variance: tracker.fit.ending.next_variance }
   if textbook.steps_through(parameters, choice.fit.variances[0], seen[..seen.size - 1])
       is some(history) {
     prove identical(
@@ -290,12 +281,17 @@ proof fn carrying_follows(
     )
     textbook.recent_steps_give_the_same(
       parameters,
-      tracker.course.steps + [step],
+      tracker.fit.ending.steps + [step],
       history + [step],
       parameters.responses.size,
     )
     if textbook.next_variance(parameters, history + [step]) is some(variance) {
-      allows_just_what_is_under_it(tracker.ceiling.after(change), parameters.mean, seen, variance)
+      allows_just_what_is_under_it(
+        tracker.fit.ceiling.after(change),
+        parameters.mean,
+        seen,
+        variance,
+      )
     }
   }
 }

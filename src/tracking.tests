@@ -1,8 +1,8 @@
 import random
+import ./ceiling { Ceiling }
 import ./comparing { Criterion, Models }
-import ./fitting { Fit }
 import ./made_up
-import ./recurrence { Recurrence }
+import ./recurrence { Parameters, Recurrence }
 import ./storm
 
 fn plan_for(model: Model) -> Plan {
