@@ -6,6 +6,7 @@ import ./src/estimate { Sample }
 import ./src/fitting { has_the_ceiling_of }
 import ./src/outlook
 import ./src/plain_backtest { choice_after }
+import ./src/plain_carry { refusal_after }
 import ./src/recurrence { Step }
 import ./src/surprises { has_larger_surprises }
 import ./src/textbook
@@ -226,6 +227,126 @@ pub proof fn forecasts_follow_the_recurrence(
     textbook.recent_steps_expect_the_same(
       fitted.parameters, recent, history, next, ahead, fitted.parameters.responses.size,
     )
+  }
+}
+
+// Carrying a fit through some changes at once gives exactly the same as carrying it in parts.
+pub proof fn carrying_in_parts_gives_the_same(fitted: Fit, changes: [F64], count: Size) {
+  require count <= changes.size
+
+  claim if fitted.carried_through(changes[..count]) returns part
+      and part.carried_through(changes[count..]) returns rest {
+    fitted.carried_through(changes) returns whole and identical(whole, rest)
+  }
+
+  // So is a refusal the same, except that a change which isn't finite has its position in its part.
+  spec is_finite = changes.all(change => change.is_finite())
+
+  claim if is_finite and fitted.carried_through(changes[..count]) fails problem {
+    fitted.carried_through(changes) fails problem
+  }
+
+  claim if is_finite
+      and fitted.carried_through(changes[..count]) returns part
+      and part.carried_through(changes[count..]) fails problem {
+    fitted.carried_through(changes) fails problem
+  }
+
+  plain_carry.parts_add_up(fitted, changes, count)
+}
+
+// A fit to the first `count` changes is carried through the rest by its own recurrence, under the
+// ceiling of them all. It's refused just when one leaves it no variance in range and under the
+// ceiling.
+pub proof fn a_carried_fit_follows_its_recurrence(changes: [F64], count: Size, model: Model) {
+  require count <= changes.size
+
+  claim if fit(changes[..count], model) returns fitted
+      and fitted.carried_through(changes[count..]) returns carried {
+    carried.variances.size == changes.size and every i, variance in carried.variances {
+      textbook.variance_after(fitted.parameters, fitted.variances[0], changes[..i]) == variance
+        and is_under_ceiling(variance, fitted.parameters.mean, changes)
+    }
+  }
+
+  claim if fit(changes[..count], model) returns fitted
+      and fitted.carried_through(changes[count..]) succeeds {
+    every end in count + 1..=changes.size { refusal_after(fitted, changes[..end]) is none }
+  }
+
+  claim if fit(changes[..count], model) returns fitted
+      and changes[count..].all(change => change.is_finite())
+      and fitted.carried_through(changes[count..]) fails problem {
+    any end in count + 1..=changes.size { refusal_after(fitted, changes[..end]) == problem }
+  }
+
+  if fit(changes[..count], model) returns fitted {
+    plain_carry.every_step_follows(fitted, changes, count)
+  }
+}
+
+// A carried fit's forecasts are what the recurrence expects after the last new change. They have
+// the floor of the changes that were fitted, and the first has the ceiling of them all.
+pub proof fn carried_forecasts_follow_the_recurrence(
+  changes: [F64],
+  count: Size,
+  model: Model,
+  tail_probability: TailProbability,
+  horizon: Size,
+  ahead: Size,
+) {
+  require count <= changes.size, ahead < horizon
+
+  claim if fit(changes[..count], model) returns fitted
+      and fitted.carried_through(changes[count..]) returns carried
+      and carried.forecast(tail_probability, horizon) returns forecasts {
+    textbook.steps_through(fitted.parameters, fitted.variances[0], changes) is some(history)
+      and textbook.next_variance(fitted.parameters, history) is some(next)
+      and textbook.expected_variance(fitted.parameters, history, next, ahead) is some(own)
+      and Sample.new(changes[..count]).floor
+        .reports(own, forecasts[ahead].variance, forecasts[ahead].is_raised)
+  }
+
+  claim if fit(changes[..count], model) returns fitted
+      and fitted.carried_through(changes[count..]) returns carried
+      and carried.forecast(tail_probability, horizon) returns forecasts {
+    is_under_ceiling(forecasts[0].variance, fitted.parameters.mean, changes)
+  }
+
+  if fit(changes[..count], model) returns fitted {
+    plain_carry.every_step_follows(fitted, changes, count)
+    if textbook.steps_through(fitted.parameters, fitted.variances[0], changes) is some(history)
+        and textbook.next_variance(fitted.parameters, history) is some(next) {
+      recent = history[max(history.size - model.lags, 0)..]
+      textbook.recent_steps_expect_the_same(
+        fitted.parameters, recent, history, next, ahead, fitted.parameters.responses.size,
+      )
+    }
+  }
+}
+
+// A carried fit reports its long-run variance just when that's from the floor of the changes that
+// were fitted to the ceiling of them all.
+pub proof fn no_carried_long_run_variance_is_beyond_the_series(
+  changes: [F64],
+  count: Size,
+  model: Model,
+) {
+  require count <= changes.size
+
+  claim if fit(changes[..count], model) returns fitted
+      and fitted.carried_through(changes[count..]) returns carried
+      and outlook.long_run_variance(fitted.parameters) is some(variance) {
+    (carried.long_run_variance() == variance)
+      == (variance.sqrt() >= Sample.new(changes[..count]).floor.variance.sqrt()
+        and is_under_ceiling(variance, fitted.parameters.mean, changes))
+  }
+
+  if fit(changes[..count], model) returns fitted
+      and fitted.carried_through(changes[count..]) returns carried
+      and outlook.long_run_variance(fitted.parameters) is some(variance) {
+    plain_carry.every_step_follows(fitted, changes, count)
+    has_the_ceiling_of(changes, carried, variance)
   }
 }
 

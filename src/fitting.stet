@@ -8,6 +8,7 @@ import ./likelihood
 import ./model { Model }
 import ./outlook { ignores_surprises, shocks_fade }
 import ./periods { PeriodLimits, check_tail }
+import ./plain_carry { after_each, is_same_fit }
 import ./problem { Problem, check_finite }
 import ./recurrence { Course, ExpectedVariance, Parameters, Variance }
 import ./textbook
@@ -140,9 +141,32 @@ spec fn goes_over_ceiling(changes: [F64], model: Model) -> Bool {
 // This fit, with its recurrence run on through the changes that have come since, oldest first.
 // Nothing is refitted, so it fails if one sends the variance out of range or over the ceiling.
 pub fn Fit.carried_through(self, changes: [F64]) -> Fit fails Problem {
+  claim if succeeds {
+    is_same_fit(result, self) and result.variances.size == @variances.size + changes.size
+  }
+
+  claim if changes.is_empty() { succeeds and identical(result, self) }
+  claim if changes.find_where(change => not change.is_finite()) is some(at) {
+    fails :not_finite(at)
+  }
+
+  claim if succeeds {
+    after_each(self, changes) returns plain and identical(result, plain)
+  }
+
+  claim if fails problem and changes.all(change => change.is_finite()) {
+    after_each(self, changes) fails problem
+  }
+
   check_finite(changes)
   var carried = copy self
-  for change in changes { carried = carried.after(change) }
+  for at, change in changes {
+    invariant after_each(self, changes[..at]) returns plain and identical(carried, plain)
+    invariant is_same_fit(carried, self) and carried.variances.size == @variances.size + at
+
+    carried = carried.after(change)
+  }
+
   carried
 }
 

@@ -1,6 +1,5 @@
 // Sets the limit for each period of a backtest in turn. Nothing here is ever given a change that
 // comes at or after the first step of the period whose limit it's setting.
-import ./ceiling { allows_just_what_is_under_it, is_under_ceiling }
 import ./comparing { Candidates, compare }
 import ./distribution { Excess, TailProbability }
 import ./fitting { Fit, Forecast }
@@ -11,9 +10,9 @@ import ./plain_backtest {
   Choice, choice_after, fresh_choice, is_from_futures, is_limit_after, is_limit_under_ceiling,
   names_its_window,
 }
+import ./plain_carry { has_seen, is_same_fit, one_step_follows }
 import ./problem { Problem }
-import ./recurrence { Step, Variance }
-import ./textbook
+import ./recurrence { Variance }
 
 // Whether the risk is a large fall or a large rise.
 pub type Side = lower | upper
@@ -209,22 +208,15 @@ spec fn Tracker.follows(
   past: [F64],
   tail_probability: TailProbability,
 ) -> Bool {
-  first = choice.fit.variances.first() else return false
   seen = past.slice(choice.first_seen, past.size) else return false
-  history = textbook.steps_through(@fit.parameters, first, seen) else return false
-  @fit.model == choice.fit.model
-    and identical(@fit.parameters, choice.fit.parameters)
-    and @fit.parameters.distribution.critical_value(tail_probability) returns _
-    and @fit.parameters.distribution.mean_excess(tail_probability) returns _
-    and identical(@critical_value, @fit.parameters.distribution.critical_value(tail_probability))
-    and identical(@mean_excess, @fit.parameters.distribution.mean_excess(tail_probability))
+  distribution = @fit.parameters.distribution
+  is_same_fit(@fit, choice.fit)
+    and has_seen(@fit, seen)
+    and distribution.critical_value(tail_probability) returns _
+    and distribution.mean_excess(tail_probability) returns _
+    and identical(@critical_value, distribution.critical_value(tail_probability))
+    and identical(@mean_excess, distribution.mean_excess(tail_probability))
     and @failed_refit == choice.failed_refit
-    and @fit.parameters.responses.size <= @fit.model.lags
-    and textbook.is_enough_of(@fit.ending.steps, history, @fit.parameters)
-    and @fit.ending.steps.size == min(history.size, @fit.model.lags)
-    and @fit.ceiling.comes_from(@fit.parameters.mean, seen)
-    and identical(@fit.floor, choice.fit.floor)
-    and is_under_ceiling(@fit.floor.variance, @fit.parameters.mean, seen)
     and choice.usable_variance(past) == @fit.ending.next_variance
 }
 
@@ -254,7 +246,7 @@ proof fn sets_its_limit(
   }
 }
 
-// A tracker keeps only its last few steps and its greatest distance, and they're enough.
+// A tracker can be carried through a change just when the plain backtest's fit can go on.
 proof fn carrying_follows(
   tracker: Tracker,
   carried: Tracker?,
@@ -270,28 +262,6 @@ proof fn carrying_follows(
   claim if carried is some(next) { next.follows(choice, past, tail_probability) }
 
   seen = past[choice.first_seen..]
-  change = past[past.size - 1]
-  parameters = tracker.fit.parameters
-  step = Step { surprise: change - parameters.mean, variance: tracker.fit.ending.next_variance }
-  if textbook.steps_through(parameters, choice.fit.variances[0], seen[..seen.size - 1])
-      is some(history) {
-    prove identical(
-      textbook.steps_through(parameters, choice.fit.variances[0], seen),
-      some(history + [step]),
-    )
-    textbook.recent_steps_give_the_same(
-      parameters,
-      tracker.fit.ending.steps + [step],
-      history + [step],
-      parameters.responses.size,
-    )
-    if textbook.next_variance(parameters, history + [step]) is some(variance) {
-      allows_just_what_is_under_it(
-        tracker.fit.ceiling.after(change),
-        parameters.mean,
-        seen,
-        variance,
-      )
-    }
-  }
+  prove identical(tracker.fit.variances[0], choice.fit.variances[0])
+  one_step_follows(tracker.fit, seen)
 }
