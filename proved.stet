@@ -74,7 +74,55 @@ pub proof fn a_refit_sets_the_fits_own_limit(
 
     prove plain_backtest.fresh_choice(past, plan) returns fresh and identical(choice, fresh)
     prove choice_after(past, plan) returns chosen and identical(choice, chosen)
-    plain_backtest.is_the_fits_own(choice, past, tested.limits[position], tail_probability, plan)
+    plain_backtest.is_the_fits_own(
+      choice,
+      choice.fit,
+      past,
+      tested.limits[position],
+      tail_probability,
+      plan,
+    )
+  }
+}
+
+// The fit that a backtest is using for a period can be carried through the changes since it was
+// fitted, and the period's limit and shortfall are exactly those that it then gives.
+pub proof fn each_limit_is_the_carried_fits(
+  changes: [F64],
+  position: Size,
+  tail_probability: TailProbability,
+  plan: Plan,
+) {
+  spec step = plan.warm_up + position * plan.period
+
+  require step + plan.period <= changes.size
+
+  claim if backtest(changes, tail_probability, plan) succeeds
+      and choice_after(changes[..step], plan) returns choice {
+    0 <= choice.first_carried() <= step
+      and choice.fit.carried_through(changes[choice.first_carried()..step]) succeeds
+  }
+
+  claim if backtest(changes, tail_probability, plan) returns tested
+      and choice_after(changes[..step], plan) returns choice
+      and choice.fit.carried_through(changes[choice.first_carried()..step]) returns carried
+      and carried.period_limits(tail_probability, plan.period) returns own {
+    plain_backtest.is_side_of(own, tested.limits[position], plan)
+  }
+
+  past = changes[..step]
+  if backtest(changes, tail_probability, plan) returns tested
+      and choice_after(past, plan) returns choice {
+    prove position < tested.limits.size and tested.limits[position].step == step
+    prove choice.has_lasted(past)
+    seen = past[choice.first_seen..]
+    count = choice.first_carried() - choice.first_seen
+    prove identical(seen[count..], changes[choice.first_carried()..step])
+    plain_carry.every_step_follows(choice.fit, seen, count)
+    if choice.fit.carried_through(seen[count..]) returns carried {
+      limit = tested.limits[position]
+      plain_backtest.is_the_fits_own(choice, carried, past, limit, tail_probability, plan)
+    }
   }
 }
 

@@ -2,11 +2,12 @@
 // function is given only `past`, the changes before the limit's step, so none can look ahead.
 import ./ceiling { Ceiling, is_under_ceiling }
 import ./comparing { compare }
-import ./distribution { TailProbability }
+import ./distribution { Excess, TailProbability }
 import ./fitting { Fit }
 import ./floor { Floor }
 import ./futures { Futures }
 import ./periods { PeriodLimits }
+import ./plain_carry { has_seen, is_same_fit, refusal_after }
 import ./problem { Problem }
 import ./recurrence { Course, Parameters, Variance }
 import ./textbook
@@ -33,6 +34,18 @@ pub spec fn Choice.usable_variance(self, past: [F64]) -> Variance? {
   seen = try past.slice(@first_seen, past.size)
   variance = try textbook.variance_after(@fit.parameters, try @fit.variances.first(), seen)
   if is_under_ceiling(variance, @fit.parameters.mean, seen) { variance } else { none }
+}
+
+// The position of the first change that came after the fit's window.
+pub spec fn Choice.first_carried(self) -> Int { @first_seen + @fit.fitted_count }
+
+// The fit is to a window of `past`, and has had a usable variance at each step since.
+pub spec fn Choice.has_lasted(self, past: [F64]) -> Bool {
+  0 <= @first_seen <= @first_carried() <= past.size
+    and has_seen(@fit, past[@first_seen..@first_carried()])
+    and every end in @first_carried() + 1..=past.size {
+      refusal_after(@fit, past[@first_seen..end]) is none
+    }
 }
 
 // A fit is kept until a refit is due, or until it has no usable variance. It's also kept if the
@@ -63,7 +76,9 @@ pub spec fn is_limit_after(
   tail_probability: TailProbability,
   plan: Plan,
 ) -> Bool {
-  choice_after(past, plan) returns choice and choice.sets(limit, past, tail_probability, plan)
+  choice_after(past, plan) returns choice
+    and choice.has_lasted(past)
+    and choice.sets(limit, past, tail_probability, plan)
 }
 
 pub spec fn Choice.sets(
@@ -168,25 +183,26 @@ pub spec fn is_limit_under_floor(past: [F64], limit: Limit, plan: Plan) -> Bool 
     and limit.variance.sqrt() < choice.fit.floor.variance.sqrt()
 }
 
-// Straight after a refit, a limit has the figures that the fit gives by itself.
+// A limit has the figures of the fit that's in use, once that's been carried through `past`.
 pub proof fn is_the_fits_own(
   choice: Choice,
+  carried: Fit,
   past: [F64],
   limit: Limit,
   tail_probability: TailProbability,
   plan: Plan,
 ) {
   require 0 <= choice.first_seen <= past.size <= Size.max_items()
-  require choice.fit.follows_its_recurrence(past[choice.first_seen..])
-  require choice.fit.stays_under_ceiling(past[choice.first_seen..])
+  require is_same_fit(carried, choice.fit), has_seen(carried, past[choice.first_seen..])
   require choice.sets(limit, past, tail_probability, plan)
 
-  claim if choice.fit.period_limits(tail_probability, plan.period) returns own {
+  claim if carried.period_limits(tail_probability, plan.period) returns own {
     is_side_of(own, limit, plan)
   }
 
-  fitted = choice.fit
-  if fitted.period_limits(tail_probability, plan.period) returns own {
+  prove identical(carried.variances[0], choice.fit.variances[0])
+
+  if carried.period_limits(tail_probability, plan.period) returns own {
     prove if plan.period > 1 { is_side_of(own, limit, plan) }
   }
 }
@@ -210,6 +226,15 @@ pub proof fn has_no_shortfall_inside(
   if choice_after(past, plan) returns choice
       and plan.period == 1
       and choice.fit.parameters.distribution.mean_excess(tail_probability) returns deviations {
-    prove deviations * limit.variance.sqrt() >= 0.0
+    prove choice.sets_for_one_step(limit, tail_probability, plan)
+    stays_outside(limit.value, deviations, limit.variance)
   }
+}
+
+proof fn stays_outside(value: F64, deviations: Excess, variance: Variance) {
+  spec excess = deviations * variance.sqrt()
+
+  claim not (value - excess > value or value + excess < value)
+
+  prove excess >= 0.0
 }

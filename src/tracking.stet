@@ -212,6 +212,7 @@ spec fn Tracker.follows(
   distribution = @fit.parameters.distribution
   is_same_fit(@fit, choice.fit)
     and has_seen(@fit, seen)
+    and choice.has_lasted(past)
     and distribution.critical_value(tail_probability) returns _
     and distribution.mean_excess(tail_probability) returns _
     and identical(@critical_value, distribution.critical_value(tail_probability))
