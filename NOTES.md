@@ -3,7 +3,8 @@
 ## Open questions
 - The ticket on carrying a fit doesn't say what happens if a new change sends the variance over the
   ceiling or out of a float's range. Rules 1, 6 and 8 forbid an answer, and nothing is to be refitted,
-  so the carry is refused with `:over_ceiling` or `:out_of_range`. A backtest refits at just those steps.
+  so the carry is refused with `:over_ceiling` or `:out_of_range`. Those are just the steps where a
+  backtest is forced to refit.
 
 ## Rules that must always hold
 1. Every fitted and forecast variance is positive.

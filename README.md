@@ -33,7 +33,7 @@ demo/main.stet is a whole program that prints a report:
 | Call | What it returns |
 |-|-|
 | `analyze(changes, tail_probability, horizon = 10, plan)` | A `Report`: `comparison`, `variances`, `forecasts`, `period_limits`, `half_life`, `long_run_variance` and `backtest` |
-| `fit(changes, model)` | A `Fit`: `parameters`, `log_likelihood`, `variances`, `forecast(tail_probability, horizon = 1)`, `period_limits(tail_probability, period)`, `persistence()`, `half_life()` and `long_run_variance()` |
+| `fit(changes, model)` | A `Fit`: `parameters`, `log_likelihood`, `variances`, `forecast(tail_probability, horizon = 1)`, `period_limits(tail_probability, period)`, `persistence()`, `half_life()`, `long_run_variance()` and `carried_through(new_changes)` |
 | `compare(changes, candidates)` | A `Comparison`: `best()`, the `ranking`, and the `unfitted` models with their problems |
 | `backtest(changes, tail_probability, plan)` | A `Backtest`: `limits`, `breaches`, `breach_count`, `expected_breach_count`, `checks` and `depth` |
 
@@ -54,6 +54,37 @@ fn look_closer(changes: [F64]) {
   for breach in spells.backtest(changes, 0.05, plan).breaches { Console.print("{breach}") }
 }
 ```
+
+## Each evening
+`carried_through` takes the changes that have come since a fit's last one, oldest first, and returns a new fit whose recurrence has run on through them. This routine sets exactly the default backtest's limits:
+
+```stet
+import risk/spells { Fit }
+
+fn refit(changes: [F64]) -> Fit { spells.compare(changes.last_items(1000)).best() }
+
+// `changes` ends with today's, and `yesterdays` has seen the rest.
+fn this_evening(yesterdays: Fit, changes: [F64]) -> Fit {
+  // If today's change is too wild for the model, refit at once.
+  carried = yesterdays.carried_through(changes.last_items(1)) catch _ { return refit(changes) }
+  if (changes.size - 250) % 50 != 0 { return carried }
+
+  // If a regular refit fails, the earlier fit goes on.
+  refit(changes) catch _ { carried }
+}
+
+// Start from `refit` of the first 250 changes, and call this after each later one.
+fn set_tomorrows_limit(edit fitted: Fit, changes: [F64]) {
+  fitted = this_evening(fitted, changes)
+  Console.print("Tomorrow's lower limit is {fitted.forecast(0.01)[0].lower}")
+}
+```
+
+- Nothing is refitted. The model, parameters, log-likelihood, AIC, BIC and floor stay as they were, and the fit that you started from doesn't change.
+- Each new change adds to `variances` the one that the recurrence gave before it saw that change. Forecasts and a period's figures are for the steps after the last.
+- Carrying through some changes at once gives exactly the same as carrying in parts. So a program that starts afresh each evening can repeat its latest refit, and carry that through all the changes since.
+- A new change that isn't finite is refused with `:not_finite`, and its position among the new ones.
+- If any new change sends the next variance over the ceiling or out of a float's range, the carry is refused with `:over_ceiling` or `:out_of_range`. That can happen after a crash, or when a halt ends. Those are just the steps where a backtest is forced to refit.
 
 ## Models
 Here h is a step's variance and h′ is the next step's. The surprise e is the change less a fitted mean, and z is e / √h.
@@ -78,9 +109,10 @@ A fit whose every α and γ is 0 ignores surprises, so its half-life is 0, as a 
 Two kinds of forecast are approximate. Limits beyond the next step treat the expected variance as certain, so rare ones are a little too narrow. EGARCH's variances beyond the next step, and in the long run, treat h as lognormal.
 
 ## The ceiling
-Take the greatest distance from a model's fitted mean of any change that it has seen: those that it was fitted to and, in a backtest, those that it has been carried through since. The square root of a fitted variance, of the next step's variance or of a backtest limit's variance is at most three times that distance.
+Take the greatest distance from a model's fitted mean of any change that it has seen: those that it was fitted to, and those that it has been carried through since, by you or by a backtest. The square root of a fitted variance, of the next step's variance or of a backtest limit's variance is at most three times that distance.
 
 - A fit that goes over the ceiling fails with `:over_ceiling`. Its variances aren't trimmed to fit.
+- So does a carry, if the next variance is over the ceiling after any of its changes.
 - A comparison lists such a model as unfitted, and ranks the rest.
 - If a change takes a backtest's model over the ceiling, the model is chosen and fitted again at once. If that fails, so does the backtest.
 - Forecasts beyond the next step have no ceiling. A period's futures do, as described below.
@@ -91,7 +123,7 @@ While a series stands still, as in a trading halt, a model's variance can shrink
 - If a forecast, at any step ahead, or a backtest limit would have a standard deviation under the floor, its variance is the floor's square instead, and its limits and shortfalls follow from that. Each `Forecast` and `Limit` says so in `is_raised`.
 - Breaches and checks go by the limits as they're reported.
 - The floor doesn't feed back. The recurrence runs on from its own variances, and the floor causes no refit or refusal. It doesn't alter parameters, fitted variances, likelihoods or rankings.
-- In a backtest, the floor comes from the window of the fit in use. If a refit fails, the earlier fit keeps its floor.
+- A carried fit keeps its floor. In a backtest, the floor comes from the window of the fit in use. If a refit fails, the earlier fit keeps its floor.
 - If a series seldom moves, the floor can be above its ordinary standard deviation. Then even a constant variance's limits are raised, and it has no long-run variance.
 
 ## Shortfalls and periods
@@ -136,7 +168,7 @@ The default backtest takes about a second for each 1,000 changes, on one core. O
 - A series that's nearly all rounding around 0 is taken at face value. If more than about 95% of its changes are like that, the rounding is taken for its variation and sets its floor, and the rest are taken for wild changes.
 
 ## What's proved
-These are about the calls that return, so they don't rule out a panic. The claims compare the code with the formulas in src/textbook.stet, rounding included, and with a slow backtest in src/plain_backtest.stet. proved.stet has the laws that span several calls.
+These are about the calls that return, so they don't rule out a panic. The claims compare the code with the formulas in src/textbook.stet, rounding included, with a plain carry in src/plain_carry.stet, and with a slow backtest in src/plain_backtest.stet. proved.stet has the laws that span several calls.
 
 **Fits**
 - A fit has one variance for each change. After the first, each is what the fitted recurrence gives from the first variance and the changes before its step. The log-likelihood is that of those variances.
@@ -148,6 +180,12 @@ These are about the calls that return, so they don't rule out a panic. The claim
 - A fit whose every α and γ is 0 has a half-life of 0. Any other has a half-life just when its persistence is less than 1.
 - A series that's too short, has a NaN or an infinity, or never varies is refused with that reason. No other series is refused for the first two.
 
+**Carried fits**
+- A carry leaves the model, parameters, log-likelihood, floor and earlier variances as they were, and adds one variance for each new change. With no new changes, it gives the same fit.
+- Each variance is what the recurrence gives from the first variance and the changes before its step, old and new. Each forecast variance is what it expects after the last new change, raised just when that's under the floor of the changes that were fitted. The long-run variance goes by that floor, and by the ceiling of all the changes.
+- Carrying at once and carrying in parts give exactly the same fit. If the changes are finite, they also give the same refusal.
+- The first new change that isn't finite is refused, with its position. Otherwise a carry is refused just when one of its changes sends the variance out of range or over the ceiling.
+
 **Comparisons**
 - Each candidate is either ranked with its own fit, or listed as unfitted with its own problem. A comparison fails only if none can be fitted.
 - Each score is the AIC or BIC that was asked for. The whole ranking is in order, ties keep the order they were given in, and `best()` is the first.
@@ -155,7 +193,8 @@ These are about the calls that return, so they don't rule out a panic. The claim
 **Backtests**
 - Each limit and shortfall depends only on changes before its period. Two series that agree before a period get the same limit and shortfall for it, from the same model, and it's raised in both or in neither.
 - Every whole period after the warm-up gets a limit, on the plan's side, and no change counts in two periods. Its model was the best of the plan's candidates, by the plan's criterion, on the plan's window. Its variance is that fit's recurrence, run on from the start of the window. Just when that's under that fit's floor, it's the floor's square instead, and is marked as raised.
-- For a period over 1, the limit and shortfall are the code's estimate from that fit, carried to the period's first step, with that step's ceiling and floor. Straight after a refit that succeeds, they're exactly the fit's own, for any period.
+- For a period over 1, the limit and shortfall are the code's estimate from that fit, carried to the period's first step, with that step's ceiling and floor.
+- For any period, the fit that's in use can be carried through the changes since its window, and the limit and shortfall are exactly those that it then gives. Straight after a refit that succeeds, they're the fit's own.
 - A refit comes just when one is due, or when the variance goes out of range or over the ceiling. If it fails, the earlier fit is kept and the limit says why, unless that fit can't go on either. Only then, or if the first fit fails, does a backtest of enough finite changes fail, unless its tail probability is too small for its period. Its problem then gives the first step that has no fit to use, that step's window, and the problem that a comparison on that window gives.
 - The listed breaches are exactly the periods whose totals went past their limits. The breach count is the number listed, and `checks` and the depth are worked out from that list.
 
@@ -167,7 +206,7 @@ Every fitted and forecast variance is positive and finite. A forecast that shrin
 
 A shortfall is never inside its limit. The distance between them is checked not to be negative, and the call would panic if it were. It's proved that no forecast, period or backtest limit gets past this check.
 
-No fitted variance, next-step forecast or backtest limit is over the ceiling. It's proved that none gets past this check, raised or not, that a fit fails with `:over_ceiling` only if the parameters that the search found do go over it, and that a limit's ceiling comes from just the changes between the start of its model's window and its step. The floor can't be over the ceiling, since it's at most half of the changes' range, but that isn't proved, so each fit checks it and would panic.
+No fitted or carried variance, next-step forecast or backtest limit is over the ceiling. It's proved that none gets past this check, raised or not, that a fit fails with `:over_ceiling` only if the parameters that the search found do go over it, and that a limit's ceiling comes from just the changes between the start of its model's window and its step. The floor can't be over the ceiling, since it's at most half of the changes' range, but that isn't proved, so each fit checks it and would panic.
 
 ## What's only tested
 The tests compare these with an independent fit, with series whose parameters are known, with simulated futures, with plain definitions and with published tables.
@@ -178,4 +217,5 @@ The tests compare these with an independent fit, with series whose parameters ar
 - A distribution's critical values, its mean excesses, its E|z| and its density's constant. The proofs above use the code's own, and take `exp` and `ln` as they come.
 - The length of a half-life where a fit responds to surprises, and EGARCH's long-run variance.
 - The p-values in `checks`, and the verdicts on them.
+- That the evening's routine above sets the default backtest's limits.
 - The defaults, the list that `all_models` gives, and a problem's printed text.

@@ -113,3 +113,28 @@ test "at the ends of a float's range, a period's figures are finite and in order
   expect lower_shortfall < lower < 0.0 < upper < upper_shortfall
   expect lower_shortfall.is_finite() and upper_shortfall.is_finite()
 }
+
+// This is the README's routine.
+fn refit(changes: [F64]) -> Fit { compare(changes.last_items(1000)).best() }
+
+// `changes` ends with today's, and `yesterdays` has seen the rest.
+fn this_evening(yesterdays: Fit, changes: [F64]) -> Fit {
+  // If today's change is too wild for the model, refit at once.
+  carried = yesterdays.carried_through(changes.last_items(1)) catch _ { return refit(changes) }
+  if (changes.size - 250) % 50 != 0 { return carried }
+
+  // If a regular refit fails, the earlier fit goes on.
+  refit(changes) catch _ { carried }
+}
+
+test "the evening's routine sets the default backtest's limits, through a crash or a halt" {
+  set_time_limit(120s)
+  crashed = storm.changes[..255] + [-90.0] + storm.changes[256..]
+  changes = each(storm.changes[..], crashed[..], storm.halted[..]) + storm.changes[..3]
+  var fitted = refit(changes[..250])
+  for limit in backtest(changes, 0.01).limits {
+    if limit.step > 250 { fitted = this_evening(fitted, changes[..limit.step]) }
+    next = fitted.forecast(0.01)[0]
+    expect next.lower == limit.value and next.lower_shortfall == limit.shortfall
+  }
+}
