@@ -65,7 +65,6 @@ pub proof fn a_refit_sets_the_fits_own_limit(
       and compare(changes[first..step], plan.candidates) returns compared {
     past = changes[..step]
     prove position < tested.limits.size and tested.limits[position].step == step
-    prove identical(past[first..], changes[first..step])
     choice = plain_backtest.Choice {
       fit: compared.ranking[0].fit,
       first_seen: first,
@@ -117,7 +116,6 @@ pub proof fn each_limit_is_the_carried_fits(
     prove choice.has_lasted(past)
     seen = past[choice.first_seen..]
     count = choice.first_carried() - choice.first_seen
-    prove identical(seen[count..], changes[choice.first_carried()..step])
     plain_carry.every_step_follows(choice.fit, seen, count)
     if choice.fit.carried_through(seen[count..]) returns carried {
       limit = tested.limits[position]

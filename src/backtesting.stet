@@ -99,6 +99,8 @@ pub fn backtest(changes: [F64], tail_probability: TailProbability, plan: Plan) -
   var breaches = List<Breach>(), breached = List<Bool>()
   for at, limit in limits {
     invariant breached.size == at
+
+    // The breaches so far are those of the limits so far.
     invariant identical(breaches, breaches_of(changes, limits[..at], plan))
     invariant every breach in breaches { breach.step < plan.warm_up + at * plan.period }
     invariant every i in 0..at {

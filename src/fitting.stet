@@ -162,7 +162,6 @@ pub fn Fit.carried_through(self, changes: [F64]) -> Fit fails Problem {
   var carried = copy self
   for at, change in changes {
     invariant after_each(self, changes[..at]) returns plain and identical(carried, plain)
-    invariant is_same_fit(carried, self) and carried.variances.size == @variances.size + at
 
     carried = carried.after(change)
   }

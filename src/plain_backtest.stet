@@ -226,7 +226,6 @@ pub proof fn has_no_shortfall_inside(
   if choice_after(past, plan) returns choice
       and plan.period == 1
       and choice.fit.parameters.distribution.mean_excess(tail_probability) returns deviations {
-    prove choice.sets_for_one_step(limit, tail_probability, plan)
     stays_outside(limit.value, deviations, limit.variance)
   }
 }

@@ -108,7 +108,9 @@ proof fn sum_never_falls(a: F64, larger_a: F64, b: F64, larger_b: F64) {
 
   claim not (larger_a + larger_b < a + b)
 
-  // One part grows, and then the other.
+  // One part grows.
   prove not (larger_a + b < a + b)
+
+  // Then the other does.
   prove not (larger_a + larger_b < larger_a + b)
 }

@@ -262,7 +262,5 @@ proof fn carrying_follows(
   claim (carried is none) == (choice.usable_variance(past) is none)
   claim if carried is some(next) { next.follows(choice, past, tail_probability) }
 
-  seen = past[choice.first_seen..]
-  prove identical(tracker.fit.variances[0], choice.fit.variances[0])
-  one_step_follows(tracker.fit, seen)
+  one_step_follows(tracker.fit, past[choice.first_seen..])
 }
