@@ -168,34 +168,38 @@ The default backtest takes about a second for each 1,000 changes, on one core. O
 - A series that's nearly all rounding around 0 is taken at face value. If more than about 95% of its changes are like that, the rounding is taken for its variation and sets its floor, and the rest are taken for wild changes.
 
 ## What's proved
-These are about the calls that return, so they don't rule out a panic. The claims compare the code with the formulas in src/textbook.stet, rounding included, with a plain carry in src/plain_carry.stet, and with a slow backtest in src/plain_backtest.stet. proved.stet has the laws that span several calls.
+These rules are about the calls that return, so they don't rule out a panic. They say what a fit does with its parameters, and not that those suit your series. The last section lists what's only tested. The claims compare the code with the formulas in src/textbook.stet, rounding included, with a plain carry in src/plain_carry.stet, and with a slow backtest in src/plain_backtest.stet. proved.stet has the laws that span several calls.
 
 **Fits**
 - A fit has one variance for each change. After the first, each is what the fitted recurrence gives from the first variance and the changes before its step. The log-likelihood is that of those variances.
 - Beta is from 0 to 1, and the degrees of freedom are from 2.05 to 500. At every lag, neither a rise nor a fall has a negative weight.
 - A larger surprise in the same direction never gives a smaller next variance, at any lag. For EGARCH this is proved of ln h′, and the last step, from there to h′, is only tested.
-- Each forecast variance is what the recurrence expects after the whole series, with the approximation for EGARCH that's described above. Just when that's under the floor, it's the floor's square instead, and is marked as raised. Its limits are the tail's critical number of standard deviations on each side of the mean, and its shortfalls are the tail's mean excess further out.
-- For a period of 1, a fit's four figures are exactly its next forecast's. A period is refused just when it's over 1 and the tail probability is under 0.001.
-- The persistence follows its formula. If it's 1 or more, no long-run variance is reported. If it's less, one is reported just when an F64 can hold it and its square root lies from the floor to the ceiling. Except in EGARCH, it's ω / (1 − persistence).
-- A fit whose every α and γ is 0 has a half-life of 0. Any other has a half-life just when its persistence is less than 1.
-- A series that's too short, has a NaN or an infinity, or never varies is refused with that reason. No other series is refused for the first two.
+- Each forecast variance is what the recurrence expects after the whole series, with the approximation for EGARCH that's described above. It's raised to the floor, and marked as raised, exactly when it would be under it.
+- A forecast's limits and shortfalls follow from the fitted mean, the fitted tails and the variance that's reported.
+- For a period of 1, a fit's four figures are exactly its next forecast's. A period is refused exactly when it's over 1 and the tail probability is under 0.001.
+- The persistence follows its formula. If it's 1 or more, no long-run variance is reported. One that's reported has its square root from the floor to the ceiling.
+- If the persistence is under 1, the long-run variance is ω / (1 − persistence), and it's withheld only if it's outside those bounds or too large or small for an F64. This rule leaves out EGARCH.
+- A fit whose every α and γ is 0 has a half-life of 0. Any other has a half-life exactly when its persistence is less than 1.
+- A series that's too short, has a NaN or an infinity, or never varies is refused with that reason. No series is wrongly called too short or not finite.
 
 **Carried fits**
 - A carry leaves the model, parameters, log-likelihood, floor and earlier variances as they were, and adds one variance for each new change. With no new changes, it gives the same fit.
-- Each variance is what the recurrence gives from the first variance and the changes before its step, old and new. Each forecast variance is what it expects after the last new change, raised just when that's under the floor of the changes that were fitted. The long-run variance goes by that floor, and by the ceiling of all the changes.
+- Its variances, forecasts and long-run variance keep the rules above, over the old changes and the new together. The floor comes from the changes that were fitted, and the ceiling from them all.
 - Carrying at once and carrying in parts give exactly the same fit. If the changes are finite, they also give the same refusal.
-- The first new change that isn't finite is refused, with its position. Otherwise a carry is refused just when one of its changes sends the variance out of range or over the ceiling.
+- The first new change that isn't finite is refused, with its position. Otherwise a carry is refused exactly when one of its changes sends the variance out of range or over the ceiling.
 
 **Comparisons**
 - Each candidate is either ranked with its own fit, or listed as unfitted with its own problem. A comparison fails only if none can be fitted.
 - Each score is the AIC or BIC that was asked for. The whole ranking is in order, ties keep the order they were given in, and `best()` is the first.
 
 **Backtests**
-- Each limit and shortfall depends only on changes before its period. Two series that agree before a period get the same limit and shortfall for it, from the same model, and it's raised in both or in neither.
-- Every whole period after the warm-up gets a limit, on the plan's side, and no change counts in two periods. Its model was the best of the plan's candidates, by the plan's criterion, on the plan's window. Its variance is that fit's recurrence, run on from the start of the window. Just when that's under that fit's floor, it's the floor's square instead, and is marked as raised.
-- For a period over 1, the limit and shortfall are the code's estimate from that fit, carried to the period's first step, with that step's ceiling and floor.
-- For any period, the fit that's in use can be carried through the changes since its window, and the limit and shortfall are exactly those that it then gives. Straight after a refit that succeeds, they're the fit's own.
-- A refit comes just when one is due, or when the variance goes out of range or over the ceiling. If it fails, the earlier fit is kept and the limit says why, unless that fit can't go on either. Only then, or if the first fit fails, does a backtest of enough finite changes fail, unless its tail probability is too small for its period. Its problem then gives the first step that has no fit to use, that step's window, and the problem that a comparison on that window gives.
+- Each limit and shortfall depends only on changes before its period. If two series agree before a period, and both backtests succeed, they get the same limit and shortfall for it, from the same model, raised in both or in neither.
+- Every whole period after the warm-up gets a limit, on the plan's side, and no change counts in two periods.
+- The fit in use was the best of the plan's candidates, by the plan's criterion, on the window of the latest refit that succeeded.
+- A limit's variance comes from that fit's recurrence, run on from the start of that window. It's raised to that fit's floor, and marked as raised, exactly when it would be under it.
+- For any period, the limit and shortfall are exactly those that you'd get by carrying that fit to the period's first step and calling `period_limits`.
+- A refit comes exactly when one is due, or when the variance goes out of range or over the ceiling. If it fails and the earlier fit can go on, that fit is kept and the limit says why.
+- A backtest is refused if the series is too short, a change isn't finite, or the tail probability is too small for the period. Otherwise it fails only at a step with no fit to use: the first fit failed, or a refit failed and the earlier fit can't go on. Its problem gives the first such step, that step's window, and why the window can't be fitted.
 - The listed breaches are exactly the periods whose totals went past their limits. The breach count is the number listed, and `checks` and the depth are worked out from that list.
 
 **Reports**
@@ -210,12 +214,16 @@ No fitted or carried variance, next-step forecast or backtest limit is over the 
 
 ## What's only tested
 The tests compare these with an independent fit, with series whose parameters are known, with simulated futures, with plain definitions and with published tables.
-- That the search finds the most likely parameters, and that an ordinary series is fitted at all. So is when a fit or a forecast fails with `:collapsed`, `:no_convergence` or `:out_of_range`, and that changes which differ only by rounding count as equal.
+- That the search finds the most likely parameters, and that an ordinary series is fitted at all.
+- When a fit or a forecast fails with `:collapsed`, `:no_convergence` or `:out_of_range`.
+- That changes count as equal if they differ by up to a billionth of a large change. Coarser rounding, such as that of prices stored as 32-bit floats, counts as real variation. If most changes differ only by that, the floor and the limits can shrink to almost nothing.
 - The variance that a recurrence starts from.
 - The size of the floor. The proofs above use the code's own, and show which changes it's worked out from.
 - The figures for a period over 1: that the draws follow the tails, that each future follows the recurrence, the ceiling and the floor, and how close the estimates are.
 - A distribution's critical values, its mean excesses, its E|z| and its density's constant. The proofs above use the code's own, and take `exp` and `ln` as they come.
-- The length of a half-life where a fit responds to surprises, and EGARCH's long-run variance.
+- That limits and shortfalls are finite numbers, and that the lower limit isn't above the upper.
+- The length of a half-life where a fit responds to surprises.
+- The size of EGARCH's long-run variance, and that one is reported when it should be.
 - The p-values in `checks`, and the verdicts on them.
 - That the evening's routine above sets the default backtest's limits.
 - The defaults, the list that `all_models` gives, and a problem's printed text.
