@@ -73,3 +73,69 @@ crashes, halts, ticks, weekends, changes of scale, Cauchy tails and a mean of a 
 - A fit recovered known parameters from 200,000 changes. Comparing all models of up to 22 lags on
   2,500 changes took 7 seconds, and backtests with periods took what README.md says.
 - The demo coped with CR LF, blank lines, a byte order mark, "nan" and an empty file. Nothing panicked.
+
+## 2027-01-09, a second review, at commit 17fef5d
+This looked where the one above didn't, and uses its terms. The code hasn't changed, so its two bugs
+are still open. There's one more bug, and three more gaps for the owner.
+
+### Bug
+**In EGARCH, a larger fall on the day before a crash gives a narrower limit after it.**
+- Input: take the best fit to the first 210 changes of the series, which is EGARCH with normal tails.
+  Carry it through −0.1 and then −8. Carry the same fit through −2 and then −8.
+- Right answer: the second's next variance is at least the first's. Its earlier surprise is larger,
+  on the same side, and every other change is the same. Rule 7 in NOTES.md says that "at every lag,
+  a larger surprise in the same direction never gives a smaller next variance", and README.md lists
+  that as proved.
+- What it did: the next variance is 24.7 after the small fall, and **6.78** after the large one. The
+  lower limits are −11.5 and **−5.98**, and for a period of 10 they're −34.5 and −19.0.
+- The default backtest does it too. Follow the first 250 changes with −0.1, −20 and 0, and step 252's
+  limit is −22.9. With −5 in place of −0.1, it's −16.8.
+- So does a lag that has its own weights. Fit EGARCH with normal tails and two lags to the first 285
+  changes. Through −0.1 and −10, its next variance is 18.07, and through −2 and −10 it's 17.13.
+- It isn't rare. Of 33 made-up series of 1,000 whose best model was EGARCH, it happened in 9 when the
+  crash was 7 standard deviations, and in 30 when it was 10.
+- The claim is true, but its "all else being equal" holds the later variances still, which a caller
+  can't do. And the answers do follow README.md's formula for EGARCH. So the owner may prefer to
+  narrow the rule, and README.md's proved sentence with it.
+
+### For the owner to decide
+1. **Should a crash be able to switch the best model to one that ignores it?** Follow the first 207
+   changes of the series with a fall of 10, and the best fit's next lower limit is −24.1. With a fall
+   of 20 it's **−2.56**, and the half-life is 0. EGARCH with Student's t is then over the ceiling, and
+   a constant variance ranks first. A backtest with a warm-up of 207 sets −18.6 and −2.56 for step
+   208, the second by a forced refit. That keeps every rule, but it's your "the wilder the day, the
+   safer I'm told tomorrow is". Of 97 made-up series of 250 whose best model had spells, a last fall
+   of 10 standard deviations made a constant variance the best in 17. It did so in none of 150
+   series of 1,000.
+2. **Thin trading spoils the limits well before the 60% of zeros in the first review.** Each made-up
+   series had 1,500 changes, and a day without a trade passed its change on to the next. With 40%
+   zeros, the 1% limits were breached 1.8% of the time in the middle series of 20. With 50% it was
+   3.6%, and up to 6.6%. None of those limits was raised, so the floor doesn't catch this.
+3. **Should a long fit be quick to carry one change at a time?** Each call takes time in proportion
+   to all the changes that the fit has seen. A GARCH fit to 500,000 changes, about a year of minutes,
+   took 77 seconds to carry singly through 500,000 more. At once it took 0.02 seconds, and the same
+   backtest took 1. You wouldn't notice it in the evening's routine.
+
+### What else was tried
+It was all through the demo, and through callers that aren't committed, which added the package by
+`stet add`. README.md's three samples compile and run there.
+- Kupiec's, Christoffersen's and the conditional coverage tests agreed with the textbook's for 600
+  patterns of breaches, with 1 to 2,000 trials, and from no breach to all. On sound limits, the
+  frequency and bunching verdicts raised a false alarm 3% to 5% of the time.
+- A separate search, from 14 random starts, found a higher peak in 15 of 2,871 fits, by at most 3.9.
+  That would have changed the best model in 1 of the 480 series.
+- All models of up to two lags were fitted to 1,800 ordinary series of 30 to 1,000 changes. The only
+  refusals were for the ceiling, in series of 30 or 60.
+- Figures for a period of 250 were within 4.3% of those from 2 million plain futures, for 12 fits
+  with down to 2.05 degrees of freedom, at tail probabilities of 0.001, 0.01 and 0.25.
+- For 180 best fits, the tenth step's 1% limit was breached by 0.8% to 1.7% of plain futures. With
+  normal tails, EGARCH's variance for that step was up to 8% low, and its long-run one up to 13%.
+- Halts, bad ticks, pegs and nights of zeros made nothing take minutes: at worst 14 seconds to
+  backtest 3,000 changes, and 11 to compare on 50,000. EGARCH with 120 lags did take up to two
+  minutes to say that its search didn't settle.
+- A series whose scale grows by 1e8 gets sound limits. From about 1e10, every model with spells can
+  be listed as unfitted, and the constant variance that's left is thousands of times too narrow.
+- Nothing panicked, and no limit was infinite or out of order, in 5,699 calls on 3 to 25 changes,
+  with units from 1e-162 to 1e308, tail probabilities from 5e-324 to 0.5, and counts up to 2^56.
+- Development and optimized builds gave the same report. The demo read a pipe and a link, and refused
+  a folder, a header, decimal commas and its own output.
