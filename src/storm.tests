@@ -36,3 +36,24 @@ pub const halted: List<F64> = changes[..230] + List.filled(65, 0.0) + changes[29
 pub fn is_within(found: F64, expected: F64, share: F64) -> Bool {
   found.is_near(expected, share * expected.abs())
 }
+
+// The series as if it were thinly traded, with this many of every 20 changes set to 0.
+pub fn thinned(zeros: Int) -> List<F64> {
+  List.filled_by(300, step => if 7 * step % 20 < zeros { 0.0 } else { changes[step] })
+}
+
+// A price that moves by the series' change at every fifth step, and otherwise gains a cent.
+pub fn accruing_prices() -> List<F64> {
+  var prices: List<F64> = [100.0]
+  for step, change in changes {
+    prices.push(prices[step] + if step % 5 == 0 { change } else { 0.01 })
+  }
+
+  prices
+}
+
+// The differences of those prices, once they've been stored as 32-bit floats.
+pub fn coarse_differences() -> List<F64> {
+  prices = accruing_prices().map(price => F64(F32(price)))
+  List.filled_by(300, step => prices[step + 1] - prices[step])
+}
