@@ -38,6 +38,15 @@ pub fn fit(changes: [F64], model: Model) -> Fit fails Problem {
   claim if succeeds { result.stays_under_ceiling(changes) }
   claim if succeeds { identical(result.floor, Sample.new(changes).floor) }
 
+  // Heavy tails haven't shrunk onto some of the changes, and left the rest outside their limits.
+  claim if succeeds and model.tails is :student_t {
+    deviations = result.parameters.distribution.critical_value(0.01)
+    outside = textbook.count_outside(
+      changes, result.parameters.mean, result.variances, deviations, changes.size,
+    )
+    not textbook.is_too_many(outside, changes.size)
+  }
+
   // What can't be fitted is refused, with the reason.
   spec needed = model.parameter_count() + 1
 

@@ -69,6 +69,29 @@ pub spec fn log_likelihood(distribution: Distribution, steps: [Step], count: Int
   }
 }
 
+// How many of the first `count` changes lie outside limits that are so many standard deviations
+// from the mean, each by the variance of its own step.
+pub spec fn count_outside(
+  changes: [F64],
+  mean: F64,
+  variances: [Variance],
+  deviations: F64,
+  count: Int,
+) -> Int {
+  require count <= changes.size, count <= variances.size
+
+  if count <= 0 { return 0 }
+  lower = mean - deviations * variances[count - 1].sqrt()
+  upper = mean + deviations * variances[count - 1].sqrt()
+  earlier = count_outside(changes, mean, variances, deviations, count - 1)
+  if changes[count - 1] < lower or changes[count - 1] > upper { earlier + 1 } else { earlier }
+}
+
+// More than three, and more than 5%.
+pub spec fn is_too_many(outside: Int, fitted: Int) -> Bool {
+  outside > 3 and 100 * outside > 5 * fitted
+}
+
 // The variance that's expected `ahead` steps after the next one, whose own is `next`. EGARCH treats
 // h as lognormal.
 pub spec fn expected_variance(
