@@ -32,6 +32,8 @@
 15. Carrying a fit through some changes at once gives exactly the same as carrying it in parts.
 16. Carrying a fit refits nothing. Its model, parameters, log-likelihood, floor and earlier variances
     stay as they were.
+17. No Student's t fit has more than three, and more than 5%, of its fitted changes outside its own
+    1% limits.
 
 ## Other rules
 - A model weighs the last surprise by default, and any number on request (`lags`). It always weighs

@@ -126,6 +126,22 @@ While a series stands still, as in a trading halt, a model's variance can shrink
 - A carried fit keeps its floor. In a backtest, the floor comes from the window of the fit in use. If a refit fails, the earlier fit keeps its floor.
 - If a series seldom moves, the floor can be above its ordinary standard deviation. Then even a constant variance's limits are raised, and it has no long-run variance.
 
+## Thin series
+When most changes are equal or nearly so, Student's t can shrink onto them and write off the real moves as freaks. So each such fit is judged by its own 1% limits, whatever tail probability you later ask for. Count the fitted changes that lie outside the limits for their steps, on either side, going by the fitted variances with no floor. One that's exactly on a limit isn't outside. If they're more than three, and more than 5% of the changes that were fitted, the fit fails with `:too_many_outside(outside, fitted)`.
+
+- A fit that has another fault too is refused for that one.
+- Comparisons and backtests treat this like any other refused fit.
+- Fits with normal tails, and carries, aren't judged this way.
+
+A thin series' limits are still breached too often. These are the default backtest's 1% lower limits, on 20 made-up series of 1,500 for each column. A day without a trade had a change of 0, and passed its own on to the next.
+
+| Days without a trade | 0% | 30% | 40% | 50% | 60% | 70% | 80% | 90% |
+|-|-|-|-|-|-|-|-|-|
+| Limits breached, in the median series | 1.1% | 1.0% | 1.7% | 2.3% | 2.4% | 2.2% | 2.1% | 1.3% |
+| In the worst series | 1.6% | 1.6% | 2.7% | 3.1% | 3.3% | 2.7% | 2.5% | 1.9% |
+
+From 50% to 80%, the backtest called the breaches too frequent in at least 18 of the 20.
+
 ## Shortfalls and periods
 A limit's expected shortfall is the mean outcome, given that the limit is passed. Each `Forecast` has a `lower_shortfall` and an `upper_shortfall`, which are exact for the fitted tails at the variance that's reported, raised or not.
 
@@ -165,6 +181,8 @@ The default backtest takes about a second for each 1,000 changes, on one core. O
 ## Shortcomings
 - The search for the most likely parameters starts from four places, and can miss a higher peak. That was rare in trials, except for series with a wild outlier, a halt or an abrupt change of scale, and mostly with normal tails. With one change of 100 standard deviations among 400, GARCH with normal tails missed a higher peak in 27 of 48 trials, though the best model stayed the same.
 - A forecast's limits beyond the next step are approximate, and so are their shortfalls. In simulations, a 1% limit ten steps ahead was breached 1.1% to 1.4% of the time.
+- A thin series' 1% limits are breached 2% to 3% of the time, as shown above.
+- If no more than 5% of the changes are real moves, and the rest differ by a hair, a Student's t fit can leave every move outside its limits and still be kept. The series then looks riskless.
 - A series that's nearly all rounding around 0 is taken at face value. If more than about 95% of its changes are like that, the rounding is taken for its variation and sets its floor, and the rest are taken for wild changes.
 
 ## What's proved
@@ -174,6 +192,7 @@ These rules are about the calls that return, so they don't rule out a panic. The
 - A fit has one variance for each change. After the first, each is what the fitted recurrence gives from the first variance and the changes before its step. The log-likelihood is that of those variances.
 - Beta is from 0 to 1, and the degrees of freedom are from 2.05 to 500. At every lag, neither a rise nor a fall has a negative weight.
 - A larger surprise in the same direction never gives a smaller next variance, at any lag. For EGARCH this is proved of ln h′, and the last step, from there to h′, is only tested.
+- No Student's t fit has more than three, and more than 5%, of its fitted changes outside its own 1% limits. This is checked on every call, and it's proved that the count is right, that no fit gets past it, and that no other fit is refused for it.
 - Each forecast variance is what the recurrence expects after the whole series, with the approximation for EGARCH that's described above. It's raised to the floor, and marked as raised, exactly when it would be under it.
 - A forecast's limits and shortfalls follow from the fitted mean, the fitted tails and the variance that's reported.
 - For a period of 1, a fit's four figures are exactly its next forecast's. A period is refused exactly when it's over 1 and the tail probability is under 0.001.
@@ -216,7 +235,7 @@ No fitted or carried variance, next-step forecast or backtest limit is over the 
 The tests compare these with an independent fit, with series whose parameters are known, with simulated futures, with plain definitions and with published tables.
 - That the search finds the most likely parameters, and that an ordinary series is fitted at all.
 - When a fit or a forecast fails with `:collapsed`, `:no_convergence` or `:out_of_range`.
-- That changes count as equal if they differ by up to a billionth of a large change. Coarser rounding, such as that of prices stored as 32-bit floats, counts as real variation. If most changes differ only by that, the floor and the limits can shrink to almost nothing.
+- That changes count as equal if they differ by up to a billionth of a large change. Coarser rounding, such as that of prices stored as 32-bit floats, counts as real variation. If most changes differ only by that, the floor can shrink to almost nothing, and it's left to the rule for thin series to refuse a fit that shrinks with it.
 - The variance that a recurrence starts from.
 - The size of the floor. The proofs above use the code's own, and show which changes it's worked out from.
 - The figures for a period over 1: that the draws follow the tails, that each future follows the recurrence, the ceiling and the floor, and how close the estimates are.

@@ -1,5 +1,6 @@
 // A model that's been fitted to a series, and perhaps carried through the changes since.
 import ./ceiling { Ceiling, allows_just_what_is_under_it, is_under_ceiling, keeps_under_ceiling }
+import ./coverage { check_coverage }
 import ./distribution { Excess, TailProbability }
 import ./estimate { Sample }
 import ./floor { Floor }
@@ -75,6 +76,27 @@ pub fn fit(changes: [F64], model: Model) -> Fit fails Problem {
 
   claim if fails :over_ceiling { goes_over_ceiling(changes, model) }
 
+  // Only Student's t is refused for its limits, and only if it does leave too many outside them.
+  claim if fails :too_many_outside(outside, fitted) {
+    model.tails is :student_t and fitted == changes.size and textbook.is_too_many(outside, fitted)
+  }
+
+  claim if fails :too_many_outside(outside, _)
+      and Sample.new(changes) returns sample
+      and sample.most_likely(model) returns parameters {
+    deviations = parameters.distribution.critical_value(0.01)
+    sample.first_variance() is some(first)
+      and parameters.run(changes, first) is some(course)
+      and keeps_under_ceiling(course, parameters.mean, changes)
+      and outside == textbook.count_outside(
+        changes,
+        parameters.mean,
+        course.steps.map(step => step.variance),
+        deviations,
+        changes.size,
+      )
+  }
+
   if changes.size <= model.parameter_count() { fail :too_few_changes(model.parameter_count() + 1) }
   sample = Sample.new(changes)
   parameters = sample.most_likely(model)
@@ -85,6 +107,7 @@ pub fn fit(changes: [F64], model: Model) -> Fit fails Problem {
   variances = course.steps.map(step => step.variance)
   ceiling = Ceiling.new(parameters.mean, changes)
   if not ceiling.allows_all(course, proof_only(changes)) { fail :over_ceiling }
+  if model.tails is :student_t { check_coverage(changes, parameters, variances) }
 
   // The floor is at most half of the changes' range, and some change is that far from any mean.
   floor = sample.floor

@@ -8,6 +8,8 @@ pub type Problem =
   | no_convergence
   | out_of_range
   | over_ceiling
+  // This many of the changes that a Student's t model was fitted to are outside its own 1% limits.
+  | too_many_outside(outside: Size, fitted: Size)
   | too_rare_for_period  // The tail probability is under 0.001, and the period is over 1.
   // A backtest's `step` got no limit, as the changes from `first` to `last` had this problem.
   | unfitted_window(step: Size, first: Size, last: Size, problem: Problem)
@@ -23,6 +25,9 @@ pub Problem is Shown {
       :out_of_range => "a variance is too large or too small for a 64-bit float"
       :over_ceiling =>
         "a fitted standard deviation is more than three times any change's distance from the mean"
+      :too_many_outside(outside, fitted) =>
+        "{outside} of the {fitted} changes lie outside the fit's own 1% limits, which is too many, "
+          + "as can happen when most changes are nearly equal"
       :too_rare_for_period => "for a period over 1, the tail probability must be at least 0.001, "
         + "because too few simulated futures pass a rarer limit to estimate it"
       :unfitted_window(step, first, last, problem) =>

@@ -1,8 +1,10 @@
 // Series in which most changes are equal, or nearly so.
 import ./backtesting { backtest }
-import ./comparing { Candidates, compare }
-import ./fitting { Fit }
+import ./comparing { Candidates, Unfitted, compare }
+import ./fitting { Fit, fit }
 import ./model { Model }
+import ./problem { Problem }
+import ./recurrence { Recurrence }
 import ./storm { is_within }
 import ./tracking { Plan }
 
@@ -36,4 +38,67 @@ test "a thinly traded series doesn't look riskless" {
 
   limits = backtest(changes, 0.01, Plan {}).limits
   expect limits.size == 50 and limits.all(limit => is_within(limit.value, -1.030, 0.005))
+}
+
+test "each model with Student's t is then listed as unfitted, for what it leaves outside" {
+  unfitted = compare(each(storm.coarse_differences(), storm.thinned(13)), Candidates {}).unfitted
+  expect unfitted.size == 4
+  for Unfitted { model, problem } in unfitted {
+    expect model.tails is :student_t and problem is :too_many_outside(_, 300)
+  }
+}
+
+fn count_outside(fitted: Fit, changes: [F64]) -> Int {
+  deviations = fitted.parameters.distribution.critical_value(0.01)
+  List
+    .filled_by(
+      changes.size,
+      at => (changes[at] - fitted.parameters.mean) / fitted.variances[at].sqrt(),
+    )
+    .count(z => z.abs() > deviations)
+}
+
+test "a fit with normal tails is kept, however many changes are outside its limits" {
+  expect count_outside(best_fit(storm.thinned(13)), storm.thinned(13)) == 16
+}
+
+test "Student's t is kept with up to 5% of its changes outside" {
+  changes = storm.thinned(10)
+  comparison = compare(changes, Candidates {})
+  expect comparison.unfitted.map(unfitted => ("{unfitted.model}", unfitted.problem)) == [
+    ("constant student_t", Problem.too_many_outside(19, 300)),
+    ("egarch(1,1) student_t", Problem.too_many_outside(16, 300)),
+  ]
+
+  kept = fit(changes, Model { recurrence: each(Recurrence.garch, :gjr), tails: :student_t })
+  expect count_outside(kept, changes) == 14
+  expect comparison.best().model == Model { recurrence: :garch, tails: :student_t }
+  expect is_within(comparison.best().forecast(0.01)[0].lower, -3.455, 0.005)
+}
+
+test "a short series may have three changes outside, and the refusal of a fourth is readable" {
+  changes = storm.coarse_differences()
+  model = Model { recurrence: :constant, tails: :student_t }
+  expect count_outside(fit(changes[..15], model), changes[..15]) == 3
+  message = "{fit(changes[..20], model).model}" catch problem { "{problem}" }
+  expect message.starts_with("4 of the 20 changes lie outside the fit's own 1% limits")
+}
+
+test "a carry isn't judged by its limits" {
+  fitted = fit(storm.changes, Model { recurrence: :constant, tails: :student_t })
+  expect fitted.carried_through(List.filled(100, -50.0)) succeeds
+}
+
+test "if a refit leaves too many outside, the earlier fit goes on, and a first fit fails" {
+  candidates = Candidates { models: [Model { recurrence: :constant, tails: :student_t }] }
+  plan = Plan { candidates, warm_up: 300, refit_every: 300, window: 300 }
+  limits = backtest(storm.changes + storm.thinned(10) + [0.0], 0.05, plan).limits
+  expect limits[300].failed_refit == :too_many_outside(19, 300)
+  expect limits[300].value == limits[0].value
+  expect backtest(storm.thinned(10) + [0.0], 0.05, plan) fails :unfitted_window(
+    300,
+    0,
+    299,
+    :too_many_outside(19, 300),
+  )
 }
