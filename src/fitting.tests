@@ -491,3 +491,34 @@ test "a raised forecast's shortfalls are at the floor's variance" {
   expect next.is_raised
   expect_forecast(next, [-0.5816, 0.5816, -0.6663, 0.6663])
 }
+
+fn whole_numbers() -> List<F64> { storm.changes.map(change => change.round()) }
+
+test "a forecast beyond the next step is cut to the ceiling" {
+  best = best_fit(whole_numbers())
+  expect best.model == Model { recurrence: :egarch, tails: :student_t }
+  forecasts = best.forecast(0.01, 10)
+  for ahead, variance in [19.20, 45.84, 109.4] {
+    expect storm.is_within(forecasts[ahead].variance, variance, 0.005)
+  }
+
+  for forecast in forecasts[3..] {
+    expect storm.is_within(forecast.variance, 225.0, 0.005)
+    expect_forecast(forecast, [-20.65, 20.65, -40.02, 40.02])
+  }
+
+  expect storm.is_within(best.period_limits(0.01, 10).lower, -31.7, 0.03)
+}
+
+test "a forecast that's beyond a float is cut too, and isn't refused" {
+  best = best_fit(List.filled_by(600, step => if step % 2 == 0 { 1.0 } else { -1.0 }))
+  expect best.model == Model { recurrence: :gjr, tails: :student_t }
+  forecasts = best.forecast(0.01, 100)
+  expect forecasts[0].is_raised and storm.is_within(forecasts[0].variance, 0.25, 0.005)
+  expect not forecasts[1].is_raised and storm.is_within(forecasts[1].variance, 1.008, 0.005)
+  for forecast in forecasts[2..] {
+    expect storm.is_within(forecast.variance, 35.99, 0.005) and not forecast.is_raised
+    expect storm.is_within(forecast.lower, -12.97, 0.005)
+    expect storm.is_within(forecast.upper, 14.97, 0.005)
+  }
+}
