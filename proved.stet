@@ -165,18 +165,18 @@ pub proof fn no_shortfall_is_inside_its_limit(
   }
 }
 
-// A forecast for the next step is under the ceiling of the changes that were fitted.
-pub proof fn no_next_forecast_is_over_the_ceiling(
+// However far ahead it is, a forecast is under the ceiling of the changes that were fitted.
+pub proof fn no_forecast_is_over_the_ceiling(
   changes: [F64],
   model: Model,
   tail_probability: TailProbability,
   horizon: Size,
 ) {
-  require horizon > 0
-
   claim if fit(changes, model) returns fitted
       and fitted.forecast(tail_probability, horizon) returns forecasts {
-    is_under_ceiling(forecasts[0].variance, fitted.parameters.mean, changes)
+    every forecast in forecasts {
+      is_under_ceiling(forecast.variance, fitted.parameters.mean, changes)
+    }
   }
 }
 
@@ -332,7 +332,7 @@ pub proof fn a_carried_fit_follows_its_recurrence(changes: [F64], count: Size, m
 }
 
 // A carried fit's forecasts are what the recurrence expects after the last new change. They have
-// the floor of the changes that were fitted, and the first has the ceiling of them all.
+// the floor of the changes that were fitted, and the ceiling of them all.
 pub proof fn carried_forecasts_follow_the_recurrence(
   changes: [F64],
   count: Size,
@@ -356,7 +356,9 @@ pub proof fn carried_forecasts_follow_the_recurrence(
   claim if fit(changes[..count], model) returns fitted
       and fitted.carried_through(changes[count..]) returns carried
       and carried.forecast(tail_probability, horizon) returns forecasts {
-    is_under_ceiling(forecasts[0].variance, fitted.parameters.mean, changes)
+    every forecast in forecasts {
+      is_under_ceiling(forecast.variance, fitted.parameters.mean, changes)
+    }
   }
 
   if fit(changes[..count], model) returns fitted {

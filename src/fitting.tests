@@ -522,3 +522,22 @@ test "a forecast that's beyond a float is cut too, and isn't refused" {
     expect storm.is_within(forecast.upper, 14.97, 0.005)
   }
 }
+
+test "whatever the series and its units, forecasts are given, and are under the ceiling" (
+  seed: Int,
+) {
+  var rng = random.new(seed)
+  explosive = Parameters { ..made_up.garch, responses: [Response { alpha: 0.5 }] }
+  drawn = made_up.series(if rng.chance(0.5) { explosive } else { made_up.gjr }, 40, seed)
+  unit = F64(10).pow(each(-162.0, 0.0, 150.0) + 3.0 * rng.float())
+  changes = drawn.map(change => change.round() * unit)
+  model = Model {
+    recurrence: each(Recurrence.garch, :gjr, :egarch),
+    tails: if rng.chance(0.5) { :normal } else { :student_t },
+    lags: 1 + rng.below(2),
+  }
+
+  found = fit(changes, model) catch _ { return }
+  distance = changes.map(change => (change - found.parameters.mean).abs()).max() else 0.0
+  for forecast in found.forecast(0.01, 200) { expect forecast.variance.sqrt() <= 3.0 * distance }
+}
