@@ -17,9 +17,10 @@
 6. I'm told when my data can't be fitted, and am never given a made-up answer instead.
 7. In any fitted model, and at every lag, a larger surprise in the same direction never gives a
    smaller next variance.
-8. No fitted variance, next-step forecast or backtest limit has a standard deviation above three
-   times the greatest distance from the mean that its model has seen. That goes for a carried fit
-   too, which has seen the changes that it was carried through.
+8. No fitted variance, forecast at any step ahead or backtest limit has a standard deviation above
+   three times the greatest distance from the mean that its model has seen. That goes for a carried
+   fit too, which has seen the changes that it was carried through. A forecast is marked as cut
+   exactly when the model's own was over that ceiling, or beyond a float.
 9. No forecast or backtest limit has a standard deviation under its floor, and one is marked as
    raised exactly when the model's own was.
 10. A long-run variance is reported only if the persistence is under 1 and its square root lies from
@@ -73,7 +74,11 @@
   as with a period of 1.
 - A backtest or a report that has several faults names a change that isn't finite first, then too few
   changes, then a tail probability that's too small for the period.
-- If a ceiling's square is beyond a 64-bit float, a future's variance is cut to the largest that fits.
+- If a ceiling's square is beyond a 64-bit float, a forecast's or a future's variance is cut to the
+  largest that fits. If it's so tiny that a float would round it to over the ceiling, a cut
+  forecast's is rounded down instead.
+- In GARCH and GJR, once a model's own forecast is beyond a float, so is each later one that gives it
+  any weight.
 - A total or a depth that's beyond a 64-bit float is given as infinite.
 - A carry checks the ceiling after each new change, so a later and larger change can't excuse an
   earlier one. A carried variance is never refused as `:collapsed`.

@@ -109,13 +109,14 @@ A fit whose every α and γ is 0 ignores surprises, so its half-life is 0, as a 
 Two kinds of forecast are approximate. Limits beyond the next step treat the expected variance as certain, so rare ones are a little too narrow. EGARCH's variances beyond the next step, and in the long run, treat h as lognormal.
 
 ## The ceiling
-Take the greatest distance from a model's fitted mean of any change that it has seen: those that it was fitted to, and those that it has been carried through since, by you or by a backtest. The square root of a fitted variance, of the next step's variance or of a backtest limit's variance is at most three times that distance.
+Take the greatest distance from a model's fitted mean of any change that it has seen: those that it was fitted to, and those that it has been carried through since, by you or by a backtest. The square root of a fitted variance, of a forecast's variance or of a backtest limit's variance is at most three times that distance.
 
 - A fit that goes over the ceiling fails with `:over_ceiling`. Its variances aren't trimmed to fit.
 - So does a carry, if the next variance is over the ceiling after any of its changes.
 - A comparison lists such a model as unfitted, and ranks the rest.
 - If a change takes a backtest's model over the ceiling, the model is chosen and fitted again at once. If that fails, so does the backtest.
-- Forecasts beyond the next step have no ceiling. A period's futures do, as described below.
+- If a forecast beyond the next step would have a standard deviation over the ceiling, or a variance beyond a float, it's cut. Its variance is the ceiling's square instead, and its limits and shortfalls follow from that. Each `Forecast` says so in `is_cut`. Later forecasts run on from the model's own, uncut variances.
+- A period's futures are cut too, as described below.
 
 ## The floor
 While a series stands still, as in a trading halt, a model's variance can shrink to almost nothing. So forecasts and backtest limits have a floor. Take the changes that the model was fitted to, and leave out those that count as equal to their median. The floor is half the median distance of the rest from that median.
@@ -143,7 +144,7 @@ A thin series' limits are still breached too often. These are the default backte
 From 50% to 80%, the backtest called the breaches too frequent in at least 18 of the 20.
 
 ## Shortfalls and periods
-A limit's expected shortfall is the mean outcome, given that the limit is passed. Each `Forecast` has a `lower_shortfall` and an `upper_shortfall`, which are exact for the fitted tails at the variance that's reported, raised or not.
+A limit's expected shortfall is the mean outcome, given that the limit is passed. Each `Forecast` has a `lower_shortfall` and an `upper_shortfall`, which are exact for the fitted tails at the variance that's reported, even if it was raised or cut.
 
 A period is 1 to 250 steps, and its total is the sum of its changes. `period_limits` gives the next period's `lower`, `upper`, `lower_shortfall` and `upper_shortfall`, and a report has its best fit's for the plan's period. For a period of 1, they're exactly the next forecast's. For a longer one, they come from the model's possible futures:
 
@@ -193,7 +194,7 @@ These rules are about the calls that return, so they don't rule out a panic. The
 - Beta is from 0 to 1, and the degrees of freedom are from 2.05 to 500. At every lag, neither a rise nor a fall has a negative weight.
 - A larger surprise in the same direction never gives a smaller next variance, at any lag. For EGARCH this is proved of ln h′, and the last step, from there to h′, is only tested.
 - No Student's t fit has more than three, and more than 5%, of its fitted changes outside its own 1% limits. This is checked on every call, and it's proved that the count is right, that no fit gets past it, and that no other fit is refused for it.
-- Each forecast variance is what the recurrence expects after the whole series, with the approximation for EGARCH that's described above. It's raised to the floor, and marked as raised, exactly when it would be under it.
+- Each forecast variance is what the recurrence expects after the whole series, with the approximation for EGARCH that's described above. It's cut to the ceiling, and marked as cut, exactly when it would be over it or beyond a float. Otherwise it's raised to the floor, and marked as raised, exactly when it would be under it. No forecast is refused because its variance is too large or too small.
 - A forecast's limits and shortfalls follow from the fitted mean, the fitted tails and the variance that's reported.
 - For a period of 1, a fit's four figures are exactly its next forecast's. A period is refused exactly when it's over 1 and the tail probability is under 0.001.
 - The persistence follows its formula. If it's 1 or more, no long-run variance is reported. One that's reported has its square root from the floor to the ceiling.
@@ -225,16 +226,17 @@ These rules are about the calls that return, so they don't rule out a panic. The
 - A report has the same comparison and backtest as the separate calls. Its variances, forecasts, period's figures, half-life and long-run variance are its best fit's. If the backtest fails, the report fails with the same problem.
 
 ## What's checked on every call
-Every fitted and forecast variance is positive and finite. A forecast that shrinks to 0 is raised to the floor, and otherwise a call fails with `:out_of_range` rather than return one that isn't.
+Every fitted and forecast variance is positive and finite. A forecast that shrinks to 0 is raised to the floor, and one that overflows is cut to the ceiling. Otherwise a call fails with `:out_of_range` rather than return one that isn't.
 
 A shortfall is never inside its limit. The distance between them is checked not to be negative, and the call would panic if it were. It's proved that no forecast, period or backtest limit gets past this check.
 
-No fitted or carried variance, next-step forecast or backtest limit is over the ceiling. It's proved that none gets past this check, raised or not, that a fit fails with `:over_ceiling` only if the parameters that the search found do go over it, and that a limit's ceiling comes from just the changes between the start of its model's window and its step. The floor can't be over the ceiling, since it's at most half of the changes' range, but that isn't proved, so each fit checks it and would panic.
+No fitted or carried variance, forecast at any step ahead or backtest limit is over the ceiling. It's proved that none gets past this check, even if it was raised or cut, that a fit fails with `:over_ceiling` only if the parameters that the search found do go over it, and that a limit's ceiling comes from just the changes between the start of its model's window and its step. The floor can't be over the ceiling, since it's at most half of the changes' range, but that isn't proved, so each fit checks it and would panic. Each cut forecast checks in the same way that rounding has left it from the floor to the ceiling.
 
 ## What's only tested
 The tests compare these with an independent fit, with series whose parameters are known, with simulated futures, with plain definitions and with published tables.
 - That the search finds the most likely parameters, and that an ordinary series is fitted at all.
-- When a fit or a forecast fails with `:collapsed`, `:no_convergence` or `:out_of_range`.
+- When a fit fails with `:collapsed`, `:no_convergence` or `:out_of_range`.
+- That a fit's forecasts are never refused. One would be if the recurrence expected a variance that's negative or isn't a number.
 - That changes count as equal if they differ by up to a billionth of a large change. Coarser rounding, such as that of prices stored as 32-bit floats, counts as real variation. If most changes differ only by that, the floor can shrink to almost nothing, and it's left to the rule for thin series to refuse a fit that shrinks with it.
 - The variance that a recurrence starts from.
 - The size of the floor. The proofs above use the code's own, and show which changes it's worked out from.

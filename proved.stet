@@ -1,9 +1,9 @@
 // Laws about the calls that a user makes. This file is only here for its proofs, and can't be
 // imported.
 import ./spells { Fit, Forecast, Limit, Model, Plan, TailProbability, backtest, compare, fit }
-import ./src/ceiling { is_under_ceiling }
+import ./src/ceiling { Ceiling, is_under_ceiling }
 import ./src/estimate { Sample }
-import ./src/fitting { has_the_ceiling_of }
+import ./src/fitting { has_the_ceiling_of, is_report_of }
 import ./src/outlook
 import ./src/plain_backtest { choice_after }
 import ./src/plain_carry { refusal_after }
@@ -178,6 +178,10 @@ pub proof fn no_forecast_is_over_the_ceiling(
       is_under_ceiling(forecast.variance, fitted.parameters.mean, changes)
     }
   }
+
+  if fit(changes, model) returns fitted {
+    has_the_ceiling_of(changes, fitted, Sample.new(changes).floor.variance)
+  }
 }
 
 // However far ahead it is, a forecast isn't under the floor of the changes that were fitted.
@@ -247,7 +251,7 @@ pub proof fn no_larger_surprise_calms_a_fit(
 }
 
 // Each forecast is what the recurrence expects after the whole series, unless that's under the
-// series' floor.
+// series' floor or over its ceiling.
 pub proof fn forecasts_follow_the_recurrence(
   changes: [F64],
   model: Model,
@@ -262,8 +266,12 @@ pub proof fn forecasts_follow_the_recurrence(
     textbook.steps_through(fitted.parameters, fitted.variances[0], changes) is some(history)
       and textbook.next_variance(fitted.parameters, history) is some(next)
       and textbook.expected_variance(fitted.parameters, history, next, ahead) is some(own)
-      and Sample.new(changes).floor
-        .reports(own, forecasts[ahead].variance, forecasts[ahead].is_raised)
+      and is_report_of(
+        forecasts[ahead],
+        own,
+        Sample.new(changes).floor,
+        Ceiling.new(fitted.parameters.mean, changes),
+      )
   }
 
   if fit(changes, model) returns fitted
@@ -349,8 +357,12 @@ pub proof fn carried_forecasts_follow_the_recurrence(
     textbook.steps_through(fitted.parameters, fitted.variances[0], changes) is some(history)
       and textbook.next_variance(fitted.parameters, history) is some(next)
       and textbook.expected_variance(fitted.parameters, history, next, ahead) is some(own)
-      and Sample.new(changes[..count]).floor
-        .reports(own, forecasts[ahead].variance, forecasts[ahead].is_raised)
+      and is_report_of(
+        forecasts[ahead],
+        own,
+        Sample.new(changes[..count]).floor,
+        Ceiling.new(fitted.parameters.mean, changes),
+      )
   }
 
   claim if fit(changes[..count], model) returns fitted

@@ -78,7 +78,14 @@ fn print_report(changes: [F64], tail_probability: TailProbability, period: Perio
     columns = [forecast.variance, forecast.lower, forecast.upper].map(x => shown(x).pad_start(11))
     shortfalls =
       [forecast.lower_shortfall, forecast.upper_shortfall].map(x => shown(x).pad_start(16))
-    mark = if forecast.is_raised { "  raised to the floor" } else { "" }
+    mark = if forecast.is_raised {
+      "  raised to the floor"
+    } else if forecast.is_cut {
+      "  cut to the ceiling"
+    } else {
+      ""
+    }
+
     Console.print("{at + 1} ".pad_start(6) + (columns + shortfalls).join(" ") + mark)
   }
 

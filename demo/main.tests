@@ -97,3 +97,9 @@ test "a period that isn't a whole number from 1 to 250 is refused, and so is a w
   expect run(["changes.txt", "0.01", each("0", "251", "2.5", "")]) == (2, "")
   expect run(["changes.txt", "0.01", "10", "10"]) == (2, "")
 }
+
+test "the forecasts that were cut are marked" {
+  lines = report_on(storm.changes.map(change => change.round())).lines().map(line => "{line}")
+  marked = lines.filter(line => line.ends_with("  cut to the ceiling"))
+  expect marked.map(line => "{line.words().first() else ""}") == ["4", "5"]
+}

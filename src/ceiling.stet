@@ -1,6 +1,6 @@
 // The ceiling on a model's standard deviation, which keeps one wild change from sending a limit
 // beyond all reason.
-import ./recurrence { Course, Variance }
+import ./recurrence { Course, ExpectedVariance, Variance }
 
 // The standard deviation is at most three times the greatest distance from the mean of any change
 // that was seen.
@@ -29,13 +29,28 @@ pub fn Ceiling.after(self, change: F64) -> Ceiling {
   if distance > @greatest_distance { Ceiling { ..self, greatest_distance: distance } } else { self }
 }
 
-pub fn Ceiling.allows(self, variance: Variance) -> Bool {
+pub fn Ceiling.allows(self, variance: ExpectedVariance) -> Bool {
   variance.sqrt() <= 3.0 * @greatest_distance
 }
 
 // The ceiling's square, or the largest variance that there is if that's beyond a float.
 pub fn Ceiling.variance(self) -> Variance {
   min((3.0 * @greatest_distance).powi(2), F64.max_value())
+}
+
+// Whether a model's own forecast is over the ceiling, or beyond a float.
+pub fn Ceiling.cuts(self, own: ExpectedVariance) -> Bool { not own.is_finite() or not @allows(own) }
+
+// What a forecast is cut to. A tiny square has so few digits that it could be rounded to over the
+// ceiling, so then it's rounded down.
+pub fn Ceiling.cut_variance(self) -> Variance {
+  spec deviation = 3.0 * @greatest_distance
+  spec nearest = min(deviation * deviation, F64.max_value())
+
+  claim result == if nearest.sqrt() <= deviation { nearest } else { nearest.nextafter(0.0) }
+
+  square = @variance()
+  if @allows(square) { square } else { square.nextafter(0.0) }
 }
 
 pub fn Ceiling.allows_all(self, course: Course, seen: ProofOnly<List<F64>>) -> Bool {

@@ -251,6 +251,8 @@ pub data Forecast {
   lower_shortfall: F64,  // The mean change, given that it's below `lower`.
   upper_shortfall: F64,
   is_raised: Bool,  // The model's own variance was under the floor, so this is the floor's.
+  // The model's own was over the ceiling or beyond a float, so this is the ceiling's.
+  is_cut: Bool,
 }
 
 // `own` is the model's variance. `critical_value` is how many standard deviations the limits are
@@ -259,13 +261,27 @@ internal fn Forecast.new(
   mean: F64,
   own: ExpectedVariance,
   floor: Floor,
+  ceiling: Ceiling,
   critical_value: F64,
   mean_excess: Excess,
 ) -> Forecast {
   claim not (result.lower_shortfall > result.lower or result.upper_shortfall < result.upper)
 
-  is_raised = not floor.allows(own)
-  variance: Variance = if is_raised { floor.variance } else { own }
+  is_cut = ceiling.cuts(own)
+  is_raised = not is_cut and not floor.allows(own)
+  variance: Variance = if is_cut {
+    ceiling.cut_variance()
+  } else if is_raised {
+    floor.variance
+  } else {
+    own
+  }
+
+  // A fit's floor is under its ceiling, and no greater standard deviation than a cut one is.
+  if is_cut and not (floor.allows(variance) and ceiling.allows(variance)) {
+    panic("a cut forecast isn't from the floor to the ceiling")
+  }
+
   reach = critical_value * variance.sqrt()
   excess = mean_excess * variance.sqrt()
   Forecast {
@@ -275,6 +291,26 @@ internal fn Forecast.new(
     lower_shortfall: mean - reach - excess,
     upper_shortfall: mean + reach + excess,
     is_raised,
+    is_cut,
+  }
+}
+
+// This is what's reported of a model's `own` variance. It's cut just when that's beyond a float or
+// its standard deviation is over the ceiling, and otherwise it's raised just when it's under the
+// floor.
+pub spec fn is_report_of(
+  forecast: Forecast,
+  own: ExpectedVariance,
+  floor: Floor,
+  ceiling: Ceiling,
+) -> Bool {
+  if own.is_finite() and own.sqrt() <= 3.0 * ceiling.greatest_distance {
+    not forecast.is_cut and floor.reports(own, forecast.variance, forecast.is_raised)
+  } else {
+    forecast.is_cut
+      and not forecast.is_raised
+      and ceiling.cut_variance() returns _
+      and forecast.variance == ceiling.cut_variance()
   }
 }
 
@@ -315,16 +351,28 @@ pub spec fn Forecast.has_its_shortfalls(
 pub fn Fit.forecast(self, tail_probability: TailProbability, horizon: Size = 1) -> List<Forecast>
     fails Problem {
   claim if succeeds { result.size == horizon }
+
+  // No variance is too large or too small to be forecast.
+  claim if fails {
+    any ahead in 1..horizon {
+      textbook.expected_variance(@parameters, @ending.steps, @ending.next_variance, ahead) is none
+    }
+  }
+
   claim if succeeds and horizon > 0 {
-    @floor.reports(@ending.next_variance, result[0].variance, result[0].is_raised)
+    is_report_of(result[0], @ending.next_variance, @floor, @ceiling)
   }
 
   claim if succeeds {
     every ahead, forecast in result {
       textbook.expected_variance(@parameters, @ending.steps, @ending.next_variance, ahead)
           is some(own)
-        and @floor.reports(own, forecast.variance, forecast.is_raised)
+        and is_report_of(forecast, own, @floor, @ceiling)
     }
+  }
+
+  claim if succeeds and @ceiling.allows(@floor.variance) {
+    every forecast in result { @ceiling.allows(forecast.variance) }
   }
 
   claim if succeeds {
@@ -338,7 +386,9 @@ pub fn Fit.forecast(self, tail_probability: TailProbability, horizon: Size = 1) 
   variances = outlook.expected_variances(@parameters, @ending, horizon) else fail :out_of_range
   critical_value = @parameters.distribution.critical_value(tail_probability)
   mean_excess = @parameters.distribution.mean_excess(tail_probability)
-  variances.map(own => Forecast.new(@parameters.mean, own, @floor, critical_value, mean_excess))
+  variances.map(
+    own => Forecast.new(@parameters.mean, own, @floor, @ceiling, critical_value, mean_excess)
+  )
 }
 
 // The limits and shortfalls of the total of the next `period` steps. For more than one step they're

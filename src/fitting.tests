@@ -184,7 +184,7 @@ test "a fit to a series whose shocks never fade says so" {
     fit(made_up.series(explosive, 500, 10), Model { recurrence: each(Recurrence.garch, :gjr) })
   expect found.persistence() >= 1.0
   expect found.half_life() is none and found.long_run_variance() is none
-  expect found.forecast(0.01, 100_000) fails :out_of_range
+  expect found.forecast(0.01, 100_000)[99_999].is_cut
 }
 
 test "a fit to a series whose shocks fade says how fast, and to what" {
@@ -327,14 +327,6 @@ test "a fit is refused just when its most likely variances go over the ceiling" 
     expect found.parameters == parameters
     for at, variance in found.variances { expect (variance / variances[at]).is_near(1.0, 1e-9) }
   }
-}
-
-test "forecasts beyond the next step have no ceiling" {
-  explosive = Parameters { ..made_up.garch, responses: [Response { alpha: 0.2 }] }
-  changes = made_up.series(explosive, 500, 10)
-  found = fit(changes, Model { recurrence: :garch })
-  far = found.forecast(0.01, 1000)[999].variance.sqrt()
-  expect changes.all(change => far > 3.0 * (change - found.parameters.mean).abs())
 }
 
 test "a fit to a series with a halt isn't left where the search began" {
@@ -492,12 +484,11 @@ test "a raised forecast's shortfalls are at the floor's variance" {
   expect_forecast(next, [-0.5816, 0.5816, -0.6663, 0.6663])
 }
 
-fn whole_numbers() -> List<F64> { storm.changes.map(change => change.round()) }
-
 test "a forecast beyond the next step is cut to the ceiling" {
-  best = best_fit(whole_numbers())
+  best = best_fit(storm.changes.map(change => change.round()))
   expect best.model == Model { recurrence: :egarch, tails: :student_t }
   forecasts = best.forecast(0.01, 10)
+  expect forecasts.map(forecast => forecast.is_cut) == List.filled_by(10, ahead => ahead >= 3)
   for ahead, variance in [19.20, 45.84, 109.4] {
     expect storm.is_within(forecasts[ahead].variance, variance, 0.005)
   }
@@ -514,6 +505,7 @@ test "a forecast that's beyond a float is cut too, and isn't refused" {
   best = best_fit(List.filled_by(600, step => if step % 2 == 0 { 1.0 } else { -1.0 }))
   expect best.model == Model { recurrence: :gjr, tails: :student_t }
   forecasts = best.forecast(0.01, 100)
+  expect forecasts.map(forecast => forecast.is_cut) == List.filled_by(100, ahead => ahead >= 2)
   expect forecasts[0].is_raised and storm.is_within(forecasts[0].variance, 0.25, 0.005)
   expect not forecasts[1].is_raised and storm.is_within(forecasts[1].variance, 1.008, 0.005)
   for forecast in forecasts[2..] {
@@ -540,4 +532,41 @@ test "whatever the series and its units, forecasts are given, and are under the 
   found = fit(changes, model) catch _ { return }
   distance = changes.map(change => (change - found.parameters.mean).abs()).max() else 0.0
   for forecast in found.forecast(0.01, 200) { expect forecast.variance.sqrt() <= 3.0 * distance }
+}
+
+test "no forecast from an ordinary series is cut" {
+  expect best_fit(storm.changes).forecast(0.01, 250).all(forecast => not forecast.is_cut)
+}
+
+// A fit whose next variance is 1, with a ceiling of 6 and a floor of 0.5.
+fn fit_with(parameters: Parameters, last_surprise: F64) -> Fit {
+  Fit {
+    ..fit([-1.0, 0.0, 1.0], Model { recurrence: :constant }),
+    parameters,
+    ending: Course { steps: [Step { surprise: last_surprise, variance: 1.0 }], next_variance: 1.0 },
+    ceiling: Ceiling.new(0.0, [2.0]),
+  }
+}
+
+test "a forecast that's exactly on the ceiling isn't cut" {
+  (omega, is_cut) = each((36.0, false), (36.000001, true))
+  later = fit_with(Parameters { recurrence: :constant, omega }, 0.0).forecast(0.01, 2)[1]
+  expect later.variance == 36.0 and later.is_cut == is_cut
+}
+
+test "later forecasts run on from the uncut variances, and can come back under the ceiling" {
+  responses: List<Response> = [Response { alpha: 0.0 }, Response { alpha: 0.25 }]
+  found = fit_with(Parameters { recurrence: :garch, omega: 1.0, responses, beta: 0.25 }, 20.0)
+
+  // The second's own is 1 + 1 / 4 + 400 / 4, and the third's is 1 + 101.25 / 4 + 1 / 4.
+  expect found.forecast(0.01, 3).map(next => (F64(next.variance), next.is_cut))
+    == [(1.0, false), (36.0, true), (26.5625, false)]
+}
+
+test "a forecast that's beyond a float doesn't spoil a later one that gives it no weight" {
+  responses: List<Response> = [Response { alpha: 0.0 }, Response { alpha: 1e200 }]
+  found = fit_with(Parameters { recurrence: :garch, omega: 0.0, responses }, 0.0)
+  for ahead, forecast in found.forecast(0.01, 10)[1..] {
+    expect forecast.is_cut == (ahead % 2 == 1) and forecast.is_raised == (ahead % 2 == 0)
+  }
 }

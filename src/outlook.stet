@@ -90,14 +90,20 @@ pub fn long_run_variance(parameters: Parameters) -> Variance? {
   Variance.of((level + spread / 2.0).exp())
 }
 
-// The expected variance at each of the next `horizon` steps, or none if one is too large for an
-// F64.
+// The expected variance at each of the next `horizon` steps. One that's too large for an F64 is
+// infinite. It's none if the parameters give one that's negative or isn't a number.
 pub fn expected_variances(
   parameters: Parameters,
   course: Course,
   horizon: Size,
 ) -> List<ExpectedVariance>? {
   require course.steps.size > 0
+
+  claim if result is none {
+    any ahead in 1..horizon {
+      textbook.expected_variance(parameters, course.steps, course.next_variance, ahead) is none
+    }
+  }
 
   claim if result is some(variances) { variances.size == horizon }
   claim if result is some(variances) and horizon > 0 { variances[0] == course.next_variance }
@@ -129,7 +135,7 @@ pub fn expected_variances(
       textbook.expected_variance(parameters, course.steps, course.next_variance, i) == variance
     }
 
-    var level = omega + beta * levels[ahead - 1]
+    var level = omega + weighed(beta, levels[ahead - 1])
     for lag, response in responses {
       invariant identical(
         level,
@@ -137,7 +143,7 @@ pub fn expected_variances(
       )
 
       if lag < ahead {
-        level += feedback(parameters, response) * levels[ahead - 1 - lag]
+        level += weighed(feedback(parameters, response), levels[ahead - 1 - lag])
       } else {
         seen = course.steps[lagged(course.steps.size, lag - ahead)]
         level += recurrence.effect(response, seen, mean_size)
@@ -152,6 +158,11 @@ pub fn expected_variances(
 
   variances.truncate(horizon)
   variances
+}
+
+// A weight of 0 takes nothing from a level that has overflowed, where their product would be NaN.
+fn weighed(weight: F64, level: F64) -> F64 {
+  if weight == 0.0 { 0.0 } else { weight * level }
 }
 
 // How much an unseen surprise adds to the variance of EGARCH's ln h, at each of the `count` steps

@@ -82,8 +82,9 @@ test "a model may have more lags than there are steps, behind it or ahead" {
   expect forecasts(parameters, 2) is some([a, b]) and a == next and b == later
 }
 
-test "a forecast that would overflow is refused" {
-  expect forecasts(Parameters { ..made_up.garch, beta: 1.0 }, 10_000) is none
+test "a forecast that overflows is infinite" {
+  expect forecasts(Parameters { ..made_up.garch, beta: 1.0 }, 10_000) is some(expected)
+    and expected[9999] == F64.infinity()
 }
 
 // Sixteenths add up exactly, so many of these sit right on the edge of fading.
@@ -97,7 +98,8 @@ test "a long-run variance is reported exactly when forecasts settle" (
   responses =
     lags.map(((rise, fall)) => Response { alpha: F64(rise) / 16.0, gamma: F64(fall - rise) / 16.0 })
   parameters = Parameters { recurrence: :gjr, omega: 1.0, responses, beta: F64(beta) / 16.0 }
-  far = forecasts(parameters, 3000) else {
+  far = forecasts(parameters, 3000) else panic("not a number")
+  if not far[2999].is_finite() {
     expect long_run_variance(parameters) is none
     return
   }

@@ -3,7 +3,7 @@
 import ./ceiling { Ceiling, is_under_ceiling }
 import ./comparing { compare }
 import ./distribution { Excess, TailProbability }
-import ./fitting { Fit }
+import ./fitting { Fit, has_the_ceiling_of }
 import ./floor { Floor }
 import ./futures { Futures }
 import ./periods { PeriodLimits }
@@ -202,6 +202,8 @@ pub proof fn is_the_fits_own(
 
   prove identical(carried.variances[0], choice.fit.variances[0])
 
+  // The next variance is under the ceiling, so its forecast isn't cut.
+  has_the_ceiling_of(past[choice.first_seen..], carried, carried.ending.next_variance)
   if carried.period_limits(tail_probability, plan.period) returns own {
     prove if plan.period > 1 { is_side_of(own, limit, plan) }
   }

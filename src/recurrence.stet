@@ -5,9 +5,9 @@ import ./textbook
 // Every variance that's stored or returned has this type, which rules out NaN and infinity too.
 pub type Variance = F64 where 0.0 < it <= F64.max_value()
 
-// A model's own forecast, which may have shrunk to 0. It's raised to the floor before it's
-// reported.
-pub type ExpectedVariance = F64 where 0.0 <= it <= F64.max_value()
+// A model's own forecast, which may have shrunk to 0 or grown to infinity. It's raised to the floor
+// or cut to the ceiling before it's reported.
+pub type ExpectedVariance = F64 where it >= 0.0
 
 // Here h is a step's variance, e is its surprise (the change less the mean), and z is e / sqrt(h).
 // Each formula gives the next step's variance, h', and has an alpha and a gamma for each lag.

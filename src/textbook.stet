@@ -125,7 +125,7 @@ pub spec fn expected_level(
   }
 
   if lags <= 0 {
-    return omega + beta * expected_level(parameters, history, next, ahead - 1, responses.size)
+    return omega + times(beta, expected_level(parameters, history, next, ahead - 1, responses.size))
   }
 
   response = responses[lags - 1]
@@ -136,7 +136,12 @@ pub spec fn expected_level(
 
   // Half of all surprises are falls, and EGARCH's terms average 0.
   share = if recurrence is :egarch { 0.0 } else { response.alpha + response.gamma / 2.0 }
-  so_far + share * expected_level(parameters, history, next, ahead - lags, responses.size)
+  so_far + times(share, expected_level(parameters, history, next, ahead - lags, responses.size))
+}
+
+// An infinite level stands for a number that's beyond a float, and 0 times that is 0.
+spec fn times(weight: F64, level: F64) -> F64 {
+  if weight != 0.0 { weight * level } else { 0.0 }
 }
 
 // The variance of EGARCH's ln h, from `count` surprises that haven't come yet.

@@ -2,7 +2,7 @@
 // comes at or after the first step of the period whose limit it's setting.
 import ./comparing { Candidates, compare }
 import ./distribution { Excess, TailProbability }
-import ./fitting { Fit, Forecast }
+import ./fitting { Fit, Forecast, has_the_ceiling_of }
 import ./futures { Futures, Period }
 import ./model { Count, Model }
 import ./periods
@@ -121,8 +121,9 @@ fn Tracker.limit(self, step: Size, tail_probability: TailProbability, plan: Plan
   }
 
   Fit { model, parameters, ending, ceiling, floor, .. } = @fit
-  forecast =
-    Forecast.new(parameters.mean, ending.next_variance, floor, @critical_value, @mean_excess)
+  forecast = Forecast.new(
+    parameters.mean, ending.next_variance, floor, ceiling, @critical_value, @mean_excess,
+  )
   both = if plan.period == 1 {
     forecast.limits()
   } else {
@@ -238,6 +239,7 @@ proof fn sets_its_limit(
   }
 
   if choice_after(past, plan) returns choice {
+    has_the_ceiling_of(past[choice.first_seen..], tracker.fit, tracker.fit.ending.next_variance)
     prove identical(choice.course_after(past), some(tracker.fit.ending))
     if tracker.limit(past.size, tail_probability, plan) returns limit {
       prove if plan.period == 1 { choice.sets_for_one_step(limit, tail_probability, plan) }
