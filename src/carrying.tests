@@ -168,3 +168,16 @@ test "on either side and at every lag, a backtest's limits are exactly its carri
     }
   }
 }
+
+fn next_variance(fitted: Fit, changes: [F64]) -> F64 {
+  fitted.carried_through(changes).forecast(0.01)[0].variance
+}
+
+test "a larger fall on the day before a crash leaves EGARCH a smaller variance, but not GJR" {
+  (recurrence, expected) =
+    each((Recurrence.egarch, [24.74, 6.783, 9.595]), (Recurrence.gjr, [9.738, 10.32, 12.85]))
+  fitted = fit(storm.changes[..210], Model { recurrence })
+  for i, falls in [[-0.1, -8.0], [-2.0, -8.0], [-2.0, -9.0]] {
+    expect storm.is_within(next_variance(fitted, falls), expected[i], 0.005)
+  }
+}

@@ -121,3 +121,16 @@ test "carrying a fit doesn't change its score, whose likelihood is of the fitted
   Ranked { fit: fitted, score } = compare(storm.changes[..250], Candidates { criterion }).ranking[0]
   expect criterion.score(fitted.carried_through(storm.changes[250..])) == score
 }
+
+test "on a short series, a larger crash can make a constant variance the best, if it's a candidate" {
+  with_spells = all_models(1).filter(model => model.recurrence is not :constant)
+  (fall, models, lower, is_constant) = each(
+    (-10.0, all_models(1), -24.11, false),
+    (-20.0, all_models(1), -2.564, true),
+    (-20.0, with_spells, -26.11, false),
+  )
+
+  best = compare(storm.changes[..207] + [fall], Candidates { models }).best()
+  expect storm.is_within(best.forecast(0.01)[0].lower, lower, 0.005)
+  expect (best.model.recurrence is :constant) == is_constant
+}
