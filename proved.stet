@@ -8,7 +8,7 @@ import ./src/outlook
 import ./src/plain_backtest { choice_after }
 import ./src/plain_carry { refusal_after }
 import ./src/recurrence { Step }
-import ./src/surprises { has_larger_surprises }
+import ./src/surprises { has_larger_surprises, is_as_large }
 import ./src/textbook
 
 // If two series agree before a period, their backtests set the same limit and shortfall for it, by
@@ -221,16 +221,15 @@ pub proof fn no_long_run_variance_is_beyond_the_series(changes: [F64], model: Mo
   }
 }
 
-// In any fit, larger surprises in the same direction never give a smaller next variance, at
-// whichever lags they come. In EGARCH this is of the variance's logarithm, as the prover can't
-// follow `exp`.
+// No lag of any fit weighs a larger surprise less. This is about one step of the formula, and for
+// EGARCH it holds the variances still, which a carry doesn't. The laws for carries come below.
 pub proof fn no_larger_surprise_calms_a_fit(
   changes: [F64],
   model: Model,
   calmer: [Step],
   wilder: [Step],
 ) {
-  require calmer.size > 0, has_larger_surprises(wilder, calmer)
+  require calmer.size > 0, has_larger_surprises(model.recurrence, wilder, calmer)
 
   claim if fit(changes, model) returns fitted {
     lags = fitted.parameters.responses.size
@@ -382,6 +381,92 @@ pub proof fn carried_forecasts_follow_the_recurrence(
         fitted.parameters, recent, history, next, ahead, fitted.parameters.responses.size,
       )
     }
+  }
+}
+
+// In a carry of GARCH or GJR, making any of the new surprises larger on the same side never gives a
+// smaller next variance. The fit is to the first `count` changes, which both series share.
+pub proof fn no_larger_new_surprise_calms_garch_or_gjr(
+  calmer: [F64],
+  wilder: [F64],
+  count: Size,
+  model: Model,
+  tail_probability: TailProbability,
+) {
+  require model.recurrence is not :egarch
+  require count <= calmer.size == wilder.size, identical(calmer[..count], wilder[..count])
+
+  claim if fit(calmer[..count], model) returns fitted
+      and (every i in count..calmer.size {
+        is_as_large(wilder[i] - fitted.parameters.mean, calmer[i] - fitted.parameters.mean)
+      })
+      and fitted.carried_through(calmer[count..]) returns calm
+      and fitted.carried_through(wilder[count..]) returns wild
+      and calm.forecast(tail_probability) returns after_calmer
+      and wild.forecast(tail_probability) returns after_wilder {
+    is_as_wide(after_wilder[0], after_calmer[0])
+  }
+
+  if fit(calmer[..count], model) returns fitted
+      and (every i in count..calmer.size {
+        is_as_large(wilder[i] - fitted.parameters.mean, calmer[i] - fitted.parameters.mean)
+      })
+      and fitted.carried_through(calmer[count..]) returns calm
+      and fitted.carried_through(wilder[count..]) returns wild {
+    plain_carry.every_step_follows(fitted, calmer, count)
+    plain_carry.every_step_follows(fitted, wilder, count)
+    prove every i in 0..count { identical(wilder[i], calmer[i]) } by {
+      prove identical(wilder[..count][i], calmer[..count][i])
+    }
+
+    surprises.variance_never_falls(fitted.parameters, fitted.variances[0], calmer, wilder)
+    plain_carry.next_forecast_follows(calm, calmer, tail_probability)
+    plain_carry.next_forecast_follows(wild, wilder, tail_probability)
+    prove identical(calm.variances[0], fitted.variances[0])
+    prove identical(wild.variances[0], fitted.variances[0])
+    if textbook.variance_after(fitted.parameters, fitted.variances[0], calmer) is some(small)
+        and textbook.variance_after(fitted.parameters, fitted.variances[0], wilder) is some(large) {
+      prove small <= large
+      surprises.roots_keep_order(small, large)
+      surprises.roots_keep_order(small, Sample.new(calmer[..count]).floor.variance)
+      surprises.roots_keep_order(Sample.new(calmer[..count]).floor.variance, large)
+    }
+  }
+}
+
+// The floor goes by standard deviations, and two variances can round to the same one.
+spec fn is_as_wide(wilder: Forecast, calmer: Forecast) -> Bool {
+  wilder.variance >= calmer.variance
+    or (calmer.is_raised and wilder.variance.sqrt() >= calmer.variance.sqrt())
+}
+
+// In a carry of EGARCH, that goes for just the last new surprise. It's proved of the next
+// variance's logarithm, as the prover can't follow `exp`. The laws above tie this history to a
+// carried fit's.
+pub proof fn no_larger_last_surprise_calms_egarch(
+  calmer: [F64],
+  wilder: [F64],
+  count: Size,
+  model: Model,
+) {
+  spec last = calmer.size - 1
+
+  require count < calmer.size == wilder.size, identical(calmer[..last], wilder[..last])
+
+  claim if fit(calmer[..count], model) returns fitted
+      and is_as_large(wilder[last] - fitted.parameters.mean, calmer[last] - fitted.parameters.mean)
+      and textbook.steps_through(fitted.parameters, fitted.variances[0], calmer) is some(calm)
+      and textbook.steps_through(fitted.parameters, fitted.variances[0], wilder) is some(wild) {
+    lags = fitted.parameters.responses.size
+    not (textbook.next_level(fitted.parameters, wild, lags)
+      < textbook.next_level(fitted.parameters, calm, lags))
+  }
+
+  if fit(calmer[..count], model) returns fitted
+      and is_as_large(wilder[last] - fitted.parameters.mean, calmer[last] - fitted.parameters.mean)
+      and textbook.steps_through(fitted.parameters, fitted.variances[0], calmer) is some(calm)
+      and textbook.steps_through(fitted.parameters, fitted.variances[0], wilder) is some(wild) {
+    surprises.level_never_falls(fitted.parameters, calm, wild, fitted.parameters.responses.size)
   }
 }
 

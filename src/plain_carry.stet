@@ -1,6 +1,7 @@
 // What carrying a fit through new changes does, for claims to compare the code with.
 import ./ceiling { allows_just_what_is_under_it, is_under_ceiling }
-import ./fitting { Fit }
+import ./distribution { TailProbability }
+import ./fitting { Fit, has_the_ceiling_of }
 import ./problem { Problem }
 import ./recurrence { Step }
 import ./textbook
@@ -65,6 +66,19 @@ pub proof fn one_step_follows(fitted: Fit, seen: [F64]) {
       allows_just_what_is_under_it(fitted.ceiling.after(change), parameters.mean, seen, variance)
     }
   }
+}
+
+// The next variance is under the ceiling, so only the floor comes between it and its forecast.
+pub proof fn next_forecast_follows(fitted: Fit, seen: [F64], tail_probability: TailProbability) {
+  require has_seen(fitted, seen)
+
+  claim if fitted.forecast(tail_probability) returns forecasts {
+    textbook.variance_after(fitted.parameters, fitted.variances[0], seen) is some(own)
+      and not forecasts[0].is_cut
+      and fitted.floor.reports(own, forecasts[0].variance, forecasts[0].is_raised)
+  }
+
+  has_the_ceiling_of(seen, fitted, fitted.ending.next_variance)
 }
 
 // Each step is taken from where the last one ended, wherever the changes are split.

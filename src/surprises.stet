@@ -1,20 +1,64 @@
 // The proof that a larger surprise never gives a smaller variance, rounding included.
-import ./recurrence { Parameters, Response, Step, Variance }
-import ./textbook { next_level, term }
+import ./recurrence { Parameters, Recurrence, Response, Step, Variance }
+import ./textbook { next_level, steps_through, term, variance_after }
 
-// Each surprise is at least as large as its counterpart, on the same side, and all else is equal.
-pub spec fn has_larger_surprises(wilder: [Step], calmer: [Step]) -> Bool {
-  wilder.size == calmer.size and every i, step in wilder { is_larger(step, calmer[i]) }
+// The wilder is the same surprise, or a larger one on the same side.
+pub spec fn is_as_large(wilder: F64, calmer: F64) -> Bool {
+  identical(wilder, calmer) or 0.0 <= calmer <= wilder or wilder <= calmer <= 0.0
 }
 
-spec fn is_larger(wilder: Step, calmer: Step) -> Bool {
-  wilder.variance == calmer.variance
-    and (0.0 <= calmer.surprise <= wilder.surprise or wilder.surprise <= calmer.surprise <= 0.0)
+// Each surprise is at least as large as its counterpart, and so is the variance that it came with.
+// EGARCH divides by that variance, so there it has to be equal.
+pub spec fn has_larger_surprises(recurrence: Recurrence, wilder: [Step], calmer: [Step]) -> Bool {
+  wilder.size == calmer.size and every i, step in wilder { is_larger(recurrence, step, calmer[i]) }
+}
+
+spec fn is_larger(recurrence: Recurrence, wilder: Step, calmer: Step) -> Bool {
+  is_as_large(wilder.surprise, calmer.surprise)
+    and if recurrence is :egarch {
+      wilder.variance == calmer.variance
+    } else {
+      wilder.variance >= calmer.variance
+    }
+}
+
+// In GARCH and GJR, each larger surprise leaves a larger variance for the next to build on.
+pub proof fn variance_never_falls(
+  parameters: Parameters,
+  first: Variance,
+  calmer: [F64],
+  wilder: [F64],
+) {
+  require parameters.recurrence is not :egarch, parameters.beta >= 0.0, wilder.size == calmer.size
+  require every response in parameters.responses { parameters.recurrence.allows(response) }
+  require every i, change in wilder {
+    is_as_large(change - parameters.mean, calmer[i] - parameters.mean)
+  }
+
+  claim if steps_through(parameters, first, calmer) is some(calm)
+      and steps_through(parameters, first, wilder) is some(wild) {
+    has_larger_surprises(parameters.recurrence, wild, calm)
+  }
+
+  claim if variance_after(parameters, first, calmer) is some(calm)
+      and variance_after(parameters, first, wilder) is some(wild) {
+    wild >= calm
+  }
+
+  if calmer.size > 0 {
+    variance_never_falls(parameters, first, calmer[..calmer.size - 1], wilder[..wilder.size - 1])
+    if steps_through(parameters, first, calmer) is some(calm)
+        and steps_through(parameters, first, wilder) is some(wild) {
+      prove has_larger_surprises(parameters.recurrence, wild, calm)
+      level_never_falls(parameters, calm, wild, parameters.responses.size)
+    }
+  }
 }
 
 // An overflow can make a level NaN, which is then refused as a variance. So these say `not <`.
 pub proof fn level_never_falls(parameters: Parameters, calmer: [Step], wilder: [Step], lags: Int) {
-  require calmer.size > 0, has_larger_surprises(wilder, calmer), lags <= parameters.responses.size
+  require calmer.size > 0, has_larger_surprises(parameters.recurrence, wilder, calmer)
+  require lags <= parameters.responses.size, parameters.beta >= 0.0
   require every response in parameters.responses { parameters.recurrence.allows(response) }
 
   claim not (next_level(parameters, wilder, lags) < next_level(parameters, calmer, lags))
@@ -30,14 +74,21 @@ pub proof fn level_never_falls(parameters: Parameters, calmer: [Step], wilder: [
       term(parameters, response, calmer[at]),
       term(parameters, response, wilder[at]),
     )
+  } else if parameters.recurrence is not :egarch {
+    Parameters { omega, beta, .. } = parameters
+    small = calmer[calmer.size - 1].variance
+    large = wilder[wilder.size - 1].variance
+    product_never_falls(beta, beta, small, large)
+    sum_never_falls(omega, omega, beta * small, beta * large)
   }
 }
 
 proof fn term_never_falls(parameters: Parameters, response: Response, calmer: Step, wilder: Step) {
-  require parameters.recurrence.allows(response), is_larger(wilder, calmer)
+  require parameters.recurrence.allows(response), is_larger(parameters.recurrence, wilder, calmer)
 
   claim not (term(parameters, response, wilder) < term(parameters, response, calmer))
 
+  if identical(wilder.surprise, calmer.surprise) { return }
   Response { alpha, gamma } = response
   if parameters.recurrence is :egarch {
     small = (calmer.surprise / calmer.variance.sqrt()).abs()
@@ -113,4 +164,8 @@ proof fn sum_never_falls(a: F64, larger_a: F64, b: F64, larger_b: F64) {
 
   // Then the other does.
   prove not (larger_a + larger_b < larger_a + b)
+}
+
+pub proof fn roots_keep_order(a: Variance, b: Variance) {
+  claim if a <= b { a.sqrt() <= b.sqrt() }
 }
