@@ -15,8 +15,7 @@
 4. No long-run variance is reported when the fitted shocks never fade.
 5. The model that's called best has the best penalized likelihood of those that were fitted.
 6. I'm told when my data can't be fitted, and am never given a made-up answer instead.
-7. In any fitted model, and at every lag, a larger surprise in the same direction never gives a
-   smaller next variance.
+7. In any fitted model, and at every lag, neither a rise nor a fall has a negative weight.
 8. No fitted variance, forecast at any step ahead or backtest limit has a standard deviation above
    three times the greatest distance from the mean that its model has seen. That goes for a carried
    fit too, which has seen the changes that it was carried through. A forecast is marked as cut
@@ -35,6 +34,8 @@
     stay as they were.
 17. No Student's t fit has more than three, and more than 5%, of its fitted changes outside its own
     1% limits.
+18. In a carry that succeeds, making the last new surprise larger on the same side never gives a
+    smaller next variance. For GARCH and GJR, that goes for any of the new surprises.
 
 ## Other rules
 - A model weighs the last surprise by default, and any number on request (`lags`). It always weighs

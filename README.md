@@ -83,6 +83,7 @@ fn set_tomorrows_limit(edit fitted: Fit, changes: [F64]) {
 - Nothing is refitted. The model, parameters, log-likelihood, AIC, BIC and floor stay as they were, and the fit that you started from doesn't change.
 - Each new change adds to `variances` the one that the recurrence gave before it saw that change. Forecasts and a period's figures are for the steps after the last.
 - Carrying through some changes at once gives exactly the same as carrying in parts. So a program that starts afresh each evening can repeat its latest refit, and carry that through all the changes since.
+- In a carry that succeeds, making the last new surprise larger on the same side never gives a smaller next variance. For GARCH and GJR, that goes for any of the new surprises.
 - A new change that isn't finite is refused with `:not_finite`, and its position among the new ones.
 - If any new change sends the next variance over the ceiling or out of a float's range, the carry is refused with `:over_ceiling` or `:out_of_range`. That can happen after a crash, or when a halt ends. Those are just the steps where a backtest is forced to refit.
 
@@ -98,7 +99,7 @@ Here h is a step's variance and h′ is the next step's. The surprise e is the c
 
 Each has `:normal` or `:student_t` tails. With `lags: 2` or more, each of that many recent surprises has its own α and γ. The default candidates are all eight models with one lag, ranked by BIC.
 
-In every fitted model, and at every lag, a larger surprise in the same direction never gives a smaller variance, all else being equal. For EGARCH that means α ≥ |γ|, and the fit is the most likely one among those that keep it. It may be lopsided either way, as far as not responding to one side at all. So EGARCH fits can differ from those of packages that don't keep this rule.
+In every fitted model, and at every lag, neither a rise nor a fall has a negative weight. For EGARCH that means α ≥ |γ|, and the fit is the most likely one among those that keep it. It may be lopsided either way, as far as not responding to one side at all. So EGARCH fits can differ from those of packages that don't keep this rule.
 
 Shocks fade if the persistence is less than 1. That's β for EGARCH, and otherwise β plus each α + γ/2. The fit doesn't force it below 1.
 
@@ -182,6 +183,8 @@ The default backtest takes about a second for each 1,000 changes, on one core. O
 ## Shortcomings
 - The search for the most likely parameters starts from four places, and can miss a higher peak. That was rare in trials, except for series with a wild outlier, a halt or an abrupt change of scale, and mostly with normal tails. With one change of 100 standard deviations among 400, GARCH with normal tails missed a higher peak in 27 of 48 trials, though the best model stayed the same.
 - A forecast's limits beyond the next step are approximate, and so are their shortfalls. In simulations, a 1% limit ten steps ahead was breached 1.1% to 1.4% of the time.
+- In EGARCH, worse news before the last change can give a narrower limit. One fit's 1% lower limit is −11.5 after falls of 0.1 and 8, and −5.98 after falls of 2 and 8. The larger first fall raises the variance, so the crash counts as fewer standard deviations.
+- On a short series, a larger crash can make a constant variance the best model, unless you leave it out of the candidates. After 207 daily returns and a fall of 10, the best fit's next lower limit is −24.1. With a fall of 20 it's −2.56, or −26.1 if the constant variances aren't candidates.
 - A thin series' 1% limits are breached 2% to 3% of the time, as shown above.
 - If no more than 5% of the changes are real moves, and the rest differ by a hair, a Student's t fit can leave every move outside its limits and still be kept. The series then looks riskless.
 - A series that's nearly all rounding around 0 is taken at face value. If more than about 95% of its changes are like that, the rounding is taken for its variation and sets its floor, and the rest are taken for wild changes.
@@ -192,7 +195,6 @@ These rules are about the calls that return, so they don't rule out a panic. The
 **Fits**
 - A fit has one variance for each change. After the first, each is what the fitted recurrence gives from the first variance and the changes before its step. The log-likelihood is that of those variances.
 - Beta is from 0 to 1, and the degrees of freedom are from 2.05 to 500. At every lag, neither a rise nor a fall has a negative weight.
-- A larger surprise in the same direction never gives a smaller next variance, at any lag. For EGARCH this is proved of ln h′, and the last step, from there to h′, is only tested.
 - No Student's t fit has more than three, and more than 5%, of its fitted changes outside its own 1% limits. This is checked on every call, and it's proved that the count is right, that no fit gets past it, and that no other fit is refused for it.
 - Each forecast variance is what the recurrence expects after the whole series, with the approximation for EGARCH that's described above. It's cut to the ceiling, and marked as cut, exactly when it would be over it or beyond a float. Otherwise it's raised to the floor, and marked as raised, exactly when it would be under it. No forecast is refused because its variance is too large or too small.
 - A forecast's limits and shortfalls follow from the fitted mean, the fitted tails and the variance that's reported.
@@ -206,6 +208,7 @@ These rules are about the calls that return, so they don't rule out a panic. The
 - A carry leaves the model, parameters, log-likelihood, floor and earlier variances as they were, and adds one variance for each new change. With no new changes, it gives the same fit.
 - Its variances, forecasts and long-run variance keep the rules above, over the old changes and the new together. The floor comes from the changes that were fitted, and the ceiling from them all.
 - Carrying at once and carrying in parts give exactly the same fit. If the changes are finite, they also give the same refusal.
+- In a carry that succeeds, making the last new surprise larger on the same side never gives a smaller next variance. For GARCH and GJR, that goes for any of the new surprises. For EGARCH this is proved of ln h′, and the last step, from there to h′, is only tested. Where just the calmer forecast is raised, it's proved of their standard deviations, since two variances can round to the same one.
 - The first new change that isn't finite is refused, with its position. Otherwise a carry is refused exactly when one of its changes sends the variance out of range or over the ceiling.
 
 **Comparisons**

@@ -57,7 +57,7 @@ const fewest_degrees = 2.05
 const most_degrees = 500.0
 
 // The search's coordinates are in the same order as the parameters, but are chosen so that simple
-// bounds keep the variance positive, and keep a larger surprise from giving a smaller one:
+// bounds keep the variance positive, and keep each side's weight from being negative:
 //
 // - Omega is searched by its logarithm, except in EGARCH, where it may have either sign.
 // - GJR is searched by the weights of a rise and of a fall, which are alpha and alpha + gamma.
