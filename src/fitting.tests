@@ -570,3 +570,10 @@ test "a forecast that's beyond a float doesn't spoil a later one that gives it n
     expect forecast.is_cut == (ahead % 2 == 1) and forecast.is_raised == (ahead % 2 == 0)
   }
 }
+
+test "EGARCH's half-life counts the steps until a shock's last part arrives" {
+  (size, lags, expected) = each((200, 5, 4.0), (250, 1, 19.18), (250, 2, 18.79), (250, 3, 18.79))
+  found = fit(storm.changes[..size], Model { recurrence: :egarch, lags })
+  expect (found.parameters.beta == 0.0) == (lags == 5)
+  expect found.half_life() is some(steps) and storm.is_within(steps, expected, 0.005)
+}
