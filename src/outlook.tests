@@ -179,3 +179,36 @@ test "a half-life is 0 just when no shock moves any forecast" (beta: Sixteenths,
 
   expect (half_life(parameters) == 0.0) == (outlooks[0] == outlooks[1] == outlooks[2])
 }
+
+test "in EGARCH, the last part of a shock has arrived and halved in a half-life" (
+  beta: Sixteenths,
+  lags: SparseLags,
+) {
+  responses = lags.map(((rise, fall)) => Response {
+    alpha: F64(rise + fall) / 8.0,
+    gamma: F64(rise - fall) / 8.0,
+  })
+
+  parameters = Parameters { recurrence: :egarch, omega: 0.1, responses, beta: F64(beta) / 16.0 }
+  levels = [0.0, 5.0, -5.0].map(shock => {
+    course = parameters.run(changes + [shock], 1.0) else panic("out of range")
+    expected = expected_variances(parameters, course, 5) else panic("not a number")
+    expected.map(variance => variance.ln())
+  })
+
+  // What a rise and a fall together do to ln h at each step, and the last step that isn't just
+  // beta's share of the one before.
+  effects = [0.0] + List.filled_by(5, at => levels[1][at] + levels[2][at] - 2.0 * levels[0][at])
+  arrivals = List.filled_by(5, at => effects[at + 1] - parameters.beta * effects[at])
+  last = arrivals.find_last_where(arrival => arrival > 1e-9) else {
+    expect half_life(parameters) == 0.0
+    return
+  }
+
+  match beta {
+    0 => expect half_life(parameters) == F64(last)
+    16 => expect half_life(parameters) is none
+    else => expect half_life(parameters) is some(steps)
+      and parameters.beta.pow(steps - F64(last)).is_near(0.5, 1e-9)
+  }
+}
