@@ -105,6 +105,8 @@ Shocks fade if the persistence is less than 1. That's β for EGARCH, and otherwi
 
 A long-run variance is reported only if shocks fade and its square root lies from the fit's floor to its ceiling, both included. One that's outside them is withheld, and the half-life is still given.
 
+In EGARCH, a shock's slowest part comes through the last lag whose α or γ isn't 0. So its half-life is that lag's number, less 1, plus the steps that β takes to halve it, which are 0 if β is.
+
 A fit whose every α and γ is 0 ignores surprises, so its half-life is 0, as a constant variance's is, whatever its β. Its persistence is still β, and if that's 1 it has no long-run variance.
 
 Two kinds of forecast are approximate. Limits beyond the next step treat the expected variance as certain, so rare ones are a little too narrow. EGARCH's variances beyond the next step, and in the long run, treat h as lognormal.

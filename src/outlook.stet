@@ -41,13 +41,16 @@ pub fn half_life(parameters: Parameters) -> F64? {
   claim (result is not none) == (shocks_fade(parameters) or ignores_surprises(parameters))
   claim if ignores_surprises(parameters) { result == 0.0 }
 
-  if parameters.responses.all(response => response.alpha == 0.0 and response.gamma == 0.0) {
-    return 0.0
-  }
-
+  last_weighed = parameters.responses.find_last_where(
+    response => response.alpha != 0.0 or response.gamma != 0.0
+  ) else return 0.0
   passed_on = persistence(parameters)
   if not (passed_on < 1.0) { return none }
-  if passed_on <= 0.0 { return 0.0 }
+
+  // EGARCH's lags feed nothing back, so the rate below doesn't allow for them. A shock's slowest
+  // part waits for the last lag that has any weight, and only then starts to fade.
+  delay = if parameters.recurrence is :egarch { F64(last_weighed) } else { 0.0 }
+  if passed_on <= 0.0 { return delay }
 
   // A shock dies away at the rate of the recurrence's largest root. With one lag that's the
   // persistence, and with more it's slower, since part of the shock comes back late.
@@ -60,7 +63,7 @@ pub fn half_life(parameters: Parameters) -> F64? {
     total > 1.0
   })
 
-  F64(0.5).ln() / rate.ln()
+  delay + F64(0.5).ln() / rate.ln()
 }
 
 // The variance that forecasts settle at. It's none if shocks never fade, or if it's beyond an F64.

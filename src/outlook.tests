@@ -56,7 +56,10 @@ test "forecasts settle at the long-run variance, and close half the gap in a hal
 
   steps = half_life(parameters) else panic("never fades")
   left = (expected[101] - long_run) / (expected[100] - long_run)
-  expect left.pow(steps).is_near(0.5, 0.005)
+
+  // EGARCH's half-life also counts the wait for its last lag.
+  wait = if parameters.recurrence is :egarch { F64(parameters.responses.size - 1) } else { 0.0 }
+  expect left.pow(steps - wait).is_near(0.5, 0.005)
 }
 
 test "shocks that never fade have no half-life and no long-run variance" {
