@@ -207,3 +207,18 @@ test "a larger last surprise never gives a smaller variance, nor does any outsid
     expect variances.is_sorted()
   }
 }
+
+fn refusal(fitted: Fit, changes: [F64]) -> Text {
+  "{fitted.carried_through(changes).model}" catch problem { "{problem}" }
+}
+
+test "a refused carry says which change did it, and what it did" {
+  fitted = best_fit(storm.changes)
+  expect refusal(fitted, [0.1, 0.2, -90.0, 0.1])
+    == "the change at position 2 sends the variance over the ceiling"
+  expect refusal(fitted.carried_through([0.1]), [0.2, -90.0, 0.1])
+    == "the change at position 1 sends the variance over the ceiling"
+  expect refusal(fitted, [0.1, -1e200])
+    == "the change at position 1 sends the variance out of range"
+  expect refusal(fitted, [-90.0, F64.nan()]) == "the change at position 1 isn't a finite number"
+}
