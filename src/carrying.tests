@@ -222,3 +222,24 @@ test "a refused carry says which change did it, and what it did" {
     == "the change at position 1 sends the variance out of range"
   expect refusal(fitted, [-90.0, F64.nan()]) == "the change at position 1 isn't a finite number"
 }
+
+test "any refused carry names the first change that can't be carried by itself" (
+  seed: Int,
+  lags: Lags,
+) {
+  var rng = random.new(seed), changes = made_up.series(made_up.egarch, 60, seed)
+  for _ in 0..2 {
+    changes[50 + rng.below(10)] *= F64(10).pow(200.0 * rng.float().powi(6))
+  }
+
+  fitted = fit(changes[..50], Model { recurrence: each(Recurrence.all), lags }) catch _ { return }
+  var daily = copy fitted
+  for at, change in changes[50..] {
+    daily = daily.carried_through([change]) catch _ {
+      expect refusal(fitted, changes[50..]).starts_with("the change at position {at} ")
+      return
+    }
+  }
+
+  expect fitted.carried_through(changes[50..]) succeeds
+}
