@@ -1,10 +1,10 @@
 # Notes
 
 ## Open questions
-- The ticket on carrying a fit doesn't say what happens if a new change sends the variance over the
-  ceiling or out of a float's range. Rules 1, 6 and 8 forbid an answer, and nothing is to be refitted,
-  so the carry is refused with `:over_ceiling` or `:out_of_range`. Those are just the steps where a
-  backtest is forced to refit.
+- Should a Student's t fit be refused when real moves are 5% of the changes or fewer, and it leaves
+  them all outside its limits? Rule 17 keeps it. Take every twentieth of the 300 daily returns, with
+  `0.01 + 1e-6 * (step % 3 - 1)` at the other steps, and the best fit's 1% lower limit is +0.01, with
+  10 changes below it.
 
 ## Rules that must always hold
 1. Every fitted and forecast variance is positive.

@@ -85,7 +85,7 @@ fn set_tomorrows_limit(edit fitted: Fit, changes: [F64]) {
 - Carrying through some changes at once gives exactly the same as carrying in parts. So a program that starts afresh each evening can repeat its latest refit, and carry that through all the changes since.
 - In a carry that succeeds, making the last new surprise larger on the same side never gives a smaller next variance. For GARCH and GJR, that goes for any of the new surprises.
 - A new change that isn't finite is refused with `:not_finite`, and its position among the new ones.
-- If any new change sends the next variance over the ceiling or out of a float's range, the carry is refused with `:over_ceiling` or `:out_of_range`. That can happen after a crash, or when a halt ends. Those are just the steps where a backtest is forced to refit.
+- If any new change sends the next variance over the ceiling or out of a float's range, the carry is refused with `:uncarried_change(position, overrun)`. That gives the first such change's position, counted from 0 in that call's changes, and an `Overrun`, which is `:over_ceiling` or `:out_of_range`. Both are printed. It can happen after a crash, or when a halt ends. Those are just the steps where a backtest is forced to refit.
 
 ## Models
 Here h is a step's variance and h′ is the next step's. The surprise e is the change less a fitted mean, and z is e / √h.
@@ -115,7 +115,7 @@ Two kinds of forecast are approximate. Limits beyond the next step treat the exp
 Take the greatest distance from a model's fitted mean of any change that it has seen: those that it was fitted to, and those that it has been carried through since, by you or by a backtest. The square root of a fitted variance, of a forecast's variance or of a backtest limit's variance is at most three times that distance.
 
 - A fit that goes over the ceiling fails with `:over_ceiling`. Its variances aren't trimmed to fit.
-- So does a carry, if the next variance is over the ceiling after any of its changes.
+- A carry is refused if the next variance is over the ceiling after any of its changes.
 - A comparison lists such a model as unfitted, and ranks the rest.
 - If a change takes a backtest's model over the ceiling, the model is chosen and fitted again at once. If that fails, so does the backtest.
 - If a forecast beyond the next step would have a standard deviation over the ceiling, or a variance beyond a float, it's cut. Its variance is the ceiling's square instead, and its limits and shortfalls follow from that. Each `Forecast` says so in `is_cut`. Later forecasts run on from the model's own, uncut variances.
@@ -209,9 +209,9 @@ These rules are about the calls that return, so they don't rule out a panic. The
 **Carried fits**
 - A carry leaves the model, parameters, log-likelihood, floor and earlier variances as they were, and adds one variance for each new change. With no new changes, it gives the same fit.
 - Its variances, forecasts and long-run variance keep the rules above, over the old changes and the new together. The floor comes from the changes that were fitted, and the ceiling from them all.
-- Carrying at once and carrying in parts give exactly the same fit. If the changes are finite, they also give the same refusal.
+- Carrying at once and carrying in parts give exactly the same fit. If the changes are finite, they also refuse the same change, for the same reason.
 - In a carry that succeeds, making the last new surprise larger on the same side never gives a smaller next variance. For GARCH and GJR, that goes for any of the new surprises. For EGARCH this is proved of ln h′, and the last step, from there to h′, is only tested. Where just the calmer forecast is raised, it's proved of their standard deviations, since two variances can round to the same one.
-- The first new change that isn't finite is refused, with its position. Otherwise a carry is refused exactly when one of its changes sends the variance out of range or over the ceiling.
+- The first new change that isn't finite is refused, with its position. Otherwise a carry is refused exactly when one of its changes sends the variance out of range or over the ceiling. Its problem gives the position of the first that does, and which happened.
 
 **Comparisons**
 - Each candidate is either ranked with its own fit, or listed as unfitted with its own problem. A comparison fails only if none can be fitted.

@@ -6,7 +6,7 @@ import ./src/estimate { Sample }
 import ./src/fitting { has_the_ceiling_of, is_report_of }
 import ./src/outlook
 import ./src/plain_backtest { choice_after }
-import ./src/plain_carry { refusal_after }
+import ./src/plain_carry { is_first_refused, refusal_after }
 import ./src/recurrence { Step }
 import ./src/surprises { has_larger_surprises, is_as_large }
 import ./src/textbook
@@ -292,7 +292,7 @@ pub proof fn carrying_in_parts_gives_the_same(fitted: Fit, changes: [F64], count
     fitted.carried_through(changes) returns whole and identical(whole, rest)
   }
 
-  // So is a refusal the same, except that a change which isn't finite has its position in its part.
+  // So is a refusal the same, except that a change's position is counted within its part.
   spec is_finite = changes.all(change => change.is_finite())
 
   claim if is_finite and fitted.carried_through(changes[..count]) fails problem {
@@ -302,7 +302,11 @@ pub proof fn carrying_in_parts_gives_the_same(fitted: Fit, changes: [F64], count
   claim if is_finite
       and fitted.carried_through(changes[..count]) returns part
       and part.carried_through(changes[count..]) fails problem {
-    fitted.carried_through(changes) fails problem
+    problem is :uncarried_change(position, overrun)
+      and fitted.carried_through(changes) fails whole
+      and whole is :uncarried_change(whole_position, whole_overrun)
+      and whole_position == count + position
+      and whole_overrun == overrun
   }
 
   plain_carry.parts_add_up(fitted, changes, count)
@@ -310,7 +314,7 @@ pub proof fn carrying_in_parts_gives_the_same(fitted: Fit, changes: [F64], count
 
 // A fit to the first `count` changes is carried through the rest by its own recurrence, under the
 // ceiling of them all. It's refused just when one leaves it no variance in range and under the
-// ceiling.
+// ceiling, and the problem names the first that does.
 pub proof fn a_carried_fit_follows_its_recurrence(changes: [F64], count: Size, model: Model) {
   require count <= changes.size
 
@@ -330,7 +334,8 @@ pub proof fn a_carried_fit_follows_its_recurrence(changes: [F64], count: Size, m
   claim if fit(changes[..count], model) returns fitted
       and changes[count..].all(change => change.is_finite())
       and fitted.carried_through(changes[count..]) fails problem {
-    any end in count + 1..=changes.size { refusal_after(fitted, changes[..end]) == problem }
+    problem is :uncarried_change(position, overrun)
+      and is_first_refused(fitted, changes, count, position, overrun)
   }
 
   if fit(changes[..count], model) returns fitted {

@@ -39,6 +39,7 @@ pub type Distribution = distribution.Distribution
 pub type Fit = fitting.Fit
 pub type Forecast = fitting.Forecast
 pub type Limit = tracking.Limit
+pub type Overrun = problem.Overrun
 pub type Parameters = recurrence.Parameters
 pub type PeriodLimits = periods.PeriodLimits
 pub type Problem = problem.Problem

@@ -5,7 +5,7 @@ import ./comparing { Candidates, compare }
 import ./fitting { Fit, fit }
 import ./made_up
 import ./model { Model, Tails }
-import ./problem { Problem }
+import ./problem { Overrun }
 import ./recurrence { Recurrence }
 import ./storm
 import ./tracking { Plan, Side }
@@ -96,21 +96,24 @@ test "a new change that isn't finite is refused, with its position among the new
 
 test "a change that takes the variance over the ceiling is refused, whatever follows it" {
   fitted = best_fit(storm.changes)
-  expect fitted.carried_through([-90.0]) fails :over_ceiling
+  expect fitted.carried_through([-90.0]) fails :uncarried_change(0, :over_ceiling)
 
   // This fit ignores rises, so the second change would only lift the ceiling.
-  expect fitted.carried_through([-90.0, 1e6]) fails :over_ceiling
+  expect fitted.carried_through([-90.0, 1e6]) fails :uncarried_change(0, :over_ceiling)
   expect fitted.carried_through([1e6, -90.0]) succeeds
 }
 
 test "a variance that overflows or shrinks to 0 is refused" {
-  expect best_fit(storm.changes).carried_through([0.5, -1e200]) fails :out_of_range
+  expect best_fit(storm.changes).carried_through([0.5, -1e200]) fails :uncarried_change(
+    1,
+    :out_of_range,
+  )
 
   // In the halt, this fit's variance more than halves at each step, so the next move is a vast one.
   halted = best_fit(storm.halted)
   expect halted.carried_through(storm.halted[250..295]) succeeds
-  expect halted.carried_through(storm.halted[250..296]) fails :out_of_range
-  expect halted.carried_through(List.filled(1000, 0.0)) fails :out_of_range
+  expect halted.carried_through(storm.halted[250..296]) fails :uncarried_change(45, :out_of_range)
+  expect halted.carried_through(List.filled(1000, 0.0)) fails :uncarried_change(_, :out_of_range)
 }
 
 type Lags = Int where 1 <= it <= 4
@@ -129,9 +132,9 @@ test "any fit is carried as the plain recurrence runs, and alike in parts" (seed
     next = made_up.plain_variance(fitted.parameters, history)
     is_in_range = 0.0 < next < F64.infinity()
     if not is_in_range or history.all(((surprise, _)) => next > 9.0 * surprise.powi(2)) {
-      problem: Problem = if is_in_range { :over_ceiling } else { :out_of_range }
-      expect daily.carried_through([changes[step]]) fails problem
-      expect fitted.carried_through(changes[50..]) fails problem
+      overrun: Overrun = if is_in_range { :over_ceiling } else { :out_of_range }
+      expect daily.carried_through([changes[step]]) fails :uncarried_change(0, overrun)
+      expect fitted.carried_through(changes[50..]) fails :uncarried_change(step - 50, overrun)
       return
     }
 

@@ -10,7 +10,7 @@ import ./model { Model }
 import ./outlook { ignores_surprises, shocks_fade }
 import ./periods { PeriodLimits, check_tail }
 import ./plain_carry { after_each, is_same_fit }
-import ./problem { Problem, check_finite }
+import ./problem { Overrun, Problem, check_finite }
 import ./recurrence { Course, ExpectedVariance, Parameters, Variance }
 import ./textbook
 
@@ -171,7 +171,8 @@ spec fn goes_over_ceiling(changes: [F64], model: Model) -> Bool {
 }
 
 // This fit, with its recurrence run on through the changes that have come since, oldest first.
-// Nothing is refitted, so it fails if one sends the variance out of range or over the ceiling.
+// Nothing is refitted, so it fails at the first that sends the variance out of range or over the
+// ceiling.
 pub fn Fit.carried_through(self, changes: [F64]) -> Fit fails Problem {
   claim if succeeds {
     is_same_fit(result, self) and result.variances.size == @variances.size + changes.size
@@ -187,7 +188,10 @@ pub fn Fit.carried_through(self, changes: [F64]) -> Fit fails Problem {
   }
 
   claim if fails problem and changes.all(change => change.is_finite()) {
-    after_each(self, changes) fails problem
+    after_each(self, changes) fails refusal
+      and problem is :uncarried_change(position, overrun)
+      and position == refusal.position
+      and overrun == refusal.overrun
   }
 
   check_finite(changes)
@@ -195,14 +199,14 @@ pub fn Fit.carried_through(self, changes: [F64]) -> Fit fails Problem {
   for at, change in changes {
     invariant after_each(self, changes[..at]) returns plain and identical(carried, plain)
 
-    carried = carried.after(change)
+    carried = carried.after(change) catch overrun { fail :uncarried_change(at, overrun) }
   }
 
   carried
 }
 
 // The ceiling is checked at each step, so it makes no difference how the changes are split up.
-internal fn Fit.after(take self, change: F64) -> Fit fails Problem {
+internal fn Fit.after(take self, change: F64) -> Fit fails Overrun {
   course = @parameters.carry_on(@ending, change) else fail :out_of_range
   @ceiling = @ceiling.after(change)
   if not @ceiling.allows(course.next_variance) { fail :over_ceiling }

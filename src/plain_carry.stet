@@ -2,14 +2,17 @@
 import ./ceiling { allows_just_what_is_under_it, is_under_ceiling }
 import ./distribution { TailProbability }
 import ./fitting { Fit, has_the_ceiling_of }
-import ./problem { Problem }
+import ./problem { Overrun }
 import ./recurrence { Step }
 import ./textbook
 
+pub spec data Refusal { position: Int, overrun: Overrun }
+
 // The fit after each of the changes in turn.
-pub spec fn after_each(fitted: Fit, changes: [F64]) -> Fit fails Problem {
+pub spec fn after_each(fitted: Fit, changes: [F64]) -> Fit fails Refusal {
   last = changes.last() else return fitted
-  after_each(fitted, changes[..changes.size - 1]).after(last)
+  earlier = after_each(fitted, changes[..changes.size - 1])
+  earlier.after(last) catch overrun { fail Refusal { position: changes.size - 1, overrun } }
 }
 
 // Nothing has been refitted, and the earlier variances are as they were.
@@ -32,10 +35,24 @@ pub spec fn has_seen(fitted: Fit, seen: [F64]) -> Bool {
 }
 
 // Why a fit that's been run through `seen` has no variance to give for the next step, if it hasn't.
-pub spec fn refusal_after(fitted: Fit, seen: [F64]) -> Problem? {
+pub spec fn refusal_after(fitted: Fit, seen: [F64]) -> Overrun? {
   first = fitted.variances.first() else return :out_of_range
   variance = textbook.variance_after(fitted.parameters, first, seen) else return :out_of_range
   if is_under_ceiling(variance, fitted.parameters.mean, seen) { none } else { :over_ceiling }
+}
+
+// Of the changes that follow the first `count`, the one at this position is the first to leave the
+// fit no variance to give, and this is why.
+pub spec fn is_first_refused(
+  fitted: Fit,
+  changes: [F64],
+  count: Size,
+  position: Int,
+  overrun: Overrun,
+) -> Bool {
+  0 <= position < changes.size - count
+    and refusal_after(fitted, changes[..count + position + 1]) == overrun
+    and every end in count + 1..=count + position { refusal_after(fitted, changes[..end]) is none }
 }
 
 // A fit keeps only its last few steps and its greatest distance, and they're enough.
@@ -43,8 +60,8 @@ pub proof fn one_step_follows(fitted: Fit, seen: [F64]) {
   require seen.size > 0, has_seen(fitted, seen[..seen.size - 1])
 
   claim if fitted.after(seen[seen.size - 1]) returns next { has_seen(next, seen) }
-  claim if fitted.after(seen[seen.size - 1]) fails problem {
-    refusal_after(fitted, seen) == problem
+  claim if fitted.after(seen[seen.size - 1]) fails overrun {
+    refusal_after(fitted, seen) == overrun
   }
 
   change = seen[seen.size - 1]
@@ -85,8 +102,8 @@ pub proof fn next_forecast_follows(fitted: Fit, seen: [F64], tail_probability: T
 pub proof fn parts_add_up(fitted: Fit, changes: [F64], count: Size) {
   require count <= changes.size
 
-  claim if after_each(fitted, changes[..count]) fails problem {
-    after_each(fitted, changes) fails problem
+  claim if after_each(fitted, changes[..count]) fails refusal {
+    after_each(fitted, changes) fails refusal
   }
 
   claim if after_each(fitted, changes[..count]) returns part
@@ -95,8 +112,10 @@ pub proof fn parts_add_up(fitted: Fit, changes: [F64], count: Size) {
   }
 
   claim if after_each(fitted, changes[..count]) returns part
-      and after_each(part, changes[count..]) fails problem {
-    after_each(fitted, changes) fails problem
+      and after_each(part, changes[count..]) fails rest {
+    after_each(fitted, changes) fails whole
+      and whole.position == count + rest.position
+      and whole.overrun == rest.overrun
   }
 
   if count < changes.size { parts_add_up(fitted, changes[..changes.size - 1], count) }
@@ -115,8 +134,8 @@ pub proof fn every_step_follows(fitted: Fit, changes: [F64], count: Size) {
     every end in count + 1..=changes.size { refusal_after(fitted, changes[..end]) is none }
   }
 
-  claim if after_each(fitted, changes[count..]) fails problem {
-    any end in count + 1..=changes.size { refusal_after(fitted, changes[..end]) == problem }
+  claim if after_each(fitted, changes[count..]) fails refusal {
+    is_first_refused(fitted, changes, count, refusal.position, refusal.overrun)
   }
 
   if count < changes.size {

@@ -13,6 +13,11 @@ pub type Problem =
   | too_rare_for_period  // The tail probability is under 0.001, and the period is over 1.
   // A backtest's `step` got no limit, as the changes from `first` to `last` had this problem.
   | unfitted_window(step: Size, first: Size, last: Size, problem: Problem)
+  // A carry can't get past the change at this position among the new ones.
+  | uncarried_change(position: Size, overrun: Overrun)
+
+// Where a new change sent the next variance. Out of range is too large or too small for an F64.
+pub type Overrun = over_ceiling | out_of_range
 
 pub Problem is Shown {
   fn text(self) -> Text {
@@ -33,6 +38,10 @@ pub Problem is Shown {
       :unfitted_window(step, first, last, problem) =>
         "step {step} got no limit, because the window from step {first} to step {last} "
           + "can't be fitted: {problem}"
+      :uncarried_change(at, :over_ceiling) =>
+        "the change at position {at} sends the variance over the ceiling"
+      :uncarried_change(at, :out_of_range) =>
+        "the change at position {at} sends the variance out of range"
     }
   }
 }
