@@ -420,10 +420,6 @@ pub proof fn no_larger_new_surprise_calms_garch_or_gjr(
       and fitted.carried_through(wilder[count..]) returns wild {
     plain_carry.every_step_follows(fitted, calmer, count)
     plain_carry.every_step_follows(fitted, wilder, count)
-    prove every i in 0..count { identical(wilder[i], calmer[i]) } by {
-      prove identical(wilder[..count][i], calmer[..count][i])
-    }
-
     surprises.variance_never_falls(fitted.parameters, fitted.variances[0], calmer, wilder)
     plain_carry.next_forecast_follows(calm, calmer, tail_probability)
     plain_carry.next_forecast_follows(wild, wilder, tail_probability)
@@ -434,7 +430,6 @@ pub proof fn no_larger_new_surprise_calms_garch_or_gjr(
       prove small <= large
       surprises.roots_keep_order(small, large)
       surprises.roots_keep_order(small, Sample.new(calmer[..count]).floor.variance)
-      surprises.roots_keep_order(Sample.new(calmer[..count]).floor.variance, large)
     }
   }
 }

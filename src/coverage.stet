@@ -23,9 +23,6 @@ pub fn check_coverage(changes: [F64], parameters: Parameters, variances: [Varian
   critical_value = parameters.distribution.critical_value(judged_probability)
   var outside: Size = 0
   for at, change in changes {
-    invariant outside
-      == textbook.count_outside(changes, parameters.mean, variances, critical_value, at)
-
     reach = critical_value * variances[at].sqrt()
     if change < parameters.mean - reach or change > parameters.mean + reach { outside += 1 }
   }

@@ -49,7 +49,6 @@ pub proof fn variance_never_falls(
     variance_never_falls(parameters, first, calmer[..calmer.size - 1], wilder[..wilder.size - 1])
     if steps_through(parameters, first, calmer) is some(calm)
         and steps_through(parameters, first, wilder) is some(wild) {
-      prove has_larger_surprises(parameters.recurrence, wild, calm)
       level_never_falls(parameters, calm, wild, parameters.responses.size)
     }
   }
@@ -79,7 +78,6 @@ pub proof fn level_never_falls(parameters: Parameters, calmer: [Step], wilder: [
     small = calmer[calmer.size - 1].variance
     large = wilder[wilder.size - 1].variance
     product_never_falls(beta, beta, small, large)
-    sum_never_falls(omega, omega, beta * small, beta * large)
   }
 }
 
