@@ -375,6 +375,10 @@ pub fn Fit.forecast(self, tail_probability: TailProbability, horizon: Size = 1) 
     }
   }
 
+  claim if succeeds {
+    every forecast in result { @floor.allows(forecast.variance) }
+  }
+
   claim if succeeds and @ceiling.allows(@floor.variance) {
     every forecast in result { @ceiling.allows(forecast.variance) }
   }
