@@ -65,6 +65,8 @@
 - The ceiling judges a model's most likely fit. A less likely one isn't used to get under it.
 - If the floor's square is so tiny that a 64-bit float would round it to under the floor, it's
   rounded up instead.
+- The floor goes by standard deviations. So a forecast that isn't raised can have a variance that's
+  under the floor's square by its last bit, with the same limits.
 - A forecast that shrinks to 0 in a 64-bit float is raised like any other under the floor. In a
   backtest or a carry, the recurrence can't run on from 0, so that still counts as out of range.
 - With several lags, the half-life is that of the slowest part of a shock. EGARCH's is that of the

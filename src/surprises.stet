@@ -1,4 +1,4 @@
-// The proof that a larger surprise never gives a smaller variance, rounding included.
+// The proofs of when a larger surprise can't give a smaller variance, rounding included.
 import ./recurrence { Parameters, Recurrence, Response, Step, Variance }
 import ./textbook { next_level, steps_through, term, variance_after }
 
