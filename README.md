@@ -210,7 +210,7 @@ These rules are about the calls that return, so they don't rule out a panic. The
 - A carry leaves the model, parameters, log-likelihood, floor and earlier variances as they were, and adds one variance for each new change. With no new changes, it gives the same fit.
 - Its variances, forecasts and long-run variance keep the rules above, over the old changes and the new together. The floor comes from the changes that were fitted, and the ceiling from them all.
 - Carrying at once and carrying in parts give exactly the same fit. If the changes are finite, they also refuse the same change, for the same reason.
-- In a carry that succeeds, making the last new surprise larger on the same side never gives a smaller next variance. For GARCH and GJR, that goes for any of the new surprises. For EGARCH this is proved of ln h′, and the last step, from there to h′, is only tested. Where just the calmer forecast is raised, it's proved of their standard deviations, since two variances can round to the same one.
+- In a carry that succeeds, making the last new surprise larger on the same side never gives a smaller next variance. For GARCH and GJR, that goes for any of the new surprises. For EGARCH this is proved of ln h′, and the last step, from there to h′, is only tested. Where the calmer forecast is raised, it's proved of their standard deviations, since two variances can round to the same one.
 - The first new change that isn't finite is refused, with its position. Otherwise a carry is refused exactly when one of its changes sends the variance out of range or over the ceiling. Its problem gives the position of the first that does, and which happened.
 
 **Comparisons**

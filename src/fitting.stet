@@ -281,7 +281,8 @@ internal fn Forecast.new(
     own
   }
 
-  // A fit's floor is under its ceiling, and no greater standard deviation than a cut one is.
+  // This holds because a fit's floor is under its ceiling, but the prover can't follow the
+  // rounding.
   if is_cut and not (floor.allows(variance) and ceiling.allows(variance)) {
     panic("a cut forecast isn't from the floor to the ceiling")
   }
