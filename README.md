@@ -183,7 +183,8 @@ If a backtest fails because a window can't be fitted, its problem is `:unfitted_
 The default backtest takes about a second for each 1,000 changes, on one core. One fit of a million changes takes about 7 seconds. A period over 1 adds 3 to 6 seconds for each 1,000 changes, so a report on 2,500 with a period of 10 takes 8 to 11 seconds.
 
 ## Shortcomings
-- The search for the most likely parameters starts from four places, and can miss a higher peak. That was rare in trials, except for series with a wild outlier, a halt or an abrupt change of scale, and mostly with normal tails. With one change of 100 standard deviations among 400, GARCH with normal tails missed a higher peak in 27 of 48 trials, though the best model stayed the same.
+- The search for the most likely parameters starts from four places, and can miss a higher peak. That was rare in trials, except for series with a wild outlier, a halt or an abrupt change of scale, and mostly with normal tails. With one change of 100 standard deviations among 400, GARCH with normal tails missed a higher peak in 27 of 48 trials, though the best model stayed the same. Rarely, a missed peak does change the best model, as it did in 1 of 480 made-up series.
+- Each carry takes time in proportion to all the changes that the fit has seen. You won't notice that once a day, but carrying a fit of 500,000 changes through as many again took 77 seconds one at a time, and 0.02 seconds in one call.
 - A forecast's limits beyond the next step are approximate, and so are their shortfalls. In simulations, a 1% limit ten steps ahead was breached 1.1% to 1.4% of the time.
 - In EGARCH, worse news before the last change can give a narrower limit. One fit's 1% lower limit is −11.5 after falls of 0.1 and 8, and −5.98 after falls of 2 and 8. The larger first fall raises the variance, so the crash counts as fewer standard deviations.
 - On a short series, a larger crash can make a constant variance the best model, unless you leave it out of the candidates. After 207 daily returns and a fall of 10, the best fit's next lower limit is −24.1. With a fall of 20 it's −2.56, or −26.1 if the constant variances aren't candidates.
