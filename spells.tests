@@ -1,3 +1,4 @@
+import ./src/helpers { refusal_of }
 import ./src/made_up
 import ./src/storm
 
@@ -35,8 +36,7 @@ test "all the models are each recurrence with each kind of tails and each number
 }
 
 test "a refusal can be shown to a person" {
-  message = "{analyze([1.0, 2.0], 0.01).variances.size}" catch problem { "{problem}" }
-  expect message == "at least 251 changes are needed"
+  expect refusal_of(() => analyze([1.0, 2.0], 0.01)) == "at least 251 changes are needed"
   expect "{Problem.not_finite(7)}" == "the change at position 7 isn't a finite number"
   expect "{Problem.over_ceiling}".contains("standard deviation is more than three times")
   expect "{Problem.too_rare_for_period}".contains("must be at least 0.001, because too few")
@@ -80,8 +80,8 @@ test "a refusal for one window says which window, and doesn't blame the whole se
   changes = List.filled(250, 0.0) + storm.changes
   expected = "step 250 got no limit, because the window from step 0 to step 249 can't be fitted: "
     + "all of the changes are the same"
-  expect ("{backtest(changes, 0.01).breach_count}" catch problem { "{problem}" }) == expected
-  expect ("{analyze(changes, 0.01).variances.size}" catch problem { "{problem}" }) == expected
+  expect refusal_of(() => backtest(changes, 0.01)) == expected
+  expect refusal_of(() => analyze(changes, 0.01)) == expected
 }
 
 test "a report has its best fit's figures for the plan's period" {
@@ -92,11 +92,8 @@ test "a report has its best fit's figures for the plan's period" {
 }
 
 test "a report is refused as its backtest is, for a period that it can't answer" {
-  message = "{analyze(storm.changes[..259], 0.01, plan: Plan { period: 10 }).variances.size}" catch problem {
-    "{problem}"
-  }
-
-  expect message == "at least 260 changes are needed"
+  expect refusal_of(() => analyze(storm.changes[..259], 0.01, plan: Plan { period: 10 }))
+    == "at least 260 changes are needed"
 
   changes = storm.changes[..252]
   expect analyze(changes, 0.0009, plan: Plan { period: 2 }) fails :too_rare_for_period

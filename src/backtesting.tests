@@ -1,4 +1,5 @@
 import ./comparing { Candidates, compare }
+import ./helpers { best_fit, is_within }
 import ./made_up
 import ./model { Model }
 import ./storm
@@ -134,11 +135,11 @@ test "each breach has its shortfall, and the depth compares the two" {
   expect tested.breaches.map(breach => breach.step) == [250, 265, 269, 274, 292]
   for i, expected in [-3.901, -2.730, -2.924, -3.503, -3.185] {
     breach = tested.breaches[i]
-    expect storm.is_within(breach.shortfall, expected, 0.002)
+    expect is_within(breach.shortfall, expected, 0.002)
     expect breach.shortfall == tested.limits[breach.step - 250].shortfall
   }
 
-  expect tested.depth is some(depth) and storm.is_within(depth, 1.597, 0.002)
+  expect tested.depth is some(depth) and is_within(depth, 1.597, 0.002)
 }
 
 test "with no breach, there's no depth" {
@@ -152,12 +153,12 @@ test "periods lie end to end from the warm-up, each with a limit for its total" 
   tested = backtest(storm.changes, 0.01, ten_days)
   expect tested.limits.map(limit => limit.step) == [250, 260, 270, 280, 290]
   for i, expected in [-11.9, -10.1, -12.6, -12.9, -9.26] {
-    expect storm.is_within(tested.limits[i].value, expected, 0.03)
+    expect is_within(tested.limits[i].value, expected, 0.03)
   }
 
   first = tested.limits[0]
-  own = compare(storm.changes[..250], Candidates {}).best().period_limits(0.01, 10)
-  expect storm.is_within(first.shortfall, -14.7, 0.04)
+  own = best_fit(storm.changes[..250]).period_limits(0.01, 10)
+  expect is_within(first.shortfall, -14.7, 0.04)
   expect first.value == own.lower and first.shortfall == own.lower_shortfall
   expect tested.breaches.is_empty() and tested.depth is none
 }
@@ -165,12 +166,12 @@ test "periods lie end to end from the warm-up, each with a limit for its total" 
 test "each whole period is one trial, and an incomplete one gets no limit" {
   tested = backtest(storm.changes, 0.01, Plan { period: 20, side: :upper })
   [first, second] = tested.limits else panic("not two limits")
-  expect first.step == 250 and storm.is_within(first.value, 11.9, 0.03)
-  expect second.step == 270 and storm.is_within(second.value, 12.5, 0.03)
+  expect first.step == 250 and is_within(first.value, 11.9, 0.03)
+  expect second.step == 270 and is_within(second.value, 12.5, 0.03)
 
   [breach] = tested.breaches else panic("not one breach")
   expect breach.step == 270 and breach.change.is_near(18.26, 1e-9) and breach.limit == second.value
-  expect storm.is_within(breach.shortfall, 13.9, 0.04)
+  expect is_within(breach.shortfall, 13.9, 0.04)
   expect tested.expected_breach_count == 0.02 and tested.checks == judge([false, true], 0.01)
   expect tested.checks.frequency_p_value.is_near(0.0199, 1e-9)
   expect tested.depth is some(depth) and 3.5 <= depth <= 4.7
@@ -187,9 +188,8 @@ test "a crash within a period breaches its limit, and moves only later ones" {
 
   after = tested.limits[2]
   expect after.model == Model { recurrence: :gjr, tails: :student_t }
-  expect storm.is_within(after.variance, 288.7, 0.002)
-  expect storm.is_within(after.value, -177.0, 0.03)
-    and storm.is_within(after.shortfall, -254.0, 0.04)
+  expect is_within(after.variance, 288.7, 0.002)
+  expect is_within(after.value, -177.0, 0.03) and is_within(after.shortfall, -254.0, 0.04)
 }
 
 test "a change counts in just the period that it falls in" {

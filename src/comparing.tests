@@ -1,3 +1,4 @@
+import ./helpers { best_fit, is_within }
 import ./made_up
 import ./storm
 
@@ -105,13 +106,13 @@ test "forecasts don't vanish after a trading halt, and the fit isn't altered to 
 
 test "a long-run variance that's far from anything in the series is withheld" {
   (start, end, half_life) = each((150, 300, 305.0), (90, 210, 330.0))
-  best = compare(storm.changes[start..end], Candidates {}).best()
+  best = best_fit(storm.changes[start..end])
   expect best.half_life() is some(steps) and steps.is_near(half_life, 1.0)
   expect best.long_run_variance() is none
 }
 
 test "an ordinary long-run variance is reported" {
-  best = compare(storm.changes[..250], Candidates {}).best()
+  best = best_fit(storm.changes[..250])
   expect best.half_life() is some(steps) and steps.is_near(19.2, 0.1)
   expect best.long_run_variance() is some(variance) and variance.is_near(0.722, 0.001)
 }
@@ -131,6 +132,6 @@ test "on a short series, a larger crash can make a constant variance the best, i
   )
 
   best = compare(storm.changes[..207] + [fall], Candidates { models }).best()
-  expect storm.is_within(best.forecast(0.01)[0].lower, lower, 0.005)
+  expect is_within(best.forecast(0.01)[0].lower, lower, 0.005)
   expect (best.model.recurrence is :constant) == is_constant
 }

@@ -1,5 +1,5 @@
 import random
-import ./comparing { Candidates, compare }
+import ./helpers { LagCount, best_fit, expect_forecast, is_within }
 import ./made_up
 import ./model { Tails }
 import ./recurrence { Recurrence, Response, Step }
@@ -250,9 +250,7 @@ fn expect_larger_surprises_never_calm(parameters: Parameters) {
   }
 }
 
-type Lags = Int where 1 <= it <= 6
-
-test "in any fit, a larger surprise never gives a smaller variance" (seed: Int, lags: Lags) {
+test "in any fit, a larger surprise never gives a smaller variance" (seed: Int, lags: LagCount) {
   var rng = random.new(seed)
   truth = rng.choice([made_up.steady, made_up.garch, made_up.gjr, made_up.egarch]) else return
   sign = if rng.chance(0.5) { 1.0 } else { -1.0 }
@@ -296,7 +294,7 @@ test "a weight that the data would make negative stops at 0, at any lag" {
 
 test "wherever a search may end, a larger surprise never gives a smaller variance" (
   seed: Int,
-  lags: Lags,
+  lags: LagCount,
 ) {
   model = Model { recurrence: each(Recurrence.all), tails: each(Tails.all), lags }
 
@@ -456,32 +454,24 @@ test "a fit that ignores surprises has a half-life of 0, and keeps its persisten
   expect lasting.long_run_variance() is none and lasting.half_life() == 0.0
 }
 
-fn best_fit(changes: [F64]) -> Fit { compare(changes, Candidates {}).best() }
-
-fn expect_forecast(found: Forecast, expected: [F64]) {
-  for i, figure in [found.lower, found.upper, found.lower_shortfall, found.upper_shortfall] {
-    expect storm.is_within(figure, expected[i], 0.002)
-  }
-}
-
 test "each forecast has a shortfall on each side" {
   best = best_fit(storm.changes)
   expect best.model == Model { recurrence: :gjr }
   forecasts = best.forecast(0.01, 10)
-  expect_forecast(forecasts[0], [-3.854, 3.962, -4.424, 4.531])
-  expect_forecast(forecasts[9], [-3.984, 4.092, -4.572, 4.680])
+  expect_forecast(forecasts[0], limits: (-3.854, 3.962), shortfalls: (-4.424, 4.531))
+  expect_forecast(forecasts[9], limits: (-3.984, 4.092), shortfalls: (-4.572, 4.680))
 }
 
 test "heavy tails put a shortfall far past its limit" {
   found = fit(storm.changes, Model { recurrence: :constant, tails: :student_t })
   expect found.parameters.distribution is :student_t(nu) and nu.is_near(3.36, 0.005)
-  expect_forecast(found.forecast(0.01)[0], [-3.084, 3.155, -4.561, 4.633])
+  expect_forecast(found.forecast(0.01)[0], limits: (-3.084, 3.155), shortfalls: (-4.561, 4.633))
 }
 
 test "a raised forecast's shortfalls are at the floor's variance" {
   next = best_fit(storm.halted[..250]).forecast(0.01)[0]
   expect next.is_raised
-  expect_forecast(next, [-0.5816, 0.5816, -0.6663, 0.6663])
+  expect_forecast(next, limits: (-0.5816, 0.5816), shortfalls: (-0.6663, 0.6663))
 }
 
 test "a forecast beyond the next step is cut to the ceiling" {
@@ -490,15 +480,15 @@ test "a forecast beyond the next step is cut to the ceiling" {
   forecasts = best.forecast(0.01, 10)
   expect forecasts.map(forecast => forecast.is_cut) == List.filled_by(10, ahead => ahead >= 3)
   for ahead, variance in [19.20, 45.84, 109.4] {
-    expect storm.is_within(forecasts[ahead].variance, variance, 0.005)
+    expect is_within(forecasts[ahead].variance, variance, 0.005)
   }
 
   for forecast in forecasts[3..] {
-    expect storm.is_within(forecast.variance, 225.0, 0.005)
-    expect_forecast(forecast, [-20.65, 20.65, -40.02, 40.02])
+    expect is_within(forecast.variance, 225.0, 0.005)
+    expect_forecast(forecast, limits: (-20.65, 20.65), shortfalls: (-40.02, 40.02))
   }
 
-  expect storm.is_within(best.period_limits(0.01, 10).lower, -31.7, 0.03)
+  expect is_within(best.period_limits(0.01, 10).lower, -31.7, 0.03)
 }
 
 test "a forecast that's beyond a float is cut too, and isn't refused" {
@@ -506,12 +496,12 @@ test "a forecast that's beyond a float is cut too, and isn't refused" {
   expect best.model == Model { recurrence: :gjr, tails: :student_t }
   forecasts = best.forecast(0.01, 100)
   expect forecasts.map(forecast => forecast.is_cut) == List.filled_by(100, ahead => ahead >= 2)
-  expect forecasts[0].is_raised and storm.is_within(forecasts[0].variance, 0.25, 0.005)
-  expect not forecasts[1].is_raised and storm.is_within(forecasts[1].variance, 1.008, 0.005)
+  expect forecasts[0].is_raised and is_within(forecasts[0].variance, 0.25, 0.005)
+  expect not forecasts[1].is_raised and is_within(forecasts[1].variance, 1.008, 0.005)
   for forecast in forecasts[2..] {
-    expect storm.is_within(forecast.variance, 35.99, 0.005) and not forecast.is_raised
-    expect storm.is_within(forecast.lower, -12.97, 0.005)
-    expect storm.is_within(forecast.upper, 14.97, 0.005)
+    expect is_within(forecast.variance, 35.99, 0.005) and not forecast.is_raised
+    expect is_within(forecast.lower, -12.97, 0.005)
+    expect is_within(forecast.upper, 14.97, 0.005)
   }
 }
 
@@ -575,5 +565,5 @@ test "EGARCH's half-life counts the steps until a shock's last part arrives" {
   (size, lags, expected) = each((200, 5, 4.0), (250, 1, 19.18), (250, 2, 18.79), (250, 3, 18.79))
   found = fit(storm.changes[..size], Model { recurrence: :egarch, lags })
   expect (found.parameters.beta == 0.0) == (lags == 5)
-  expect found.half_life() is some(steps) and storm.is_within(steps, expected, 0.005)
+  expect found.half_life() is some(steps) and is_within(steps, expected, 0.005)
 }

@@ -1,4 +1,5 @@
 import random
+import ./helpers { LagCount }
 import ./made_up
 import ./recurrence { Response }
 
@@ -40,9 +41,11 @@ test "a variance that's beyond a float is cut or raised like any other" {
   expect total_of(garch, 1e300, 0.1, [1e154, 1e154, 0.0, 1.0]).is_finite()
 }
 
-type Lags = Int where 1 <= it <= 4
-
-test "any future is the one that the README's words give" (seed: Int, lags: Lags, period: Period) {
+test "any future is the one that the README's words give" (
+  seed: Int,
+  lags: LagCount,
+  period: Period,
+) {
   var rng = random.new(seed)
   truth = each(made_up.steady, made_up.garch, made_up.gjr, made_up.egarch)
   responses = truth.responses.flat_map(response => List.filled_by(lags, _ => {

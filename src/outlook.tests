@@ -1,4 +1,5 @@
 import random
+import ./helpers { LagCount }
 import ./made_up
 import ./recurrence { Recurrence }
 
@@ -92,11 +93,11 @@ test "a forecast that overflows is infinite" {
 
 // Sixteenths add up exactly, so many of these sit right on the edge of fading.
 type Sixteenths = Int where 0 <= it <= 16
-type Lags = List<(Sixteenths, Sixteenths)> where 1 <= it.size <= 3
+type LagWeights = List<(Sixteenths, Sixteenths)> where 1 <= it.size <= 3
 
 test "a long-run variance is reported exactly when forecasts settle" (
   beta: Sixteenths,
-  lags: Lags,
+  lags: LagWeights,
 ) {
   responses =
     lags.map(((rise, fall)) => Response { alpha: F64(rise) / 16.0, gamma: F64(fall - rise) / 16.0 })
@@ -120,8 +121,6 @@ test "a shock that only comes back through the second lag zigzags, and never fad
   expect forecasts(parameters, 4) is some(next) and next == [10.0, 5.0, 11.0, 6.0]
   expect long_run_variance(parameters) is none
 }
-
-type LagCount = Int where 1 <= it <= 6
 
 // The persistence is shared out at random among beta and the lags.
 fn drawn_model(recurrence: Recurrence, lags: LagCount, passed_on: F64, seed: Int) -> Parameters {
@@ -163,9 +162,12 @@ test "at any lags, EGARCH's forecasts settle at its long-run variance" (lags: La
 }
 
 type Weight = Int where 0 <= it <= 1
-type SparseLags = List<(Weight, Weight)> where 1 <= it.size <= 3
+type SparseWeights = List<(Weight, Weight)> where 1 <= it.size <= 3
 
-test "a half-life is 0 just when no shock moves any forecast" (beta: Sixteenths, lags: SparseLags) {
+test "a half-life is 0 just when no shock moves any forecast" (
+  beta: Sixteenths,
+  lags: SparseWeights,
+) {
   recurrence = each(Recurrence.garch, :gjr, :egarch)
   responses = lags.map(((rise, fall)) => match recurrence {
     :constant | :garch => Response { alpha: F64(rise) / 8.0 }
@@ -185,7 +187,7 @@ test "a half-life is 0 just when no shock moves any forecast" (beta: Sixteenths,
 
 test "in EGARCH, the last part of a shock has arrived and halved in a half-life" (
   beta: Sixteenths,
-  lags: SparseLags,
+  lags: SparseWeights,
 ) {
   responses = lags.map(((rise, fall)) => Response {
     alpha: F64(rise + fall) / 8.0,

@@ -1,21 +1,12 @@
 import ./ceiling { Ceiling }
-import ./comparing { Candidates, compare }
 import ./distribution { Distribution }
 import ./fitting { Fit, Forecast, fit }
 import ./floor { Floor }
+import ./helpers { best_fit, expect_estimate }
 import ./made_up
 import ./model { Model }
 import ./recurrence { Parameters, Response }
 import ./storm
-
-fn best_fit(changes: [F64]) -> Fit { compare(changes, Candidates {}).best() }
-
-fn expect_figures(found: PeriodLimits, expected: [F64]) {
-  expect storm.is_within(found.lower, expected[0], 0.03)
-  expect storm.is_within(found.upper, expected[1], 0.03)
-  expect storm.is_within(found.lower_shortfall, expected[2], 0.04)
-  expect storm.is_within(found.upper_shortfall, expected[3], 0.04)
-}
 
 test "for a period of 1, the figures are exactly the next forecast's" {
   best = best_fit(each(storm.changes[..], storm.halted[..250]))
@@ -26,18 +17,21 @@ test "for a period of 1, the figures are exactly the next forecast's" {
 }
 
 test "a lopsided model's total can fall further than it can rise" {
-  expect_figures(best_fit(storm.changes).period_limits(0.01, 10), [-14.9, 11.4, -19.0, 12.9])
+  found = best_fit(storm.changes).period_limits(0.01, 10)
+  expect_estimate(found, limits: (-14.9, 11.4), shortfalls: (-19.0, 12.9))
 }
 
 test "a constant variance's total has the sum of its steps' tails" {
-  normal = fit(storm.changes, Model { recurrence: :constant })
-  expect_figures(normal.period_limits(0.01, 10), [-7.66, 8.53, -8.83, 9.71])
-  heavy = fit(storm.changes, Model { recurrence: :constant, tails: :student_t })
-  expect_figures(heavy.period_limits(0.01, 10), [-8.76, 9.48, -11.5, 12.2])
+  normal = fit(storm.changes, Model { recurrence: :constant }).period_limits(0.01, 10)
+  expect_estimate(normal, limits: (-7.66, 8.53), shortfalls: (-8.83, 9.71))
+  heavy =
+    fit(storm.changes, Model { recurrence: :constant, tails: :student_t }).period_limits(0.01, 10)
+  expect_estimate(heavy, limits: (-8.76, 9.48), shortfalls: (-11.5, 12.2))
 }
 
 test "the floor keeps a period's limits from vanishing during a halt" {
-  expect_figures(best_fit(storm.halted[..250]).period_limits(0.01, 10), [-1.84, 1.84, -2.11, 2.11])
+  found = best_fit(storm.halted[..250]).period_limits(0.01, 10)
+  expect_estimate(found, limits: (-1.84, 1.84), shortfalls: (-2.11, 2.11))
 }
 
 test "the ceiling keeps a period's shortfalls within reason after a crash" {
@@ -45,7 +39,8 @@ test "the ceiling keeps a period's shortfalls within reason after a crash" {
   best = best_fit(storm.changes[..250] + [-90.0])
   expect best.model == Model { recurrence: :gjr, tails: :student_t }
   expect best.ceiling.variance().sqrt().is_near(270.0, 0.5)
-  expect_figures(best.period_limits(0.01, 60), [-2305.0, 1057.0, -3050.0, 1432.0])
+  found = best.period_limits(0.01, 60)
+  expect_estimate(found, limits: (-2305.0, 1057.0), shortfalls: (-3050.0, 1432.0))
 }
 
 test "a tail probability under 0.001 is refused for a period over 1" {
@@ -64,12 +59,11 @@ test "a total of normal steps has the exact normal figures, at any probability a
   deviation = (F64(period) * found.variances[0]).sqrt()
   reach = deviation * Distribution.normal.critical_value(probability)
   far = reach + deviation * Distribution.normal.mean_excess(probability)
-  expect_figures(found.period_limits(probability, period), [
-    mean - reach,
-    mean + reach,
-    mean - far,
-    mean + far,
-  ])
+  expect_estimate(
+    found.period_limits(probability, period),
+    limits: (mean - reach, mean + reach),
+    shortfalls: (mean - far, mean + far),
+  )
 }
 
 test "the figures are in order, even where the two limits meet" {
@@ -94,10 +88,9 @@ test "the figures match those of plain futures, with heavy tails and several lag
 
   (lowest, highest) = (totals.first_items(10_000), totals.last_items(10_000))
   futures = Futures.new(parameters, course, Ceiling.new(0.0, [3.0]), Floor.new(0.5), 4)
-  expect_figures(estimate(futures, 0.05), [
-    lowest[9999],
-    highest[0],
-    lowest.sum() / 10_000.0,
-    highest.sum() / 10_000.0,
-  ])
+  expect_estimate(
+    estimate(futures, 0.05),
+    limits: (lowest[9999], highest[0]),
+    shortfalls: (lowest.sum() / 10_000.0, highest.sum() / 10_000.0),
+  )
 }

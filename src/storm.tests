@@ -32,11 +32,6 @@ pub const changes = [
 // The same series, with trading halted from step 230 to step 294.
 pub const halted: List<F64> = changes[..230] + List.filled(65, 0.0) + changes[295..]
 
-// Whether a figure is within this share of what the user worked out.
-pub fn is_within(found: F64, expected: F64, share: F64) -> Bool {
-  found.is_near(expected, share * expected.abs())
-}
-
 // The series as if it were thinly traded, with this many of every 20 changes set to 0.
 pub fn thinned(zeros: Int) -> List<F64> {
   List.filled_by(300, step => if 7 * step % 20 < zeros { 0.0 } else { changes[step] })

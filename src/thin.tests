@@ -2,13 +2,12 @@
 import ./backtesting { backtest }
 import ./comparing { Candidates, Unfitted, compare }
 import ./fitting { Fit, fit }
+import ./helpers { best_fit, is_within, refusal_of }
 import ./model { Model }
 import ./problem { Problem }
 import ./recurrence { Recurrence }
-import ./storm { is_within }
+import ./storm
 import ./tracking { Plan }
-
-fn best_fit(changes: [F64]) -> Fit { compare(changes, Candidates {}).best() }
 
 test "prices that were stored as 32-bit floats don't look riskless" {
   changes = storm.coarse_differences()
@@ -80,7 +79,7 @@ test "a short series may have three changes outside, and the refusal of a fourth
   changes = storm.coarse_differences()
   model = Model { recurrence: :constant, tails: :student_t }
   expect count_outside(fit(changes[..15], model), changes[..15]) == 3
-  message = "{fit(changes[..20], model).model}" catch problem { "{problem}" }
+  message = refusal_of(() => fit(changes[..20], model))
   expect message.starts_with("4 of the 20 changes lie outside the fit's own 1% limits")
 }
 
