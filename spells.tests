@@ -1,4 +1,4 @@
-import ./src/helpers { refusal_of }
+import ./src/helpers { is_within, refusal_of }
 import ./src/made_up
 import ./src/storm
 
@@ -134,4 +134,26 @@ test "the evening's routine sets the default backtest's limits, through a crash 
     next = fitted.forecast(0.01)[0]
     expect next.lower == limit.value and next.lower_shortfall == limit.shortfall
   }
+}
+
+test "a report with several faults names a bad number, then too few changes, then the tail" {
+  plan = Plan { period: 2 }
+  expect refusal_of(() => analyze([1.0, F64.nan(), 2.0], 0.0009, plan: plan))
+    == "the change at position 1 isn't a finite number"
+  expect refusal_of(() => analyze([1.0, 3.0, 2.0], 0.0009, plan: plan))
+    == "at least 252 changes are needed"
+  expect analyze(storm.changes, 0.0009, plan: plan) fails :too_rare_for_period
+}
+
+test "at a tail probability of a half, both limits are the mean" {
+  report = analyze(storm.changes, 0.5)
+  mean = report.comparison.best().parameters.mean
+  next = report.forecasts[0]
+  expect is_within(mean, 0.05381, 0.005) and next.lower == mean and next.upper == mean
+  expect is_within(next.lower_shortfall, -1.287, 0.005)
+  expect is_within(next.upper_shortfall, 1.394, 0.005)
+}
+
+test "a report with a horizon of 0 has no forecasts" {
+  expect analyze(storm.changes, 0.01, horizon: 0).forecasts.is_empty()
 }

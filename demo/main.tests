@@ -1,18 +1,23 @@
 import system { FakeDisk, FakeEnv, FakeLog, FakeStdout }
 import /src/storm
 
-// Returns the exit code, and all that was printed and logged.
-fn run(arguments: List<Text>, file: Str = "") -> (u8, Text) {
-  var stdout = FakeStdout.new(), disk = FakeDisk.new()
+// Returns the exit code, all that was printed, and the lines that were logged.
+fn run_with_log(arguments: List<Text>, file: Str) -> (u8, Text, List<Text>) {
+  var stdout = FakeStdout.new(), log = FakeLog.new(), disk = FakeDisk.new()
   disk.files["changes.txt"] = copy file.bytes
   code = with Console = edit stdout,
-      Log = FakeLog.new(),
+      Log = edit log,
       Env = FakeEnv { arguments },
       Fs, Disk, FileInfo, FileControl = edit disk {
     main()
   }
 
-  (code, stdout.out.utf8_lossy())
+  (code, stdout.out.utf8_lossy(), log.lines)
+}
+
+fn run(arguments: List<Text>, file: Str = "") -> (u8, Text) {
+  (code, printed, _) = run_with_log(arguments, file)
+  (code, printed)
 }
 
 test "the made-up series is found to be lopsided, with heavy tails" {
@@ -102,4 +107,18 @@ test "the forecasts that were cut are marked" {
   lines = report_on(storm.changes.map(change => change.round())).lines().map(line => "{line}")
   marked = lines.filter(line => line.ends_with("  cut to the ceiling"))
   expect marked.map(line => "{line.words().first() else ""}") == ["4", "5"]
+}
+
+test "a line that isn't a number is named, counting blank lines, and no report is printed" {
+  (code, printed, logged) = run_with_log(["changes.txt", "0.01"], "0.1\n\n0.2\nabc\n")
+  expect code == 1 and printed.is_empty() and logged == ["error: line 4 isn't a number"]
+}
+
+test "the models that weren't fitted follow the ranking, with their reasons" {
+  lines = report_on(storm.thinned(10)).lines().map(line => "{line}")
+  expect lines[0].starts_with("Model")
+  expect lines[1..7].all(line => line.words().last()?.to_float() is not none)
+  expect lines[7].starts_with("constant student_t wasn't fitted: 19 of the 300 changes")
+  expect lines[8].starts_with("egarch(1,1) student_t wasn't fitted: 16 of the 300 changes")
+  expect lines[9].is_empty()
 }

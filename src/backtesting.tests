@@ -222,3 +222,22 @@ test "a backtest fails at the same step whatever its period, even in an incomple
   earlier = Plan { ..plan, warm_up: 240, refit_every: 10 }
   expect backtest(changes[..252], 0.01, earlier) fails :unfitted_window(251, 0, 250, :over_ceiling)
 }
+
+test "on the upper side, it's the large rises that are breaches" {
+  tested = backtest(storm.changes, 0.01, Plan { side: :upper })
+  expect tested.limits.size == 50
+  expect is_within(tested.limits[0].value, 3.480, 0.005)
+  expect is_within(tested.limits[49].value, 3.257, 0.005)
+  expect tested.breaches.map(breach => breach.step) == [271, 285]
+  expect tested.depth is some(depth) and is_within(depth, 2.512, 0.005)
+  expect is_within(tested.checks.frequency_p_value, 0.0894, 0.005)
+  expect not tested.checks.is_too_frequent() and not tested.checks.is_bunched()
+}
+
+test "a total and a depth that are beyond a float are infinite" {
+  plan = Plan { candidates: Candidates { models: [Model { recurrence: :constant }] }, period: 2 }
+  tested = backtest(storm.changes[..250] + [-1e308, -1e308], 0.01, plan)
+  [breach] = tested.breaches else panic("not one breach")
+  expect tested.limits.size == 1 and breach.step == 250
+  expect breach.change == -F64.infinity() and tested.depth == F64.infinity()
+}

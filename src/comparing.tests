@@ -1,4 +1,4 @@
-import ./helpers { best_fit, is_within }
+import ./helpers { best_fit, is_within, refusal_of }
 import ./made_up
 import ./storm
 
@@ -134,4 +134,9 @@ test "on a short series, a larger crash can make a constant variance the best, i
   best = compare(storm.changes[..207] + [fall], Candidates { models }).best()
   expect is_within(best.forecast(0.01)[0].lower, lower, 0.005)
   expect (best.model.recurrence is :constant) == is_constant
+}
+
+test "a comparison of changes whose squares are beyond a float says so" {
+  expect refusal_of(() => compare(storm.changes.map(change => change * 1e200), Candidates {}))
+    == "a variance is too large or too small for a 64-bit float"
 }

@@ -1,5 +1,5 @@
 import random
-import ./helpers { LagCount, best_fit, expect_forecast, is_within }
+import ./helpers { LagCount, best_fit, expect_forecast, is_within, refusal_of }
 import ./made_up
 import ./model { Tails }
 import ./recurrence { Recurrence, Response, Step }
@@ -566,4 +566,15 @@ test "EGARCH's half-life counts the steps until a shock's last part arrives" {
   found = fit(storm.changes[..size], Model { recurrence: :egarch, lags })
   expect (found.parameters.beta == 0.0) == (lags == 5)
   expect found.half_life() is some(steps) and is_within(steps, expected, 0.005)
+}
+
+test "a fit names too few changes before one that isn't finite" {
+  expect refusal_of(() => fit([1.0, F64.nan(), 2.0], Model { recurrence: :garch }))
+    == "at least 5 changes are needed"
+}
+
+test "a fit that collapses says why" {
+  changes = List.filled_by(300, step => if step % 5 == 0 { storm.changes[step] } else { 0.0 })
+  expect refusal_of(() => fit(changes, Model { recurrence: :constant, tails: :student_t }))
+    == "the fitted variance collapsed toward 0, as it can when many changes are equal"
 }

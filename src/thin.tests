@@ -101,3 +101,14 @@ test "if a refit leaves too many outside, the earlier fit goes on, and a first f
     :too_many_outside(19, 300),
   )
 }
+
+test "a fit is kept if real moves are only 5% of the changes, though it then looks riskless" {
+  changes = List.filled_by(300, step => {
+    if step % 20 == 0 { storm.changes[step] } else { 0.01 + 1e-6 * F64(step % 3 - 1) }
+  })
+
+  best = best_fit(changes)
+  expect best.model == Model { recurrence: :garch, tails: :student_t }
+  expect count_outside(best, changes) == 14
+  expect is_within(best.forecast(0.01)[0].lower, 0.009995, 0.005)
+}
