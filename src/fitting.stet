@@ -77,25 +77,24 @@ pub fn fit(changes: [F64], model: Model) -> Fit fails Problem {
     identical(result.parameters, Sample.new(changes).most_likely(model))
   }
 
-  claim if fails :over_ceiling { goes_over_ceiling(changes, model) }
+  claim if fails :over_ceiling {
+    most_likely_run(changes, model) is some((parameters, course))
+      and not keeps_under_ceiling(course, parameters.mean, changes)
+  }
 
   // Only Student's t is refused for its limits, and only if it does leave too many outside them.
   claim if fails :too_many_outside(outside, fitted) {
     model.tails is :student_t and fitted == changes.size and textbook.is_too_many(outside, fitted)
   }
 
-  claim if fails :too_many_outside(outside, _)
-      and Sample.new(changes) returns sample
-      and sample.most_likely(model) returns parameters {
-    deviations = parameters.distribution.critical_value(0.01)
-    sample.first_variance() is some(first)
-      and parameters.run(changes, first) is some(course)
+  claim if fails :too_many_outside(outside, _) {
+    most_likely_run(changes, model) is some((parameters, course))
       and keeps_under_ceiling(course, parameters.mean, changes)
       and outside == textbook.count_outside(
         changes,
         parameters.mean,
         course.steps.map(step => step.variance),
-        deviations,
+        parameters.distribution.critical_value(0.01),
         changes.size,
       )
   }
@@ -125,6 +124,19 @@ pub fn fit(changes: [F64], model: Model) -> Fit fails Problem {
     ceiling,
     floor,
   }
+}
+
+// The parameters that the search finds, and their course through the changes, before either is
+// judged.
+spec fn most_likely_run(changes: [F64], model: Model) -> (Parameters, Course)? {
+  if Sample.new(changes) returns sample
+      and sample.most_likely(model) returns parameters
+      and sample.first_variance() is some(first)
+      and parameters.run(changes, first) is some(course) {
+    return (parameters, course)
+  }
+
+  none
 }
 
 // Each variance is the recurrence's for the changes before its step, and so is the next step's.
@@ -163,12 +175,4 @@ pub proof fn has_the_ceiling_of(changes: [F64], fitted: Fit, variance: Variance)
     == is_under_ceiling(variance, fitted.parameters.mean, changes)
 
   allows_just_what_is_under_it(fitted.ceiling, fitted.parameters.mean, changes, variance)
-}
-
-spec fn goes_over_ceiling(changes: [F64], model: Model) -> Bool {
-  Sample.new(changes) returns sample
-    and sample.most_likely(model) returns parameters
-    and sample.first_variance() is some(first)
-    and parameters.run(changes, first) is some(course)
-    and not keeps_under_ceiling(course, parameters.mean, changes)
 }
