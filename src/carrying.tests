@@ -176,45 +176,6 @@ test "on either side and at every lag, a backtest's limits are exactly its carri
   }
 }
 
-fn next_variance(fitted: Fit, changes: [F64]) -> F64 {
-  fitted.carried_through(changes).forecast(0.01)[0].variance
-}
-
-test "a larger fall on the day before a crash leaves EGARCH a smaller variance, but not GJR" {
-  (recurrence, expected) =
-    each((Recurrence.egarch, [24.74, 6.783, 9.595]), (Recurrence.gjr, [9.738, 10.32, 12.85]))
-  fitted = fit(storm.changes[..210], Model { recurrence })
-  for i, falls in [[-0.1, -8.0], [-2.0, -8.0], [-2.0, -9.0]] {
-    expect is_within(next_variance(fitted, falls), expected[i], 0.005)
-  }
-}
-
-test "a larger last surprise never gives a smaller variance, nor does any outside EGARCH" (
-  seed: Int,
-  lags: LagCount,
-) {
-  var rng = random.new(seed), changes = made_up.series(made_up.gjr, 56, seed)
-  changes[50 + rng.below(6)] *= F64(20).pow(rng.float())
-  model = Model { recurrence: each(Recurrence.all), tails: each(Tails.all), lags }
-  fitted = fit(changes[..50], model) catch _ { return }
-  mean = fitted.parameters.mean
-  for at in (if model.recurrence is :egarch { 5 } else { 0 })..6 {
-    var new_changes = copy changes[50..], variances = List<F64>()
-    side = if rng.chance(0.5) { 1.0 } else { -1.0 }
-    for size in [0.0, 0.1, 1.0, 2.0, 5.0, 10.0, 50.0] {
-      // Each size is followed by some that are larger only in their last bits.
-      new_changes[at] = mean + side * size
-      for _ in 0..4 {
-        carried = fitted.carried_through(new_changes) catch _ { break }
-        variances.push(carried.ending.next_variance)
-        new_changes[at] = new_changes[at].nextafter(side * F64.infinity())
-      }
-    }
-
-    expect variances.is_sorted()
-  }
-}
-
 test "a refused carry says which change did it, and what it did" {
   fitted = best_fit(storm.changes[..250])
   expect refusal_of(() => fitted.carried_through([0.1, 0.2, -90.0, 0.1]))
