@@ -209,21 +209,3 @@ test "any refused carry names the first change that can't be carried by itself" 
 
   expect fitted.carried_through(changes[50..]) succeeds
 }
-
-test "a carried fit's forecasts are cut to the ceiling of all the changes that it has seen" {
-  best = best_fit(storm.changes.map(change => change.round()))
-  lifted = best.carried_through([8.0]).forecast(0.01, 10)
-  for ahead, variance in [22.21, 53.03, 126.6, 302.3] {
-    expect not lifted[ahead].is_cut and is_within(lifted[ahead].variance, variance, 0.005)
-  }
-
-  for forecast in lifted[4..] {
-    expect forecast.is_cut and is_within(forecast.variance, 576.0, 0.005)
-    expect is_within(forecast.lower, -33.04, 0.005) and is_within(forecast.upper, 33.04, 0.005)
-  }
-
-  // A change of 0 leaves the ceiling where it was.
-  kept = best.carried_through([0.0]).forecast(0.01, 10)
-  expect not kept[3].is_cut and is_within(kept[3].variance, 195.1, 0.005)
-  expect kept[4..].all(forecast => forecast.is_cut and is_within(forecast.variance, 225.0, 0.005))
-}

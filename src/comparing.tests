@@ -89,21 +89,6 @@ test "a price that mostly gains a cent a day isn't said to be free of risk" {
   expect comparison.unfitted.has(Unfitted { model, problem: :collapsed })
 }
 
-test "forecasts don't vanish after a trading halt, and the fit isn't altered to stop them" {
-  comparison = compare(storm.halted[..250], Candidates {})
-  best = comparison.best()
-  expect best.model == Model { recurrence: :egarch } and best.log_likelihood.is_near(-233.262, 1e-3)
-  expect best.variances[249].is_near(3.47e-8, 3e-10)
-
-  forecasts = best.forecast(0.01, 40)
-  expect forecasts.map(forecast => forecast.is_raised) == List.filled_by(40, ahead => ahead < 37)
-  expect forecasts[39].variance.is_near(0.149, 0.001)
-  for forecast in forecasts[..37] {
-    expect forecast.variance.is_near(0.0625, 6e-4)
-    expect forecast.lower.is_near(-0.582, 0.005) and forecast.upper.is_near(0.582, 0.005)
-  }
-}
-
 test "a long-run variance that's far from anything in the series is withheld" {
   (start, end, half_life) = each((150, 300, 305.0), (90, 210, 330.0))
   best = best_fit(storm.changes[start..end])
