@@ -1,4 +1,4 @@
-import ./comparing { Candidates, compare }
+import ./comparing { Candidates }
 import ./helpers { best_fit, is_within }
 import ./made_up
 import ./model { Model }

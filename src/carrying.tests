@@ -1,11 +1,10 @@
 // Carrying a fit through the changes that have come since it was fitted.
 import random
 import ./backtesting { backtest }
-import ./comparing { Candidates, compare }
-import ./fitting { Fit, fit }
+import ./comparing { Candidates }
 import ./helpers { LagCount, best_fit, expect_estimate, expect_forecast, is_within, refusal_of }
 import ./made_up
-import ./model { Model, Tails }
+import ./model { Tails }
 import ./problem { Overrun }
 import ./recurrence { Recurrence }
 import ./storm

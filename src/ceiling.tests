@@ -1,3 +1,11 @@
+// The ceiling itself. Forecasts that are cut to it are tested in forecasting.tests.
+import random
+import ./estimate { Sample }
+import ./fitting { fit }
+import ./made_up
+import ./model { Model }
+import ./recurrence { Recurrence }
+
 test "a standard deviation may be just three times the greatest distance, on either side" {
   ceiling = Ceiling.new(1.0, [2.0, each(-1.0, 3.0), 0.5])
   expect ceiling.allows(36.0) and not ceiling.allows(36.000001)
@@ -19,4 +27,27 @@ test "if the ceiling's square is beyond a float, a forecast is cut to the larges
   ceiling = Ceiling.new(0.0, [each(1e154, 1e308)])
   expect ceiling.cuts(F64.infinity()) and not ceiling.cuts(F64.max_value())
   expect ceiling.cut_variance() == F64.max_value()
+}
+
+test "a fit is refused just when its most likely variances go over the ceiling" (seed: Int) {
+  var rng = random.new(seed), changes = made_up.series(made_up.gjr, 60, seed)
+  changes[each(30, 59)] *= F64(100).pow(rng.float())
+  model = Model { recurrence: each(Recurrence.garch, :gjr, :egarch), tails: :student_t }
+  sample = Sample.new(changes)
+  parameters = sample.most_likely(model) catch _ { return }
+
+  var history = List<(F64, F64)>()
+  var variances: List<F64> = [sample.first_variance() else panic("out of range")]
+  for at, change in changes {
+    history.push((change - parameters.mean, variances[at]))
+    variances.push(made_up.plain_variance(parameters, history))
+  }
+
+  if variances.any(variance => history.all(((surprise, _)) => variance > 9.0 * surprise.powi(2))) {
+    expect fit(changes, model) fails :over_ceiling
+  } else {
+    found = fit(changes, model)
+    expect found.parameters == parameters
+    for at, variance in found.variances { expect (variance / variances[at]).is_near(1.0, 1e-9) }
+  }
 }

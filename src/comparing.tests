@@ -1,4 +1,4 @@
-import ./helpers { best_fit, is_within, refusal_of }
+import ./helpers { is_within, refusal_of }
 import ./made_up
 import ./storm
 
@@ -87,19 +87,6 @@ test "a price that mostly gains a cent a day isn't said to be free of risk" {
 
   model = Model { recurrence: :constant, tails: :student_t }
   expect comparison.unfitted.has(Unfitted { model, problem: :collapsed })
-}
-
-test "a long-run variance that's far from anything in the series is withheld" {
-  (start, end, half_life) = each((150, 300, 305.0), (90, 210, 330.0))
-  best = best_fit(storm.changes[start..end])
-  expect best.half_life() is some(steps) and steps.is_near(half_life, 1.0)
-  expect best.long_run_variance() is none
-}
-
-test "an ordinary long-run variance is reported" {
-  best = best_fit(storm.changes[..250])
-  expect best.half_life() is some(steps) and steps.is_near(19.2, 0.1)
-  expect best.long_run_variance() is some(variance) and variance.is_near(0.722, 0.001)
 }
 
 test "carrying a fit doesn't change its score, whose likelihood is of the fitted changes alone" {

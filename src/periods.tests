@@ -1,6 +1,6 @@
 import ./ceiling { Ceiling }
 import ./distribution { Distribution }
-import ./fitting { Fit, Forecast, fit }
+import ./fitting { Forecast, fit }
 import ./floor { Floor }
 import ./helpers { best_fit, expect_estimate }
 import ./made_up
