@@ -3,7 +3,7 @@ part carrying, fading, forecasting
 
 import ./ceiling { Ceiling, allows_just_what_is_under_it, is_under_ceiling, keeps_under_ceiling }
 import ./coverage { check_coverage }
-import ./distribution { Excess, TailProbability }
+import ./distribution { Tail, TailProbability }
 import ./estimate { Sample }
 import ./floor { Floor }
 import ./futures { Futures, Period }

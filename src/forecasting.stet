@@ -14,98 +14,6 @@ pub data Forecast {
   is_cut: Bool,
 }
 
-// `own` is the model's variance. `critical_value` is how many standard deviations the limits are
-// from the mean, and `mean_excess` is how many more the shortfalls are.
-internal fn Forecast.new(
-  mean: F64,
-  own: ExpectedVariance,
-  floor: Floor,
-  ceiling: Ceiling,
-  critical_value: F64,
-  mean_excess: Excess,
-) -> Forecast {
-  claim not (result.lower_shortfall > result.lower or result.upper_shortfall < result.upper)
-
-  is_cut = ceiling.cuts(own)
-  is_raised = not is_cut and not floor.allows(own)
-  variance: Variance = if is_cut {
-    ceiling.cut_variance()
-  } else if is_raised {
-    floor.variance
-  } else {
-    own
-  }
-
-  // This holds because a fit's floor is under its ceiling, but the prover can't follow the
-  // rounding.
-  if is_cut and not (floor.allows(variance) and ceiling.allows(variance)) {
-    panic("a cut forecast isn't from the floor to the ceiling")
-  }
-
-  reach = critical_value * variance.sqrt()
-  excess = mean_excess * variance.sqrt()
-  Forecast {
-    variance,
-    lower: mean - reach,
-    upper: mean + reach,
-    lower_shortfall: mean - reach - excess,
-    upper_shortfall: mean + reach + excess,
-    is_raised,
-    is_cut,
-  }
-}
-
-// This is what's reported of a model's `own` variance. It's cut just when that's beyond a float or
-// its standard deviation is over the ceiling, and otherwise it's raised just when it's under the
-// floor.
-pub spec fn is_report_of(
-  forecast: Forecast,
-  own: ExpectedVariance,
-  floor: Floor,
-  ceiling: Ceiling,
-) -> Bool {
-  if own.is_finite() and own.sqrt() <= 3.0 * ceiling.greatest_distance {
-    not forecast.is_cut and floor.reports(own, forecast.variance, forecast.is_raised)
-  } else {
-    forecast.is_cut
-      and not forecast.is_raised
-      and ceiling.cut_variance() returns _
-      and forecast.variance == ceiling.cut_variance()
-  }
-}
-
-// The limits for a period that's just this step.
-internal fn Forecast.limits(self) -> PeriodLimits {
-  PeriodLimits {
-    lower: @lower,
-    upper: @upper,
-    lower_shortfall: @lower_shortfall,
-    upper_shortfall: @upper_shortfall,
-  }
-}
-
-// The limits are the tail's critical number of standard deviations below and above the mean.
-pub spec fn Forecast.has_its_limits(
-  self,
-  parameters: Parameters,
-  tail_probability: TailProbability,
-) -> Bool {
-  deviations = parameters.distribution.critical_value(tail_probability)
-  identical(@lower, parameters.mean - deviations * @variance.sqrt())
-    and identical(@upper, parameters.mean + deviations * @variance.sqrt())
-}
-
-// The shortfalls are the tail's mean excess past the limits, at the variance that's reported.
-pub spec fn Forecast.has_its_shortfalls(
-  self,
-  parameters: Parameters,
-  tail_probability: TailProbability,
-) -> Bool {
-  deviations = parameters.distribution.mean_excess(tail_probability)
-  identical(@lower_shortfall, @lower - deviations * @variance.sqrt())
-    and identical(@upper_shortfall, @upper + deviations * @variance.sqrt())
-}
-
 // A forecast for each of the next `horizon` steps. After the first, the limits are approximate,
 // since they treat the expected variance as if it were certain.
 pub fn Fit.forecast(self, tail_probability: TailProbability, horizon: Size = 1) -> List<Forecast>
@@ -148,11 +56,8 @@ pub fn Fit.forecast(self, tail_probability: TailProbability, horizon: Size = 1) 
   }
 
   variances = outlook.expected_variances(@parameters, @ending, horizon) else fail :out_of_range
-  critical_value = @parameters.distribution.critical_value(tail_probability)
-  mean_excess = @parameters.distribution.mean_excess(tail_probability)
-  variances.map(
-    own => Forecast.new(@parameters.mean, own, @floor, @ceiling, critical_value, mean_excess)
-  )
+  tail = Tail.new(@parameters.distribution, tail_probability)
+  variances.map(own => @forecast_from(own, tail))
 }
 
 // The limits and shortfalls of the total of the next `period` steps. For more than one step they're
@@ -169,6 +74,99 @@ pub fn Fit.period_limits(self, tail_probability: TailProbability, period: Period
   }
 
   check_tail(tail_probability, period)
-  if period == 1 { return @forecast(tail_probability)[0].limits() }
-  periods.estimate(Futures.new(@parameters, @ending, @ceiling, @floor, period), tail_probability)
+  @limits_for(period, Tail.new(@parameters.distribution, tail_probability))
+}
+
+// A backtest's limits come from here too. `tail` is of this fit's distribution.
+internal fn Fit.limits_for(self, period: Period, tail: Tail) -> PeriodLimits {
+  // This is here for the prover, which needs it to name the same futures in a backtest's claims.
+  claim if period > 1 { @ending.steps.size > 0 }
+
+  if period > 1 {
+    futures = Futures.new(@parameters, @ending, @ceiling, @floor, period)
+    return periods.estimate(futures, tail.probability)
+  }
+
+  Forecast { lower, upper, lower_shortfall, upper_shortfall, .. } = @next_forecast(tail)
+  PeriodLimits { lower, upper, lower_shortfall, upper_shortfall }
+}
+
+internal fn Fit.next_forecast(self, tail: Tail) -> Forecast {
+  @forecast_from(@ending.next_variance, tail)
+}
+
+// The forecast for a step at which the model's `own` variance is this.
+fn Fit.forecast_from(self, own: ExpectedVariance, tail: Tail) -> Forecast {
+  claim is_report_of(result, own, @floor, @ceiling)
+  claim not (result.lower_shortfall > result.lower or result.upper_shortfall < result.upper)
+
+  is_cut = @ceiling.cuts(own)
+  is_raised = not is_cut and not @floor.allows(own)
+  variance: Variance = if is_cut {
+    @ceiling.cut_variance()
+  } else if is_raised {
+    @floor.variance
+  } else {
+    own
+  }
+
+  // This holds because a fit's floor is under its ceiling, but the prover can't follow the
+  // rounding.
+  if is_cut and not (@floor.allows(variance) and @ceiling.allows(variance)) {
+    panic("a cut forecast isn't from the floor to the ceiling")
+  }
+
+  mean = @parameters.mean
+  reach = tail.critical_value * variance.sqrt()
+  excess = tail.mean_excess * variance.sqrt()
+  Forecast {
+    variance,
+    lower: mean - reach,
+    upper: mean + reach,
+    lower_shortfall: mean - reach - excess,
+    upper_shortfall: mean + reach + excess,
+    is_raised,
+    is_cut,
+  }
+}
+
+// This is what's reported of a model's `own` variance. It's cut just when that's beyond a float or
+// its standard deviation is over the ceiling, and otherwise it's raised just when it's under the
+// floor.
+pub spec fn is_report_of(
+  forecast: Forecast,
+  own: ExpectedVariance,
+  floor: Floor,
+  ceiling: Ceiling,
+) -> Bool {
+  if own.is_finite() and own.sqrt() <= 3.0 * ceiling.greatest_distance {
+    not forecast.is_cut and floor.reports(own, forecast.variance, forecast.is_raised)
+  } else {
+    forecast.is_cut
+      and not forecast.is_raised
+      and ceiling.cut_variance() returns _
+      and forecast.variance == ceiling.cut_variance()
+  }
+}
+
+// The limits are the tail's critical number of standard deviations below and above the mean.
+pub spec fn Forecast.has_its_limits(
+  self,
+  parameters: Parameters,
+  tail_probability: TailProbability,
+) -> Bool {
+  deviations = parameters.distribution.critical_value(tail_probability)
+  identical(@lower, parameters.mean - deviations * @variance.sqrt())
+    and identical(@upper, parameters.mean + deviations * @variance.sqrt())
+}
+
+// The shortfalls are the tail's mean excess past the limits, at the variance that's reported.
+pub spec fn Forecast.has_its_shortfalls(
+  self,
+  parameters: Parameters,
+  tail_probability: TailProbability,
+) -> Bool {
+  deviations = parameters.distribution.mean_excess(tail_probability)
+  identical(@lower_shortfall, @lower - deviations * @variance.sqrt())
+    and identical(@upper_shortfall, @upper + deviations * @variance.sqrt())
 }

@@ -1,11 +1,10 @@
 // Sets the limit for each period of a backtest in turn. Nothing here is ever given a change that
 // comes at or after the first step of the period whose limit it's setting.
 import ./comparing { Candidates, compare }
-import ./distribution { Excess, TailProbability }
-import ./fitting { Fit, Forecast, has_the_ceiling_of }
-import ./futures { Futures, Period }
+import ./distribution { Tail, TailProbability }
+import ./fitting { Fit, has_the_ceiling_of }
+import ./futures { Period }
 import ./model { Count, Model }
-import ./periods
 import ./plain_backtest {
   Choice, choice_after, fresh_choice, is_from_futures, is_limit_after, is_limit_under_ceiling,
   names_its_window,
@@ -50,9 +49,8 @@ pub data Limit {
 }
 
 type Tracker {
-  fit: Fit,  // It's been carried through the changes since it was fitted.
-  critical_value: F64,
-  mean_excess: Excess,
+  fit: Fit,    // It's been carried through the changes since it was fitted.
+  tail: Tail,  // Only a refit changes this, and it's too slow to work out at each step.
   failed_refit: Problem? = none,
 }
 
@@ -67,11 +65,7 @@ fn Tracker.new(past: [F64], tail_probability: TailProbability, plan: Plan) -> Tr
 
   comparison = compare(past[plan.window_start(past.size)..], plan.candidates)
   best = comparison.best()
-  Tracker {
-    fit: best,
-    critical_value: best.parameters.distribution.critical_value(tail_probability),
-    mean_excess: best.parameters.distribution.mean_excess(tail_probability),
-  }
+  Tracker { fit: best, tail: Tail.new(best.parameters.distribution, tail_probability) }
 }
 
 // Moves on to the step that follows `past`, of which this tracker has seen all but the last change.
@@ -113,24 +107,15 @@ fn Tracker.carried_through(take self, change: F64) -> Tracker? {
   self
 }
 
-fn Tracker.limit(self, step: Size, tail_probability: TailProbability, plan: Plan) -> Limit {
+fn Tracker.limit(self, step: Size, plan: Plan) -> Limit {
   claim if plan.period > 1 {
     is_from_futures(
-      result, @fit.parameters, @fit.ending, @fit.ceiling, @fit.floor, tail_probability, plan,
+      result, @fit.parameters, @fit.ending, @fit.ceiling, @fit.floor, @tail.probability, plan,
     )
   }
 
-  Fit { model, parameters, ending, ceiling, floor, .. } = @fit
-  forecast = Forecast.new(
-    parameters.mean, ending.next_variance, floor, ceiling, @critical_value, @mean_excess,
-  )
-  both = if plan.period == 1 {
-    forecast.limits()
-  } else {
-    futures = Futures.new(parameters, ending, ceiling, floor, plan.period)
-    periods.estimate(futures, tail_probability)
-  }
-
+  forecast = @fit.next_forecast(@tail)
+  both = @fit.limits_for(plan.period, @tail)
   (value, shortfall) = match plan.side {
     :lower => (both.lower, both.lower_shortfall)
     :upper => (both.upper, both.upper_shortfall)
@@ -142,7 +127,7 @@ fn Tracker.limit(self, step: Size, tail_probability: TailProbability, plan: Plan
     shortfall,
     variance: forecast.variance,
     is_raised: forecast.is_raised,
-    model,
+    model: @fit.model,
     failed_refit: @failed_refit,
   }
 }
@@ -179,7 +164,7 @@ pub fn limits(changes: [F64], tail_probability: TailProbability, plan: Plan) -> 
   }
 
   proof sets_its_limit(tracker, changes[..plan.warm_up], tail_probability, plan)
-  var found: List<Limit> = [tracker.limit(plan.warm_up, tail_probability, plan)]
+  var found: List<Limit> = [tracker.limit(plan.warm_up, plan)]
   for step in plan.warm_up + 1..changes.size {
     // No whole period has been passed over.
     invariant step <= plan.warm_up + found.size * plan.period
@@ -195,7 +180,7 @@ pub fn limits(changes: [F64], tail_probability: TailProbability, plan: Plan) -> 
 
     if step == plan.warm_up + found.size * plan.period and step + plan.period <= changes.size {
       proof sets_its_limit(tracker, changes[..step], tail_probability, plan)
-      found.push(tracker.limit(step, tail_probability, plan))
+      found.push(tracker.limit(step, plan))
     }
   }
 
@@ -216,8 +201,9 @@ spec fn Tracker.follows(
     and choice.has_lasted(past)
     and distribution.critical_value(tail_probability) returns _
     and distribution.mean_excess(tail_probability) returns _
-    and identical(@critical_value, distribution.critical_value(tail_probability))
-    and identical(@mean_excess, distribution.mean_excess(tail_probability))
+    and identical(@tail.probability, tail_probability)
+    and identical(@tail.critical_value, distribution.critical_value(tail_probability))
+    and identical(@tail.mean_excess, distribution.mean_excess(tail_probability))
     and @failed_refit == choice.failed_refit
     and choice.usable_variance(past) == @fit.ending.next_variance
 }
@@ -233,7 +219,7 @@ proof fn sets_its_limit(
   require choice_after(past, plan) returns choice
     and tracker.follows(choice, past, tail_probability)
 
-  claim if tracker.limit(past.size, tail_probability, plan) returns limit {
+  claim if tracker.limit(past.size, plan) returns limit {
     is_limit_after(past, limit, tail_probability, plan)
       and is_limit_under_ceiling(past, limit, plan)
   }
@@ -241,7 +227,7 @@ proof fn sets_its_limit(
   if choice_after(past, plan) returns choice {
     has_the_ceiling_of(past[choice.first_seen..], tracker.fit, tracker.fit.ending.next_variance)
     prove identical(choice.course_after(past), some(tracker.fit.ending))
-    if tracker.limit(past.size, tail_probability, plan) returns limit {
+    if tracker.limit(past.size, plan) returns limit {
       prove if plan.period == 1 { choice.sets_for_one_step(limit, tail_probability, plan) }
       prove if plan.period > 1 { choice.sets_for_longer(limit, past, tail_probability, plan) }
       prove choice.sets(limit, past, tail_probability, plan)

@@ -1,7 +1,9 @@
 import random
 import ./ceiling { Ceiling }
 import ./comparing { Criterion, Models }
+import ./futures { Futures }
 import ./made_up
+import ./periods
 import ./recurrence { Parameters, Recurrence }
 import ./storm
 
