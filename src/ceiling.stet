@@ -33,23 +33,25 @@ pub fn Ceiling.allows(self, variance: ExpectedVariance) -> Bool {
   variance.sqrt() <= 3.0 * @greatest_distance
 }
 
-// The ceiling's square, or the largest variance that there is if that's beyond a float.
-pub fn Ceiling.variance(self) -> Variance {
-  min((3.0 * @greatest_distance).powi(2), F64.max_value())
-}
-
 // Whether a model's own forecast is over the ceiling, or beyond a float.
 pub fn Ceiling.cuts(self, own: ExpectedVariance) -> Bool { not own.is_finite() or not @allows(own) }
 
-// What a forecast is cut to. A tiny square has so few digits that it could be rounded to over the
-// ceiling, so then it's rounded down.
+// The float that's nearest to the ceiling's square, or the largest that there is. Futures are cut
+// to this. Their variances are never reported, so it doesn't matter if it's a last bit too high.
+pub fn Ceiling.nearest_square(self) -> Variance {
+  min((3.0 * @greatest_distance).powi(2), F64.max_value())
+}
+
+// What a forecast is cut to. That's reported, so it mustn't be over the ceiling at all. It's the
+// nearest square too, unless that's so tiny (under about 1e-308) that it has lost digits and been
+// rounded to over the ceiling. Then it's rounded down.
 pub fn Ceiling.cut_variance(self) -> Variance {
   spec deviation = 3.0 * @greatest_distance
   spec nearest = min(deviation * deviation, F64.max_value())
 
   claim result == if nearest.sqrt() <= deviation { nearest } else { nearest.nextafter(0.0) }
 
-  square = @variance()
+  square = @nearest_square()
   if @allows(square) { square } else { square.nextafter(0.0) }
 }
 

@@ -43,7 +43,7 @@ pub fn Futures.new(
     parameters,
     mean_size,
     known_levels,
-    ceiling_level: recurrence.level_of(ceiling.variance()),
+    ceiling_level: recurrence.level_of(ceiling.nearest_square()),
     floor_deviation: floor.variance.sqrt(),
   }
 }

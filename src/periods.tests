@@ -38,7 +38,7 @@ test "the ceiling keeps a period's shortfalls within reason after a crash" {
   set_time_limit(120s)
   best = best_fit(storm.changes[..250] + [-90.0])
   expect best.model == Model { recurrence: :gjr, tails: :student_t }
-  expect best.ceiling.variance().sqrt().is_near(270.0, 0.5)
+  expect best.ceiling.nearest_square().sqrt().is_near(270.0, 0.5)
   found = best.period_limits(0.01, 60)
   expect_estimate(found, limits: (-2305.0, 1057.0), shortfalls: (-3050.0, 1432.0))
 }
