@@ -46,13 +46,16 @@ pub fn Ceiling.nearest_square(self) -> Variance {
 // nearest square too, unless that's so tiny (under about 1e-308) that it has lost digits and been
 // rounded to over the ceiling. Then it's rounded down.
 pub fn Ceiling.cut_variance(self) -> Variance {
-  spec deviation = 3.0 * @greatest_distance
-  spec nearest = min(deviation * deviation, F64.max_value())
-
-  claim result == if nearest.sqrt() <= deviation { nearest } else { nearest.nextafter(0.0) }
+  claim result == @plain_cut_variance()
 
   square = @nearest_square()
   if @allows(square) { square } else { square.nextafter(0.0) }
+}
+
+pub spec fn Ceiling.plain_cut_variance(self) -> F64 {
+  deviation = 3.0 * @greatest_distance
+  nearest = min(deviation * deviation, F64.max_value())
+  if nearest.sqrt() <= deviation { nearest } else { nearest.nextafter(0.0) }
 }
 
 pub fn Ceiling.allows_all(self, course: Course, seen: ProofOnly<List<F64>>) -> Bool {

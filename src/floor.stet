@@ -17,18 +17,3 @@ pub fn Floor.new(deviation: F64) -> Floor {
 pub fn Floor.allows(self, variance: ExpectedVariance) -> Bool {
   variance.sqrt() >= @variance.sqrt()
 }
-
-// This is what's reported of a model's `own` variance: the floor's square, marked as raised, if its
-// standard deviation is under the floor, and otherwise the variance itself.
-pub spec fn Floor.reports(
-  self,
-  own: ExpectedVariance,
-  reported: Variance,
-  is_raised: Bool,
-) -> Bool {
-  if own.sqrt() < @variance.sqrt() {
-    is_raised and reported == @variance
-  } else {
-    not is_raised and reported == own
-  }
-}

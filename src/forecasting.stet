@@ -98,6 +98,8 @@ internal fn Fit.next_forecast(self, tail: Tail) -> Forecast {
 // The forecast for a step at which the model's `own` variance is this.
 fn Fit.forecast_from(self, own: ExpectedVariance, tail: Tail) -> Forecast {
   claim is_report_of(result, own, @floor, @ceiling)
+  claim @floor.allows(result.variance)
+  claim if @ceiling.allows(@floor.variance) { @ceiling.allows(result.variance) }
   claim not (result.lower_shortfall > result.lower or result.upper_shortfall < result.upper)
 
   is_cut = @ceiling.cuts(own)
@@ -130,23 +132,29 @@ fn Fit.forecast_from(self, own: ExpectedVariance, tail: Tail) -> Forecast {
   }
 }
 
-// This is what's reported of a model's `own` variance. It's cut just when that's beyond a float or
-// its standard deviation is over the ceiling, and otherwise it's raised just when it's under the
-// floor.
+pub spec data Reported { variance: F64, is_raised: Bool = false, is_cut: Bool = false }
+
+// What a forecast or a backtest's limit reports of a model's `own` variance. It's cut just when
+// that's beyond a float or its standard deviation is over the ceiling, and otherwise it's raised
+// just when it's under the floor.
+pub spec fn report_of(own: ExpectedVariance, floor: Floor, ceiling: Ceiling) -> Reported {
+  if not (own.is_finite() and own.sqrt() <= 3.0 * ceiling.greatest_distance) {
+    Reported { variance: ceiling.plain_cut_variance(), is_cut: true }
+  } else if own.sqrt() < floor.variance.sqrt() {
+    Reported { variance: floor.variance, is_raised: true }
+  } else {
+    Reported { variance: own }
+  }
+}
+
 pub spec fn is_report_of(
   forecast: Forecast,
   own: ExpectedVariance,
   floor: Floor,
   ceiling: Ceiling,
 ) -> Bool {
-  if own.is_finite() and own.sqrt() <= 3.0 * ceiling.greatest_distance {
-    not forecast.is_cut and floor.reports(own, forecast.variance, forecast.is_raised)
-  } else {
-    forecast.is_cut
-      and not forecast.is_raised
-      and ceiling.cut_variance() returns _
-      and forecast.variance == ceiling.cut_variance()
-  }
+  Forecast { variance, is_raised, is_cut, .. } = forecast
+  report_of(own, floor, ceiling) == Reported { variance, is_raised, is_cut }
 }
 
 // The limits are the tail's critical number of standard deviations below and above the mean.

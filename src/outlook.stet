@@ -112,7 +112,10 @@ pub fn expected_variances(
   claim if result is some(variances) and horizon > 0 { variances[0] == course.next_variance }
   claim if result is some(variances) {
     every ahead, variance in variances {
-      textbook.expected_variance(parameters, course.steps, course.next_variance, ahead) == variance
+      identical(
+        textbook.expected_variance(parameters, course.steps, course.next_variance, ahead),
+        some(variance),
+      )
     }
   }
 
@@ -135,7 +138,10 @@ pub fn expected_variances(
     }
 
     invariant every i, variance in variances {
-      textbook.expected_variance(parameters, course.steps, course.next_variance, i) == variance
+      identical(
+        textbook.expected_variance(parameters, course.steps, course.next_variance, i),
+        some(variance),
+      )
     }
 
     var level = omega + weighed(beta, levels[ahead - 1])

@@ -3,7 +3,7 @@
 import ./ceiling { Ceiling, is_under_ceiling }
 import ./comparing { compare }
 import ./distribution { Excess, TailProbability }
-import ./fitting { Fit, has_the_ceiling_of }
+import ./fitting { Fit, Reported, has_the_ceiling_of, report_of }
 import ./floor { Floor }
 import ./futures { Futures }
 import ./periods { PeriodLimits }
@@ -92,7 +92,8 @@ pub spec fn Choice.sets(
     and limit.model == @fit.model
     and limit.failed_refit == @failed_refit
     and @usable_variance(past) is some(own)
-    and @fit.floor.reports(own, limit.variance, limit.is_raised)
+    and report_of(own, @fit.floor, @ceiling_after(past))
+      == Reported { variance: limit.variance, is_raised: limit.is_raised }
     and if plan.period == 1 {
       @sets_for_one_step(limit, tail_probability, plan)
     } else {
@@ -128,8 +129,13 @@ pub spec fn Choice.sets_for_longer(
   plan: Plan,
 ) -> Bool {
   course = @course_after(past) else return false
-  ceiling = Ceiling.new(@fit.parameters.mean, past[@first_seen..])
+  ceiling = @ceiling_after(past)
   is_from_futures(limit, @fit.parameters, course, ceiling, @fit.floor, tail_probability, plan)
+}
+
+// The ceiling of the changes since the start of the fit's window.
+spec fn Choice.ceiling_after(self, past: [F64]) -> Ceiling {
+  Ceiling.new(@fit.parameters.mean, past[@first_seen..])
 }
 
 // A step for each lag and the next variance, by running the fit from the start of its window.

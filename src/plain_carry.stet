@@ -1,7 +1,7 @@
 // What carrying a fit through new changes does, for claims to compare the code with.
 import ./ceiling { allows_just_what_is_under_it, is_under_ceiling }
 import ./distribution { TailProbability }
-import ./fitting { Fit, has_the_ceiling_of }
+import ./fitting { Fit, has_the_ceiling_of, is_report_of }
 import ./problem { Overrun }
 import ./recurrence { Step }
 import ./textbook
@@ -92,7 +92,7 @@ pub proof fn next_forecast_follows(fitted: Fit, seen: [F64], tail_probability: T
   claim if fitted.forecast(tail_probability) returns forecasts {
     textbook.variance_after(fitted.parameters, fitted.variances[0], seen) is some(own)
       and not forecasts[0].is_cut
-      and fitted.floor.reports(own, forecasts[0].variance, forecasts[0].is_raised)
+      and is_report_of(forecasts[0], own, fitted.floor, fitted.ceiling)
   }
 
   has_the_ceiling_of(seen, fitted, fitted.ending.next_variance)
