@@ -1,5 +1,9 @@
 // Laws about the calls that a user makes. This file is only here for its proofs, and can't be
 // imported.
+//
+// Most laws about a fit are of one that's fitted to the first `count` changes, and carried through
+// the rest. Its floor is that of the first, and its ceiling is that of them all. They cover a fresh
+// fit too, since `Fit.carried_through` is proved to give the same fit when no changes are left.
 import ./spells { Fit, Forecast, Limit, Model, Plan, TailProbability, backtest, compare, fit }
 import ./src/ceiling { Ceiling, is_under_ceiling }
 import ./src/estimate { Sample }
@@ -165,62 +169,6 @@ pub proof fn no_shortfall_is_inside_its_limit(
   }
 }
 
-// However far ahead it is, a forecast is under the ceiling of the changes that were fitted.
-pub proof fn no_forecast_is_over_the_ceiling(
-  changes: [F64],
-  model: Model,
-  tail_probability: TailProbability,
-  horizon: Size,
-) {
-  claim if fit(changes, model) returns fitted
-      and fitted.forecast(tail_probability, horizon) returns forecasts {
-    every forecast in forecasts {
-      is_under_ceiling(forecast.variance, fitted.parameters.mean, changes)
-    }
-  }
-
-  if fit(changes, model) returns fitted {
-    has_the_ceiling_of(changes, fitted, Sample.new(changes).floor.variance)
-  }
-}
-
-// However far ahead it is, a forecast isn't under the floor of the changes that were fitted.
-pub proof fn no_forecast_is_under_the_floor(
-  changes: [F64],
-  model: Model,
-  tail_probability: TailProbability,
-  horizon: Size,
-) {
-  claim if fit(changes, model) returns fitted
-      and fitted.forecast(tail_probability, horizon) returns forecasts {
-    every forecast in forecasts {
-      forecast.variance.sqrt() >= Sample.new(changes).floor.variance.sqrt()
-    }
-  }
-}
-
-// A long-run variance is reported only if shocks fade, and then just when it's from the floor to
-// the ceiling of the changes that were fitted.
-pub proof fn no_long_run_variance_is_beyond_the_series(changes: [F64], model: Model) {
-  claim if fit(changes, model) returns fitted and fitted.long_run_variance() is some(variance) {
-    fitted.persistence() < 1.0
-      and variance.sqrt() >= Sample.new(changes).floor.variance.sqrt()
-      and is_under_ceiling(variance, fitted.parameters.mean, changes)
-  }
-
-  claim if fit(changes, model) returns fitted
-      and outlook.long_run_variance(fitted.parameters) is some(variance)
-      and variance.sqrt() >= Sample.new(changes).floor.variance.sqrt()
-      and is_under_ceiling(variance, fitted.parameters.mean, changes) {
-    fitted.long_run_variance() == variance
-  }
-
-  if fit(changes, model) returns fitted
-      and outlook.long_run_variance(fitted.parameters) is some(variance) {
-    has_the_ceiling_of(changes, fitted, variance)
-  }
-}
-
 // No lag of any fit weighs a larger surprise less. This is about one step of the formula, and for
 // EGARCH it holds the variances still, which a carry doesn't. The laws for carries come below.
 pub proof fn no_larger_surprise_calms_a_fit(
@@ -246,40 +194,6 @@ pub proof fn no_larger_surprise_calms_a_fit(
 
   if fit(changes, model) returns fitted {
     surprises.level_never_falls(fitted.parameters, calmer, wilder, fitted.parameters.responses.size)
-  }
-}
-
-// Each forecast is what the recurrence expects after the whole series, unless that's under the
-// series' floor or over its ceiling.
-pub proof fn forecasts_follow_the_recurrence(
-  changes: [F64],
-  model: Model,
-  tail_probability: TailProbability,
-  horizon: Size,
-  ahead: Size,
-) {
-  require ahead < horizon
-
-  claim if fit(changes, model) returns fitted
-      and fitted.forecast(tail_probability, horizon) returns forecasts {
-    textbook.steps_through(fitted.parameters, fitted.variances[0], changes) is some(history)
-      and textbook.next_variance(fitted.parameters, history) is some(next)
-      and textbook.expected_variance(fitted.parameters, history, next, ahead) is some(own)
-      and is_report_of(
-        forecasts[ahead],
-        own,
-        Sample.new(changes).floor,
-        Ceiling.new(fitted.parameters.mean, changes),
-      )
-  }
-
-  if fit(changes, model) returns fitted
-      and textbook.steps_through(fitted.parameters, fitted.variances[0], changes) is some(history)
-      and textbook.next_variance(fitted.parameters, history) is some(next) {
-    recent = history[max(history.size - model.lags, 0)..]
-    textbook.recent_steps_expect_the_same(
-      fitted.parameters, recent, history, next, ahead, fitted.parameters.responses.size,
-    )
   }
 }
 
@@ -343,9 +257,9 @@ pub proof fn a_carried_fit_follows_its_recurrence(changes: [F64], count: Size, m
   }
 }
 
-// A carried fit's forecasts are what the recurrence expects after the last new change. They have
-// the floor of the changes that were fitted, and the ceiling of them all.
-pub proof fn carried_forecasts_follow_the_recurrence(
+// Each forecast is what the recurrence expects after the last change, unless that's under the floor
+// or over the ceiling.
+pub proof fn forecasts_follow_the_recurrence(
   changes: [F64],
   count: Size,
   model: Model,
@@ -369,14 +283,6 @@ pub proof fn carried_forecasts_follow_the_recurrence(
       )
   }
 
-  claim if fit(changes[..count], model) returns fitted
-      and fitted.carried_through(changes[count..]) returns carried
-      and carried.forecast(tail_probability, horizon) returns forecasts {
-    every forecast in forecasts {
-      is_under_ceiling(forecast.variance, fitted.parameters.mean, changes)
-    }
-  }
-
   if fit(changes[..count], model) returns fitted {
     plain_carry.every_step_follows(fitted, changes, count)
     if textbook.steps_through(fitted.parameters, fitted.variances[0], changes) is some(history)
@@ -386,6 +292,59 @@ pub proof fn carried_forecasts_follow_the_recurrence(
         fitted.parameters, recent, history, next, ahead, fitted.parameters.responses.size,
       )
     }
+  }
+}
+
+// However far ahead it is, a forecast is from the floor to the ceiling.
+pub proof fn no_forecast_is_beyond_the_series(
+  changes: [F64],
+  count: Size,
+  model: Model,
+  tail_probability: TailProbability,
+  horizon: Size,
+) {
+  require count <= changes.size
+
+  claim if fit(changes[..count], model) returns fitted
+      and fitted.carried_through(changes[count..]) returns carried
+      and carried.forecast(tail_probability, horizon) returns forecasts {
+    every forecast in forecasts {
+      forecast.variance.sqrt() >= Sample.new(changes[..count]).floor.variance.sqrt()
+        and is_under_ceiling(forecast.variance, fitted.parameters.mean, changes)
+    }
+  }
+
+  if fit(changes[..count], model) returns fitted {
+    plain_carry.every_step_follows(fitted, changes, count)
+  }
+}
+
+// A long-run variance is reported only if shocks fade, and then just when it's from the floor to
+// the ceiling.
+pub proof fn no_long_run_variance_is_beyond_the_series(changes: [F64], count: Size, model: Model) {
+  require count <= changes.size
+
+  claim if fit(changes[..count], model) returns fitted
+      and fitted.carried_through(changes[count..]) returns carried
+      and carried.long_run_variance() is some(variance) {
+    carried.persistence() < 1.0
+      and variance.sqrt() >= Sample.new(changes[..count]).floor.variance.sqrt()
+      and is_under_ceiling(variance, fitted.parameters.mean, changes)
+  }
+
+  claim if fit(changes[..count], model) returns fitted
+      and fitted.carried_through(changes[count..]) returns carried
+      and outlook.long_run_variance(fitted.parameters) is some(variance)
+      and variance.sqrt() >= Sample.new(changes[..count]).floor.variance.sqrt()
+      and is_under_ceiling(variance, fitted.parameters.mean, changes) {
+    carried.long_run_variance() == variance
+  }
+
+  if fit(changes[..count], model) returns fitted
+      and fitted.carried_through(changes[count..]) returns carried
+      and outlook.long_run_variance(fitted.parameters) is some(variance) {
+    plain_carry.every_step_follows(fitted, changes, count)
+    has_the_ceiling_of(changes, carried, variance)
   }
 }
 
@@ -467,31 +426,6 @@ pub proof fn no_larger_last_surprise_calms_egarch(
       and textbook.steps_through(fitted.parameters, fitted.variances[0], calmer) is some(calm)
       and textbook.steps_through(fitted.parameters, fitted.variances[0], wilder) is some(wild) {
     surprises.level_never_falls(fitted.parameters, calm, wild, fitted.parameters.responses.size)
-  }
-}
-
-// A carried fit reports its long-run variance just when that's from the floor of the changes that
-// were fitted to the ceiling of them all.
-pub proof fn no_carried_long_run_variance_is_beyond_the_series(
-  changes: [F64],
-  count: Size,
-  model: Model,
-) {
-  require count <= changes.size
-
-  claim if fit(changes[..count], model) returns fitted
-      and fitted.carried_through(changes[count..]) returns carried
-      and outlook.long_run_variance(fitted.parameters) is some(variance) {
-    (carried.long_run_variance() == variance)
-      == (variance.sqrt() >= Sample.new(changes[..count]).floor.variance.sqrt()
-        and is_under_ceiling(variance, fitted.parameters.mean, changes))
-  }
-
-  if fit(changes[..count], model) returns fitted
-      and fitted.carried_through(changes[count..]) returns carried
-      and outlook.long_run_variance(fitted.parameters) is some(variance) {
-    plain_carry.every_step_follows(fitted, changes, count)
-    has_the_ceiling_of(changes, carried, variance)
   }
 }
 
