@@ -186,8 +186,16 @@ pub proof fn no_forecast_is_beyond_the_series(
     }
   }
 
-  if fit(changes[..count], model) returns fitted {
+  if fit(changes[..count], model) returns fitted
+      and fitted.carried_through(changes[count..]) returns carried {
     plain_carry.every_step_follows(fitted, changes, count)
+    plain_carry.forecasts_stay_within(
+      Sample.new(changes[..count]).floor,
+      carried,
+      changes,
+      tail_probability,
+      horizon,
+    )
   }
 }
 

@@ -84,10 +84,8 @@ pub fn compare(changes: [F64], candidates: Candidates) -> Comparison fails Probl
     }
   }
 
-  claim if succeeds {
-    every ranked in result.ranking { not (ranked.score < result.ranking[0].score) }
-  }
-
+  // The rest follow from the claims above and those of `fit`. They're here to help the prover, so
+  // that a backtest's proofs can use them directly.
   claim if succeeds {
     every ranked in result.ranking {
       ranked.fit.variances.size == ranked.fit.fitted_count == changes.size

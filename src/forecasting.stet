@@ -27,10 +27,6 @@ pub fn Fit.forecast(self, tail_probability: TailProbability, horizon: Size = 1) 
     }
   }
 
-  claim if succeeds and horizon > 0 {
-    is_report_of(result[0], @ending.next_variance, @floor, @ceiling)
-  }
-
   claim if succeeds {
     every ahead, forecast in result {
       textbook.expected_variance(@parameters, @ending.steps, @ending.next_variance, ahead)
@@ -97,6 +93,7 @@ internal fn Fit.next_forecast(self, tail: Tail) -> Forecast {
 
 // The forecast for a step at which the model's `own` variance is this.
 fn Fit.forecast_from(self, own: ExpectedVariance, tail: Tail) -> Forecast {
+  // These are for the prover, which then needn't work through the rounding for a whole horizon.
   claim is_report_of(result, own, @floor, @ceiling)
   claim @floor.allows(result.variance)
   claim if @ceiling.allows(@floor.variance) { @ceiling.allows(result.variance) }

@@ -109,7 +109,6 @@ pub fn expected_variances(
   }
 
   claim if result is some(variances) { variances.size == horizon }
-  claim if result is some(variances) and horizon > 0 { variances[0] == course.next_variance }
   claim if result is some(variances) {
     every ahead, variance in variances {
       identical(

@@ -2,6 +2,7 @@
 import ./ceiling { allows_just_what_is_under_it, is_under_ceiling }
 import ./distribution { TailProbability }
 import ./fitting { Fit, has_the_ceiling_of, is_report_of }
+import ./floor { Floor }
 import ./problem { Overrun }
 import ./recurrence { Step }
 import ./textbook
@@ -96,6 +97,26 @@ pub proof fn next_forecast_follows(fitted: Fit, seen: [F64], tail_probability: T
   }
 
   has_the_ceiling_of(seen, fitted, fitted.ending.next_variance)
+}
+
+// Each forecast is from the fit's floor to the ceiling of the changes that it has seen.
+pub proof fn forecasts_stay_within(
+  floor: Floor,
+  fitted: Fit,
+  seen: [F64],
+  tail_probability: TailProbability,
+  horizon: Size,
+) {
+  require has_seen(fitted, seen), identical(floor, fitted.floor)
+
+  claim if fitted.forecast(tail_probability, horizon) returns forecasts {
+    every forecast in forecasts {
+      forecast.variance.sqrt() >= floor.variance.sqrt()
+        and is_under_ceiling(forecast.variance, fitted.parameters.mean, seen)
+    }
+  }
+
+  has_the_ceiling_of(seen, fitted, floor.variance)
 }
 
 // Each step is taken from where the last one ended, wherever the changes are split.
