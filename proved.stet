@@ -230,9 +230,8 @@ pub proof fn no_long_run_variance_is_beyond_the_series(changes: [F64], count: Si
 
 // Larger surprises
 
-// No lag of any fit weighs a larger surprise less. This is about one step of the formula, and for
-// EGARCH it holds the variances still, which a carry doesn't. The laws for carries come below.
-pub proof fn no_larger_surprise_calms_a_fit(
+// In one step of a fit's formula, larger surprises never give a lower level, at any lag.
+pub proof fn no_lag_weighs_a_larger_surprise_less(
   changes: [F64],
   model: Model,
   calmer: [Step],

@@ -30,14 +30,16 @@ pub fn Fit.carried_through(self, changes: [F64]) -> Fit fails Problem {
   for at, change in changes {
     invariant after_each(self, changes[..at]) returns plain and identical(carried, plain)
 
-    carried = carried.after(change) catch overrun { fail :uncarried_change(at, overrun) }
+    carried = carried.carried_through_one(change) catch overrun {
+      fail :uncarried_change(at, overrun)
+    }
   }
 
   carried
 }
 
 // The ceiling is checked at each step, so it makes no difference how the changes are split up.
-internal fn Fit.after(take self, change: F64) -> Fit fails Overrun {
+internal fn Fit.carried_through_one(take self, change: F64) -> Fit fails Overrun {
   course = @parameters.carry_on(@ending, change) else fail :out_of_range
   @ceiling = @ceiling.after(change)
   if not @ceiling.allows(course.next_variance) { fail :over_ceiling }

@@ -5,7 +5,7 @@ part of fitting
 // How much of a shock is passed on to later variances. Shocks fade only if this is less than 1.
 pub fn Fit.persistence(self) -> F64 {
   claim (result < 1.0) == shocks_fade(@parameters)
-  claim identical(result, outlook.textbook_persistence(@parameters, @parameters.responses))
+  claim identical(result, textbook.persistence(@parameters, @parameters.responses))
 
   outlook.persistence(@parameters)
 }

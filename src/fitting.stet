@@ -2,7 +2,7 @@
 part carrying, fading, forecasting
 
 import ./ceiling { Ceiling, allows_just_what_is_under_it, is_under_ceiling, keeps_under_ceiling }
-import ./coverage { check_coverage }
+import ./thin { check_changes_outside }
 import ./distribution { Tail, TailProbability }
 import ./estimate { Sample }
 import ./floor { Floor }
@@ -109,7 +109,7 @@ pub fn fit(changes: [F64], model: Model) -> Fit fails Problem {
   variances = course.steps.map(step => step.variance)
   ceiling = Ceiling.new(parameters.mean, changes)
   if not ceiling.allows_all(course, proof_only(changes)) { fail :over_ceiling }
-  if model.tails is :student_t { check_coverage(changes, parameters, variances) }
+  if model.tails is :student_t { check_changes_outside(changes, parameters, variances) }
 
   // The floor is at most half of the changes' range, and some change is that far from any mean.
   floor = sample.floor

@@ -1,4 +1,5 @@
-// Judges whether a limit's breaches were too frequent, or bunched.
+// Judges whether a limit's breaches were too frequent, or bunched. Each period that had a limit is
+// one trial.
 import random
 import ./distribution { TailProbability }
 import ./special
@@ -32,7 +33,7 @@ pub fn Checks.is_bunched(self, significance: Significance = 0.05) -> Bool {
   @bunching_p_value <= significance
 }
 
-// `breached` says for each step, in order, whether its limit was breached.
+// `breached` says for each trial, in order, whether its limit was breached.
 pub fn judge(breached: [Bool], tail_probability: TailProbability) -> Checks {
   claim 0.0005 <= result.bunching_p_value <= 1.0
 
@@ -71,7 +72,7 @@ fn rate_ratio(count: Size, trials: Size, rate: F64) -> F64 {
   max(2.0 * gain, 0.0)  // Rounding can take a gain of 0 just below it.
 }
 
-// The same, for having one rate after a breach and another after a quiet step.
+// The same, for having one rate after a breach and another after a quiet trial.
 fn dependence_ratio(breached: [Bool]) -> F64 {
   if breached.size < 2 { return 0.0 }
   var trials = [0, 0], counts = [0, 0]
@@ -86,19 +87,19 @@ fn dependence_ratio(breached: [Bool]) -> F64 {
 
 const scatterings = 1999
 
-// Christoffersen's test only sees breaches on consecutive steps, and would pass a dozen in one
+// Christoffersen's test only sees breaches in consecutive trials, and would pass a dozen in one
 // month if none were. This permutation test looks at the gaps between them.
 fn chance_of_bunching(breached: [Bool]) -> F64 {
   claim 0.0005 <= result <= 1.0
 
-  steps = List.filled_by(breached.size, at => at)
-  breaches = steps.filter(at => breached[at])
+  trials = List.filled_by(breached.size, at => at)
+  breaches = trials.filter(at => breached[at])
 
   // The allowance is so that the same gaps in another order count as a tie.
   observed = spacing(breaches) * (1.0 + 1e-12)
   var rng = random.new(1), as_close = 0
   for _ in 0..scatterings {
-    if spacing(rng.sample(steps, breaches.size).sorted()) <= observed { as_close += 1 }
+    if spacing(rng.sample(trials, breaches.size).sorted()) <= observed { as_close += 1 }
   }
 
   F64(as_close + 1) / F64(scatterings + 1)

@@ -1,4 +1,6 @@
-fn breaches_at(steps: [Int], size: Size) -> List<Bool> { List.filled_by(size, at => steps.has(at)) }
+fn breaches_at(trials: [Int], size: Size) -> List<Bool> {
+  List.filled_by(size, at => trials.has(at))
+}
 
 fn evenly(count: Size, size: Size) -> List<Bool> {
   breaches_at(List.filled_by(count, i => i * size / count), size)
@@ -18,7 +20,7 @@ test "Kupiec's test accepts 5 to 16 breaches in 1000 days at 1%, as in his table
 }
 
 test "the likelihood ratios match a case that was worked by hand" {
-  // After a quiet step there are 2 breaches in 15, and after a breach there are 2 in 4.
+  // After a quiet trial there are 2 breaches in 15, and after a breach there are 2 in 4.
   checks = judge(breaches_at([3, 4, 5, 12], 20), 0.05)
   expect checks.kupiec.statistic.is_near(5.591147, 1e-6)
   expect checks.christoffersen.statistic.is_near(2.231409, 1e-6)
@@ -26,14 +28,14 @@ test "the likelihood ratios match a case that was worked by hand" {
   expect checks.conditional_coverage.p_value.is_near(0.020015, 1e-6)
 }
 
-test "breaches are bunched even if no two are on consecutive steps" {
+test "breaches are bunched even if no two are in consecutive trials" {
   checks = judge(breaches_at(List.filled_by(10, i => 500 + 3 * i), 1000), 0.01)
   expect checks.is_bunched(0.001) and not checks.is_too_frequent()
   expect checks.christoffersen.p_value > 0.5
 }
 
 test "the chance of bunching matches a count of the ways" {
-  // Of the 45 ways to place two breaches in ten steps, 9 are neighbors and 8 more are two apart.
+  // Of the 45 ways to place two breaches in ten trials, 9 are neighbors and 8 more are two apart.
   expect judge(breaches_at([4, 5], 10), 0.2).bunching_p_value.is_near(9.0 / 45.0, 0.03)
   expect judge(breaches_at([4, 6], 10), 0.2).bunching_p_value.is_near(17.0 / 45.0, 0.03)
 }
@@ -116,14 +118,14 @@ test "the likelihood ratios match their definitions" (breached: List<Bool>) {
   expect checks.conditional_coverage.statistic.is_near(kupiec + christoffersen, 1e-9)
 }
 
-// Twelve steps, with a bit set for each breach.
+// Twelve trials, with a bit set for each breach.
 type Pattern = Int where 0 <= it < 4096
 
 // The product of the gaps between the bits that are set.
 fn gap_product(bits: Int) -> Int {
-  steps = List.filled_by(12, at => at).filter(at => (bits >> at) % 2 == 1)
+  trials = List.filled_by(12, at => at).filter(at => (bits >> at) % 2 == 1)
   var product = 1
-  for i in 1..steps.size { product *= steps[i] - steps[i - 1] }
+  for i in 1..trials.size { product *= trials[i] - trials[i - 1] }
   product
 }
 

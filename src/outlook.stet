@@ -12,7 +12,7 @@ fn feedback(parameters: Parameters, response: Response) -> F64 {
 
 // How much of a shock is passed on. Shocks fade only if this is less than 1.
 pub fn persistence(parameters: Parameters) -> F64 {
-  claim identical(result, textbook_persistence(parameters, parameters.responses))
+  claim identical(result, textbook.persistence(parameters, parameters.responses))
 
   var total = parameters.beta
   for response in parameters.responses { total += feedback(parameters, response) }
@@ -20,15 +20,8 @@ pub fn persistence(parameters: Parameters) -> F64 {
   total
 }
 
-// Beta for EGARCH, and otherwise beta plus each lag's alpha and half of its gamma.
-pub spec fn textbook_persistence(parameters: Parameters, responses: [Response]) -> F64 {
-  last = responses.last() else return parameters.beta
-  earlier = textbook_persistence(parameters, responses[..responses.size - 1])
-  earlier + if parameters.recurrence is :egarch { 0.0 } else { last.alpha + last.gamma / 2.0 }
-}
-
 pub spec fn shocks_fade(parameters: Parameters) -> Bool {
-  textbook_persistence(parameters, parameters.responses) < 1.0
+  textbook.persistence(parameters, parameters.responses) < 1.0
 }
 
 pub spec fn ignores_surprises(parameters: Parameters) -> Bool {
@@ -73,7 +66,7 @@ pub fn long_run_variance(parameters: Parameters) -> Variance? {
     identical(
       result,
       Variance.of(
-        parameters.omega / (1.0 - textbook_persistence(parameters, parameters.responses))
+        parameters.omega / (1.0 - textbook.persistence(parameters, parameters.responses))
       ),
     )
   }

@@ -13,7 +13,9 @@ pub spec data Refusal { position: Int, overrun: Overrun }
 pub spec fn after_each(fitted: Fit, changes: [F64]) -> Fit fails Refusal {
   last = changes.last() else return fitted
   earlier = after_each(fitted, changes[..changes.size - 1])
-  earlier.after(last) catch overrun { fail Refusal { position: changes.size - 1, overrun } }
+  earlier.carried_through_one(last) catch overrun {
+    fail Refusal { position: changes.size - 1, overrun }
+  }
 }
 
 // Nothing has been refitted, and the earlier variances are as they were.
@@ -60,8 +62,8 @@ pub spec fn is_first_refused(
 pub proof fn one_step_follows(fitted: Fit, seen: [F64]) {
   require seen.size > 0, has_seen(fitted, seen[..seen.size - 1])
 
-  claim if fitted.after(seen[seen.size - 1]) returns next { has_seen(next, seen) }
-  claim if fitted.after(seen[seen.size - 1]) fails overrun {
+  claim if fitted.carried_through_one(seen[seen.size - 1]) returns next { has_seen(next, seen) }
+  claim if fitted.carried_through_one(seen[seen.size - 1]) fails overrun {
     refusal_after(fitted, seen) == overrun
   }
 

@@ -31,7 +31,7 @@ test "a weight that the data would make negative stops at 0, at any lag" {
 }
 
 // Makes the surprise at each lag larger and larger, in each direction, and leaves all else equal.
-fn expect_larger_surprises_never_calm(parameters: Parameters) {
+fn expect_no_lag_weighs_larger_surprises_less(parameters: Parameters) {
   mean_size = parameters.distribution.mean_size()
   for at in 0..6 {
     for direction in [1.0, -1.0] {
@@ -48,7 +48,7 @@ fn expect_larger_surprises_never_calm(parameters: Parameters) {
   }
 }
 
-test "in any fit, a larger surprise never gives a smaller variance" (seed: Int, lags: LagCount) {
+test "in any fit, no lag weighs a larger surprise less" (seed: Int, lags: LagCount) {
   var rng = random.new(seed)
   truth = rng.choice([made_up.steady, made_up.garch, made_up.gjr, made_up.egarch]) else return
   sign = if rng.chance(0.5) { 1.0 } else { -1.0 }
@@ -61,19 +61,16 @@ test "in any fit, a larger surprise never gives a smaller variance" (seed: Int, 
     return
   }
 
-  expect_larger_surprises_never_calm(found.parameters)
+  expect_no_lag_weighs_larger_surprises_less(found.parameters)
 }
 
-test "wherever a search may end, a larger surprise never gives a smaller variance" (
-  seed: Int,
-  lags: LagCount,
-) {
+test "wherever a search may end, no lag weighs a larger surprise less" (seed: Int, lags: LagCount) {
   model = Model { recurrence: each(Recurrence.all), tails: each(Tails.all), lags }
 
   // Many of these land exactly on a bound, as fits do.
   var rng = random.new(seed)
   position = model.bounds().map(bounds => rng.normal().clamp(bounds.low, bounds.high))
-  expect_larger_surprises_never_calm(model.parameters_at(position))
+  expect_no_lag_weighs_larger_surprises_less(model.parameters_at(position))
 }
 
 test "even a surprise that's larger by the last bit never gives a smaller variance" {

@@ -92,6 +92,13 @@ pub spec fn is_too_many(outside: Int, fitted: Int) -> Bool {
   outside > 3 and 100 * outside > 5 * fitted
 }
 
+// Beta for EGARCH, and otherwise beta plus each lag's alpha and half of its gamma.
+pub spec fn persistence(parameters: Parameters, responses: [Response]) -> F64 {
+  last = responses.last() else return parameters.beta
+  earlier = persistence(parameters, responses[..responses.size - 1])
+  earlier + if parameters.recurrence is :egarch { 0.0 } else { last.alpha + last.gamma / 2.0 }
+}
+
 // The variance that's expected `ahead` steps after the next one, whose own is `next`. EGARCH treats
 // h as lognormal.
 pub spec fn expected_variance(

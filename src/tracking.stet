@@ -69,8 +69,13 @@ fn Tracker.new(past: [F64], tail_probability: TailProbability, plan: Plan) -> Tr
 }
 
 // Moves on to the step that follows `past`, of which this tracker has seen all but the last change.
-fn Tracker.after(take self, past: [F64], tail_probability: TailProbability, plan: Plan) -> Tracker
-    fails Problem {
+// It refits if that's due, or if the fit can't be carried through that change.
+fn Tracker.carried_or_refitted(
+  take self,
+  past: [F64],
+  tail_probability: TailProbability,
+  plan: Plan,
+) -> Tracker fails Problem {
   require past.size > plan.warm_up
 
   proved require choice_after(past[..past.size - 1], plan) returns earlier
@@ -86,7 +91,7 @@ fn Tracker.after(take self, past: [F64], tail_probability: TailProbability, plan
 
   // A wild change can send the variance out of range or over the ceiling, and then it's time to
   // refit too.
-  carried = @carried_through(past[past.size - 1])
+  carried = @carried_through_one(past[past.size - 1])
   proof {
     if choice_after(past[..past.size - 1], plan) returns earlier {
       carrying_follows(old self, carried, earlier, past, tail_probability)
@@ -102,8 +107,8 @@ fn Tracker.after(take self, past: [F64], tail_probability: TailProbability, plan
   }
 }
 
-fn Tracker.carried_through(take self, change: F64) -> Tracker? {
-  @fit = @fit.after(change) catch _ { return none }
+fn Tracker.carried_through_one(take self, change: F64) -> Tracker? {
+  @fit = @fit.carried_through_one(change) catch _ { return none }
   self
 }
 
@@ -174,7 +179,7 @@ pub fn limits(changes: [F64], tail_probability: TailProbability, plan: Plan) -> 
     invariant choice_after(changes[..step - 1], plan) returns choice
       and tracker.follows(choice, changes[..step - 1], tail_probability)
 
-    tracker = tracker.after(changes[..step], tail_probability, plan) catch problem {
+    tracker = tracker.carried_or_refitted(changes[..step], tail_probability, plan) catch problem {
       fail plan.refusal_at(step, problem)
     }
 
@@ -244,8 +249,8 @@ proof fn carrying_follows(
   tail_probability: TailProbability,
 ) {
   require past.size > 0, tracker.follows(choice, past[..past.size - 1], tail_probability)
-  require tracker.carried_through(past[past.size - 1]) returns _
-  require identical(carried, tracker.carried_through(past[past.size - 1]))
+  require tracker.carried_through_one(past[past.size - 1]) returns _
+  require identical(carried, tracker.carried_through_one(past[past.size - 1]))
 
   claim (carried is none) == (choice.usable_variance(past) is none)
   claim if carried is some(next) { next.follows(choice, past, tail_probability) }

@@ -1,5 +1,5 @@
-// Whether a fit's own limits cover the changes that it was fitted to. Heavy tails can shrink onto
-// changes that are nearly equal, and write off all the real moves as freaks.
+// The rule for thin series: a fit mustn't leave too many of its changes outside its own limits.
+// Heavy tails can shrink onto changes that are nearly equal, and write off real moves as freaks.
 import ./distribution { TailProbability }
 import ./problem { Problem }
 import ./recurrence { Parameters, Variance }
@@ -9,7 +9,8 @@ import ./textbook
 const judged_probability: TailProbability = 0.01
 
 // `variances` are the fitted ones, with no floor.
-pub fn check_coverage(changes: [F64], parameters: Parameters, variances: [Variance]) fails Problem {
+pub fn check_changes_outside(changes: [F64], parameters: Parameters, variances: [Variance])
+    fails Problem {
   require variances.size == changes.size
 
   spec deviations = parameters.distribution.critical_value(0.01)
