@@ -78,11 +78,10 @@ fn Distribution.chance_above(self, z: F64) -> F64 {
 // Where a distribution's limits and shortfalls lie for one probability, in standard deviations.
 // Each takes a search to find, which costs far more than a step of a recurrence, so they're worked
 // out once for a whole horizon, or for all the limits that a backtest sets by one fit.
-pub data Tail { probability: TailProbability, critical_value: F64, mean_excess: Excess }
+pub data Tail { critical_value: F64, mean_excess: Excess }
 
 pub fn Tail.new(distribution: Distribution, probability: TailProbability) -> Tail {
   Tail {
-    probability,
     critical_value: distribution.critical_value(probability),
     mean_excess: distribution.mean_excess(probability),
   }

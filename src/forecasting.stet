@@ -70,20 +70,30 @@ pub fn Fit.period_limits(self, tail_probability: TailProbability, period: Period
   }
 
   check_tail(tail_probability, period)
-  @limits_for(period, Tail.new(@parameters.distribution, tail_probability))
+  @limits_for(
+    tail_probability,
+    period,
+    () => @next_forecast(Tail.new(@parameters.distribution, tail_probability)),
+  )
 }
 
-// A backtest's limits come from here too. `tail` is of this fit's distribution.
-internal fn Fit.limits_for(self, period: Period, tail: Tail) -> PeriodLimits {
+// A backtest's limits come from here too. `next` gives this fit's next forecast. It's a function
+// because a backtest has that forecast already, and a longer period doesn't need it.
+internal fn Fit.limits_for(
+  self,
+  tail_probability: TailProbability,
+  period: Period,
+  next: fn() -> Forecast,
+) -> PeriodLimits {
   // This is here for the prover, which needs it to name the same futures in a backtest's claims.
   claim if period > 1 { @ending.steps.size > 0 }
 
   if period > 1 {
     futures = Futures.new(@parameters, @ending, @ceiling, @floor, period)
-    return periods.estimate(futures, tail.probability)
+    return periods.estimate(futures, tail_probability)
   }
 
-  Forecast { lower, upper, lower_shortfall, upper_shortfall, .. } = @next_forecast(tail)
+  Forecast { lower, upper, lower_shortfall, upper_shortfall, .. } = next()
   PeriodLimits { lower, upper, lower_shortfall, upper_shortfall }
 }
 

@@ -112,15 +112,15 @@ fn Tracker.carried_through_one(take self, change: F64) -> Tracker? {
   self
 }
 
-fn Tracker.limit(self, step: Size, plan: Plan) -> Limit {
+fn Tracker.limit(self, step: Size, tail_probability: TailProbability, plan: Plan) -> Limit {
   claim if plan.period > 1 {
     is_from_futures(
-      result, @fit.parameters, @fit.ending, @fit.ceiling, @fit.floor, @tail.probability, plan,
+      result, @fit.parameters, @fit.ending, @fit.ceiling, @fit.floor, tail_probability, plan,
     )
   }
 
   forecast = @fit.next_forecast(@tail)
-  both = @fit.limits_for(plan.period, @tail)
+  both = @fit.limits_for(tail_probability, plan.period, () => forecast)
   (value, shortfall) = match plan.side {
     :lower => (both.lower, both.lower_shortfall)
     :upper => (both.upper, both.upper_shortfall)
@@ -169,7 +169,7 @@ pub fn limits(changes: [F64], tail_probability: TailProbability, plan: Plan) -> 
   }
 
   proof sets_its_limit(tracker, changes[..plan.warm_up], tail_probability, plan)
-  var found: List<Limit> = [tracker.limit(plan.warm_up, plan)]
+  var found: List<Limit> = [tracker.limit(plan.warm_up, tail_probability, plan)]
   for step in plan.warm_up + 1..changes.size {
     // No whole period has been passed over.
     invariant step <= plan.warm_up + found.size * plan.period
@@ -185,7 +185,7 @@ pub fn limits(changes: [F64], tail_probability: TailProbability, plan: Plan) -> 
 
     if step == plan.warm_up + found.size * plan.period and step + plan.period <= changes.size {
       proof sets_its_limit(tracker, changes[..step], tail_probability, plan)
-      found.push(tracker.limit(step, plan))
+      found.push(tracker.limit(step, tail_probability, plan))
     }
   }
 
@@ -206,7 +206,6 @@ spec fn Tracker.follows(
     and choice.has_lasted(past)
     and distribution.critical_value(tail_probability) returns _
     and distribution.mean_excess(tail_probability) returns _
-    and identical(@tail.probability, tail_probability)
     and identical(@tail.critical_value, distribution.critical_value(tail_probability))
     and identical(@tail.mean_excess, distribution.mean_excess(tail_probability))
     and @failed_refit == choice.failed_refit
@@ -224,7 +223,7 @@ proof fn sets_its_limit(
   require choice_after(past, plan) returns choice
     and tracker.follows(choice, past, tail_probability)
 
-  claim if tracker.limit(past.size, plan) returns limit {
+  claim if tracker.limit(past.size, tail_probability, plan) returns limit {
     is_limit_after(past, limit, tail_probability, plan)
       and is_limit_under_ceiling(past, limit, plan)
   }
@@ -232,7 +231,7 @@ proof fn sets_its_limit(
   if choice_after(past, plan) returns choice {
     has_the_ceiling_of(past[choice.first_seen..], tracker.fit, tracker.fit.ending.next_variance)
     prove identical(choice.course_after(past), some(tracker.fit.ending))
-    if tracker.limit(past.size, plan) returns limit {
+    if tracker.limit(past.size, tail_probability, plan) returns limit {
       prove if plan.period == 1 { choice.sets_for_one_step(limit, tail_probability, plan) }
       prove if plan.period > 1 { choice.sets_for_longer(limit, past, tail_probability, plan) }
       prove choice.sets(limit, past, tail_probability, plan)
